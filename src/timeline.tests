@@ -1,0 +1,51 @@
+fn morning() -> Timeline {
+  var timeline = Timeline.new()
+  timeline.set_from(0, :working)
+  timeline.set_from(10, :driving)
+  timeline.set_from(100, :resting)
+  timeline
+}
+
+test "time before the first change is unknown, and the last change has no end" {
+  expect [-1, 0, 9, 10, 99, 100, max_minutes].map(minute => morning().activity_at(minute))
+    == [:unknown, :working, :working, :driving, :driving, :resting, :resting]
+}
+
+test "each kind of limit counts its own minutes, and the unknown ones" {
+  expect morning().count(:driving, -5, 120) == 5 + 90
+  expect morning().count(:duty, -5, 120) == 5 + 100
+  expect morning().count(:elapsed, -5, 120) == 125
+}
+
+test "a correction that's undone leaves no trace" {
+  var timeline = morning()
+  timeline.set_between(110, 115, :driving)
+  timeline.set_between(110, 115, :resting)
+  expect timeline == morning()
+}
+
+type Early = Int where 0 <= it < 16
+type Edit = from(Early, Activity) | between(Early, Early, Activity)
+
+test "a timeline agrees with a list of minutes" (edits: List<Edit>, start: Early, end: Early) {
+  var timeline = Timeline.new(), minutes = List.filled(20, Activity.unknown)
+  for step in edits {
+    match step {
+      :from(first, activity) => {
+        timeline.set_from(first, activity)
+        for minute in first..20 { minutes[minute] = activity }
+      }
+      :between(a, b, activity) => {
+        timeline.set_between(min(a, b), max(a, b), activity)
+        for minute in min(a, b)..max(a, b) { minutes[minute] = activity }
+      }
+    }
+  }
+
+  for minute, activity in minutes { expect timeline.activity_at(minute) == activity }
+
+  range = minutes[start..max(start, end)]
+  expect timeline.count(:driving, start, end) == range.count(it => it is :driving | :unknown)
+  expect timeline.count(:duty, start, end) == range.count(it => it is not :resting)
+  expect timeline.count(:elapsed, start, end) == range.size
+}
