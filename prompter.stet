@@ -1,3 +1,4 @@
 // Tracks a truck driver's driving and rest limits, and says where and when to stop.
 
+import ./src/limits
 import ./src/timeline

@@ -1,0 +1,49 @@
+// The company's limits, and the test that each has to pass before it's used.
+
+import ./timeline { Counted, max_minutes }
+
+// A break that's taken as separate rests. Each part is the least length of one rest, in minutes,
+// and the rests have to come in this order.
+pub data Split { parts: List<Int> }
+
+// A cap on the minutes that are counted since the driver's last break. All lengths are in minutes.
+pub data Limit {
+  counted: Counted,
+  // The driver may drive until this many minutes have been counted.
+  max: Int,
+  // An unbroken rest this long is a break, and starts the count again.
+  full_break: Int? = none,
+  // Other ways to take that break.
+  splits: List<Split> = [],
+  // With a window, a minute stops counting once it's this old, as in "70 hours in any 8 days".
+  window: Int? = none,
+}
+
+// Why a limit can't be used.
+pub type Flaw =
+  // A length is below 1, or above max_minutes.
+  | length_out_of_range
+  | split_without_parts
+  // The window is no longer than the cap, so the limit could never bind.
+  | window_too_short
+  // No amount of rest is sure to give time back. A limit needs a full break or a window, and one
+  // on elapsed time needs a full break.
+  | never_recovers
+
+fn is_length(minutes: Int) -> Bool { 1 <= minutes <= max_minutes }
+
+pub fn Limit.flaw(self) -> Flaw? {
+  if not is_length(@max)
+      or (@full_break is some(length) and not is_length(length))
+      or (@window is some(length) and not is_length(length))
+      or @splits.any(split => split.parts.any(part => not is_length(part))) {
+    return :length_out_of_range
+  }
+
+  if @splits.any(split => split.parts.is_empty()) { return :split_without_parts }
+  if @window is some(window) and window <= @max { return :window_too_short }
+  if @full_break is none and (@window is none or @counted is :elapsed) { return :never_recovers }
+  none
+}
+
+pub type ValidLimit = Limit where it.flaw() is none

@@ -1,0 +1,26 @@
+const daily = Limit { counted: :driving, max: 540, full_break: 660 }
+
+test "a limit may recover by a break, by a window or by both" {
+  expect daily.flaw() is none
+  expect Limit { ..daily, window: 1440 }.flaw() is none
+  expect Limit { ..daily, window: 541, full_break: none }.flaw() is none
+}
+
+test "every length is checked" {
+  bad = each(Int.min_value(), -1, 0, max_minutes + 1)
+  limit = each(
+    Limit { ..daily, max: bad },
+    Limit { ..daily, full_break: bad },
+    Limit { ..daily, window: bad },
+    Limit { ..daily, splits: [Split { parts: [180, 540] }, Split { parts: [180, bad] }] },
+  )
+
+  expect limit.flaw() == :length_out_of_range
+}
+
+test "a limit that makes no sense is refused" {
+  expect Limit { ..daily, splits: [Split { parts: [] }] }.flaw() == :split_without_parts
+  expect Limit { ..daily, window: 540 }.flaw() == :window_too_short
+  expect Limit { ..daily, full_break: none }.flaw() == :never_recovers
+  expect Limit { counted: :elapsed, max: 840, window: 1440 }.flaw() == :never_recovers
+}
