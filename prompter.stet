@@ -1,4 +1,5 @@
 // Tracks a truck driver's driving and rest limits, and says where and when to stop.
 
+import ./src/breaks
 import ./src/limits
 import ./src/timeline

@@ -20,6 +20,11 @@ pub table counts(counted: Counted, activity: Activity) -> Bool {
   _                 | _                    => false
 }
 
+// An unbroken rest, from `start` up to `end`.
+pub data Rest { start: Minute, end: Minute }
+
+pub fn Rest.length(self) -> Int { @end - @start }
+
 data Change { at: Minute, activity: Activity }
 
 // Each change lasts until the next, and the last has no end. Time before the first is unknown.
@@ -71,4 +76,16 @@ pub fn Timeline.count(self, counted: Counted, start: Int, end: Int) -> Int {
 
   // The rest is before the first change, and so is unknown.
   total + max(until - start, 0)
+}
+
+// Returns the rests that are over, oldest first.
+pub fn Timeline.finished_rests(self) -> List<Rest> {
+  var rests = List<Rest>()
+  for i in 1..@changes.size {
+    if @changes[i - 1].activity is :resting {
+      rests.push(Rest { start: @changes[i - 1].at, end: @changes[i].at })
+    }
+  }
+
+  rests
 }

@@ -24,6 +24,18 @@ test "a correction that's undone leaves no trace" {
   expect timeline == morning()
 }
 
+test "a repeated report doesn't break a rest, and one unknown minute does" {
+  var timeline = morning()
+  timeline.set_from(120, :resting)
+  expect timeline.finished_rests() == []
+
+  timeline.set_from(145, :driving)
+  expect timeline.finished_rests() == [Rest { start: 100, end: 145 }]
+
+  timeline.set_between(110, 111, :unknown)
+  expect timeline.finished_rests() == [Rest { start: 100, end: 110 }, Rest { start: 111, end: 145 }]
+}
+
 type Early = Int where 0 <= it < 16
 type Edit = from(Early, Activity) | between(Early, Early, Activity)
 
