@@ -1,5 +1,3 @@
 // Tracks a truck driver's driving and rest limits, and says where and when to stop.
 
-import ./src/breaks
-import ./src/limits
-import ./src/timeline
+import ./src/tally

@@ -44,6 +44,9 @@ pub fn Timeline.activity_at(self, minute: Int) -> Activity {
 // Returns what the driver is doing from the last change on.
 pub fn Timeline.current(self) -> Activity { @changes.last()?.activity else :unknown }
 
+// Returns when the current activity began, or none if all time is unknown.
+pub fn Timeline.last_change(self) -> Minute? { @changes.last()?.at }
+
 // Gives this activity to every minute from `start` on.
 pub fn Timeline.set_from(edit self, start: Minute, activity: Activity) {
   while @changes.last() is some(last) and last.at >= start { _ = @changes.pop() }

@@ -1,0 +1,102 @@
+// A slow, plain version of the rules, which goes a minute at a time and calls none of the library's
+// functions, and small worlds to compare the two in.
+
+import /src/limits { Limit, Split }
+import /src/timeline { Activity, Counted }
+
+// ---- Small worlds
+
+pub type Short = Int where 1 <= it <= 6
+pub type Cap = Int where 1 <= it <= 14
+pub type Few<T> = List<T> where it.size <= 3
+
+pub data SmallSplit { first: Short, later: Few<Short> }
+pub type Recovery = by_break(Cap) | by_window(Cap) | by_both(Cap, Cap)
+pub data SmallLimit { counted: Counted, max: Cap, recovery: Recovery, splits: Few<SmallSplit> }
+
+pub fn SmallLimit.limit(self) -> Limit {
+  splits =
+    @splits.map(split => Split { parts: [Int(split.first)] + split.later.map(part => Int(part)) })
+  base = Limit { counted: @counted, max: @max, splits }
+  match @recovery {
+    :by_break(length) => Limit { ..base, full_break: length }
+    // A limit on elapsed time is refused unless it has a full break.
+    :by_window(length) if @counted is :elapsed => Limit { ..base, full_break: length }
+    :by_window(extra) => Limit { ..base, window: @max + extra }
+    :by_both(length, extra) => Limit { ..base, full_break: length, window: @max + extra }
+  }
+}
+
+pub data Spell { activity: Activity, length: Short }
+
+// `is_rested` begins with a rest that's long enough for every small limit. Without one, most
+// drivers would have no time left.
+pub data History { is_rested: Bool, spells: List<Spell> } where spells.size <= 12
+
+// Returns the activity in each minute from 0 on. Earlier minutes are unknown.
+pub fn History.minutes(self) -> List<Activity> {
+  var minutes = List.filled(if @is_rested { 30 } else { 0 }, Activity.resting)
+  for spell in @spells { minutes.grow_by(spell.length, spell.activity) }
+  minutes
+}
+
+// ---- The rules
+
+// Tries every way of giving each part a rest of its own, in order.
+fn has_parts(parts: [Int], rests: [Int]) -> Bool {
+  if parts.is_empty() { return true }
+  for i, rest in rests {
+    if rest >= parts[0] and has_parts(parts[1..], rests[i + 1..]) { return true }
+  }
+
+  false
+}
+
+fn last_break_end(limit: Limit, minutes: [Activity]) -> Int? {
+  var end: Int? = none, rests = List<Int>(), length = 0
+  for minute, activity in minutes {
+    if activity is not :resting { continue }
+    length += 1
+    if minutes.get(minute + 1) == :resting { continue }
+
+    rests.push(length)
+    if (limit.full_break is some(full) and length >= full)
+        or limit.splits.any(split => has_parts(split.parts, rests)) {
+      end = minute + 1
+      rests.clear()
+    }
+
+    length = 0
+  }
+
+  end
+}
+
+// Returns the oldest minute that counts after these. No small limit looks back as far as -50.
+pub fn oldest_counted(limit: Limit, minutes: [Activity]) -> Int {
+  max(last_break_end(limit, minutes) else -50, minutes.size - (limit.window else 1000))
+}
+
+fn used(limit: Limit, minutes: [Activity]) -> Int {
+  var total = 0
+  for minute in oldest_counted(limit, minutes)..minutes.size {
+    is_counted = match minutes.get(minute) else Activity.unknown {
+      :driving | :unknown => true
+      :working => limit.counted is not :driving
+      :resting => limit.counted is :elapsed
+    }
+
+    if is_counted { total += 1 }
+  }
+
+  total
+}
+
+// Drives on from these minutes until one more would break the limit.
+pub fn driving_left(limit: Limit, minutes: [Activity]) -> Int {
+  var future = copy minutes
+  loop {
+    future.push(:driving)
+    if used(limit, future) > limit.max { return future.size - minutes.size - 1 }
+  }
+}
