@@ -51,3 +51,23 @@ pub fn Tally.allows(self, start: Int, drive: Int) -> Bool {
 pub fn Tally.driving_left(self, start: Int) -> Int {
   @limit.max.partition_point(driven => @allows(start, driven + 1))
 }
+
+// Returns the minute from which waiting makes no more difference: the break is complete, or else
+// the current activity has filled the cap or the window.
+fn Tally.settles_at(self) -> Int {
+  began = @timeline.last_change() else -max_minutes
+  @next_break else (began + (@limit.window else @limit.max))
+}
+
+// Returns the first minute after `start` at which `allows` gives the opposite answer for this
+// drive.
+pub fn Tally.next_change(self, start: Int, drive: Int) -> Int? {
+  end = @settles_at()
+  if end <= start { return none }
+
+  // Before `end` the count only rises or only falls, so the answer changes at most once there. A
+  // break can change it again at `end`.
+  is_allowed = @allows(start, drive)
+  at = start + (end - start).partition_point(wait => @allows(start + wait, drive) == is_allowed)
+  if @allows(at, drive) != is_allowed { at } else { none }
+}

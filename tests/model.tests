@@ -1,8 +1,8 @@
-// A slow, plain version of the rules, which goes a minute at a time and calls none of the library's
-// functions, and small worlds to compare the two in.
+// Small worlds to test in, and a slow, plain version of the rules, which goes a minute at a time
+// and calls none of the library's functions.
 
-import /src/limits { Limit, Split }
-import /src/timeline { Activity, Counted }
+import /src/limits { Limit, Split, ValidLimit }
+import /src/timeline { Activity, Counted, Timeline }
 
 // ---- Small worlds
 
@@ -27,6 +27,14 @@ pub fn SmallLimit.limit(self) -> Limit {
   }
 }
 
+pub data Company { first: SmallLimit, others: Few<SmallLimit> }
+
+pub fn Company.limits(self) -> List<ValidLimit> {
+  var limits: List<ValidLimit> = [@first.limit()]
+  for other in @others { limits.push(other.limit()) }
+  limits
+}
+
 pub data Spell { activity: Activity, length: Short }
 
 // `is_rested` begins with a rest that's long enough for every small limit. Without one, most
@@ -40,7 +48,23 @@ pub fn History.minutes(self) -> List<Activity> {
   minutes
 }
 
+pub fn History.timeline(self) -> Timeline {
+  var timeline = Timeline.new()
+  for minute, activity in @minutes() { timeline.set_from(minute, activity) }
+  timeline
+}
+
 // ---- The rules
+
+// Every small limit has settled after this many minutes of one activity.
+pub const horizon = 32
+
+// Returns the minutes so far, followed by `wait` more of the last activity.
+pub fn carried_on(minutes: [Activity], wait: Int) -> List<Activity> {
+  var later = copy minutes
+  later.grow_by(wait, minutes.last() else :unknown)
+  later
+}
 
 // Tries every way of giving each part a rest of its own, in order.
 fn has_parts(parts: [Int], rests: [Int]) -> Bool {
@@ -99,4 +123,8 @@ pub fn driving_left(limit: Limit, minutes: [Activity]) -> Int {
     future.push(:driving)
     if used(limit, future) > limit.max { return future.size - minutes.size - 1 }
   }
+}
+
+pub fn least_left(limits: [ValidLimit], minutes: [Activity]) -> Int {
+  limits.map(limit => driving_left(limit, minutes)).min() else panic("there's always a limit")
 }
