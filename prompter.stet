@@ -1,3 +1,3 @@
 // Tracks a truck driver's driving and rest limits, and says where and when to stop.
 
-import ./src/forecast
+import ./src/advice

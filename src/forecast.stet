@@ -28,6 +28,13 @@ pub fn Forecast.binding(self) -> Binding {
   first
 }
 
+// Returns the longest drive that any amount of rest can make possible.
+pub fn Forecast.longest_drive(self) -> Int {
+  var longest = @tallies[0].limit.max
+  for tally in @tallies { longest = min(longest, tally.limit.max) }
+  longest
+}
+
 fn Forecast.allows(self, start: Int, drive: Int) -> Bool {
   @tallies.all(tally => tally.allows(start, drive))
 }

@@ -12,7 +12,7 @@ import ./timeline { Timeline, max_minutes }
 const long_ago = -2 * max_minutes
 
 pub type Tally {
-  limit: read ValidLimit,
+  pub readonly limit: read ValidLimit,
   timeline: read Timeline,
   // When the last break that's over ended.
   last_break: Int,

@@ -2,6 +2,7 @@
 // and calls none of the library's functions.
 
 import /src/limits { Limit, Split, ValidLimit }
+import /src/stops { Stop }
 import /src/timeline { Activity, Counted, Timeline }
 
 // ---- Small worlds
@@ -52,6 +53,13 @@ pub fn History.timeline(self) -> Timeline {
   var timeline = Timeline.new()
   for minute, activity in @minutes() { timeline.set_from(minute, activity) }
   timeline
+}
+
+pub type Nearby = Int where 0 <= it <= 15
+pub data Route { travels: List<Nearby> } where travels.size <= 5
+
+pub fn Route.stops(self) -> List<Stop> {
+  List.filled_by(@travels.size, id => Stop { id, travel: @travels[id] })
 }
 
 // ---- The rules

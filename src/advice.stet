@@ -1,0 +1,103 @@
+// Decides what to tell a driver.
+
+import ./forecast { Forecast, Limits }
+import ./stops { Stop, last_within, nearest_from }
+import ./timeline { Minute, Timeline, max_minutes }
+
+// How many minutes ahead a driver is warned.
+pub type Warning = Int where 0 <= it <= max_minutes
+
+// What to tell the driver. A driver whose activity is unknown is prompted as one who is driving.
+pub type Prompt =
+  // There's nothing to say yet.
+  | carry_on
+  // Park at the suggested stop. For a driver who is driving, it's no more than the warning time
+  // away. One who is working has no more than the warning time left in which to set off for a stop.
+  | stop_soon
+  // No driving is left.
+  | stop_now
+  // Some driving is left, but not enough to reach any stop ahead.
+  | no_stop_in_reach
+  // Rest until this minute.
+  | keep_resting(Int)
+  // The resting driver may drive on, as far as the suggested stop.
+  | resume
+
+pub data Advice {
+  prompt: Prompt,
+  // The last stop that's within every limit if the driver drives on from now, or none if none is.
+  stop: Stop?,
+  // The index of the limit that would bind first. Of limits that tie, it's the first.
+  binding_limit: Size,
+  // The minutes of driving until it does.
+  driving_left: Int,
+}
+
+// What the prompt depends on.
+type Situation {
+  forecast: Forecast,
+  stops: [Stop],
+  warning: Warning,
+  now: Minute,
+  driving_left: Int,
+  stop: Stop?,
+} where stops.all(it => it.is_valid())
+
+pub fn advise(
+  limits: Limits,
+  warning: Warning,
+  timeline: Timeline,
+  now: Minute,
+  stops: [Stop],
+) -> Advice {
+  require stops.all(stop => stop.is_valid())
+
+  forecast = Forecast.new(limits, timeline, now)
+  binding = forecast.binding()
+  driving_left = binding.driving_left
+  stop = last_within(stops, driving_left)
+
+  situation = Situation { forecast, stops, warning, now, driving_left, stop }
+  prompt = match timeline.current() {
+    :driving | :unknown => situation.while_driving()
+    :working => situation.while_working()
+    :resting => situation.while_resting()
+  }
+
+  Advice { prompt, stop, binding_limit: binding.limit, driving_left }
+}
+
+fn Situation.while_driving(self) -> Prompt {
+  if @driving_left == 0 { return :stop_now }
+  stop = @stop else return :no_stop_in_reach
+  if stop.travel <= @warning { :stop_soon } else { :carry_on }
+}
+
+// The truck stands still, but duty time runs on, so the stops go out of reach one by one.
+fn Situation.while_working(self) -> Prompt {
+  if @driving_left == 0 { return :stop_now }
+  if @stop is none { return :no_stop_in_reach }
+
+  // The last chance goes with the nearest stop or, for a truck that's at one, with the last minute.
+  too_late = @forecast.next_change(max(nearest_from(@stops, 0) else 0, 1)) else return :carry_on
+  last_chance = too_late - 1
+  if last_chance - @now <= @warning { :stop_soon } else { :carry_on }
+}
+
+fn Situation.while_resting(self) -> Prompt {
+  drive = @worthwhile_drive()
+  if @driving_left < drive {
+    return :keep_resting(@forecast.next_change(drive) else panic("rest restores every limit"))
+  }
+
+  if @stop is some(stop) and stop.travel > 0 { :resume } else { :no_stop_in_reach }
+}
+
+// Returns the driving that a resting driver waits for. That's enough to reach a stop beyond the
+// warning time, or they would be told to stop again as they set off. If no rest can bring such a
+// stop within reach, it's enough for the farthest that rest can, or failing that a single minute.
+fn Situation.worthwhile_drive(self) -> Int {
+  longest = @forecast.longest_drive()
+  if nearest_from(@stops, @warning + 1) is some(travel) and travel <= longest { return travel }
+  max(last_within(@stops, longest)?.travel else 0, 1)
+}

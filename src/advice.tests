@@ -1,0 +1,105 @@
+import ./limits { Limit, Split }
+import ./timeline { Activity }
+import /tests/model { Company, History, Route, Short }
+
+const stint_and_shift: Limits = [
+  Limit { counted: :driving, max: 270, full_break: 45, splits: [Split { parts: [15, 30] }] },
+  Limit { counted: :duty, max: 600, full_break: 660 },
+]
+
+// Advises a driver who rested until minute 0, with 30 minutes' warning. A stop's id is its index.
+fn advice_at(now: Minute, changes: [(Int, Activity)], travels: [Int]) -> Advice {
+  var timeline = Timeline.new(), stops = List<Stop>()
+  timeline.set_from(-1000, :resting)
+  for (at, activity) in changes { timeline.set_from(at, activity) }
+  for id, travel in travels { stops.push(Stop { id, travel }) }
+  advise(stint_and_shift, 30, timeline, now, stops)
+}
+
+const driving: List<(Int, Activity)> = [(0, :driving)]
+const working: List<(Int, Activity)> = [(0, :working)]
+const parked: List<(Int, Activity)> = [(0, :driving), (250, :resting)]
+
+test "a driver is warned as the last stop within reach comes near" {
+  expect advice_at(200, driving, [10, 31, 71]).prompt == :carry_on
+  advice = advice_at(200, driving, [10, 30, 71])
+  expect advice.prompt == :stop_soon and advice.stop?.id == 1
+  expect advice.binding_limit == 0 and advice.driving_left == 70
+}
+
+test "a driver is told at once when no stop is in reach" {
+  expect advice_at(200, driving, [70]).stop?.id == 0
+  for advice in [advice_at(200, driving, [71]), advice_at(200, driving, [])] {
+    expect advice.prompt == :no_stop_in_reach and advice.stop is none
+  }
+}
+
+test "a driver with no time left is told to stop, here if there's a place" {
+  now = each(270, 300)
+  expect advice_at(now, driving, [1]).prompt == :stop_now
+  expect advice_at(now, driving, [1]).stop is none
+  expect advice_at(now, driving, [1, 0]).stop?.id == 1
+}
+
+test "a driver at a dock is warned while the nearest stop is still in reach" {
+  expect advice_at(549, working, [20, 40]).prompt == :carry_on
+  expect advice_at(550, working, [20, 40]).prompt == :stop_soon
+  expect advice_at(580, working, [20, 40]).stop?.id == 0
+  expect advice_at(581, working, [20, 40]).prompt == :no_stop_in_reach
+  expect advice_at(600, working, [20, 40]).prompt == :stop_now
+}
+
+test "a driver rests until the next stop is in reach" {
+  expect advice_at(294, parked, [0, 50]).prompt == :keep_resting(295)
+  expect advice_at(295, parked, [0, 50]).prompt == :resume
+}
+
+test "a driver isn't sent on only to be stopped again at once" {
+  expect advice_at(250, parked, [0, 10, 50]).prompt == :keep_resting(295)
+
+  // The end of the route is worth driving to, however near it is.
+  expect advice_at(250, parked, [0, 10]).prompt == :resume
+}
+
+test "a rested driver isn't sent out with nowhere to park" {
+  expect advice_at(2000, parked, [0, 271]).prompt == :no_stop_in_reach
+  expect advice_at(2000, parked, []).prompt == :no_stop_in_reach
+}
+
+test "the stop is the last that the model can reach, and a resumed driver has one ahead" (
+  company: Company,
+  history: History,
+  route: Route,
+  warning: Short,
+) {
+  minutes = history.minutes()
+  advice = advise(company.limits(), warning, history.timeline(), minutes.size, route.stops())
+  left = model.least_left(company.limits(), minutes)
+  expect advice.driving_left == left
+  expect advice.stop
+    == route.stops().filter(stop => stop.travel <= left).max_by(stop => stop.travel)
+  if advice.prompt is :resume { expect advice.stop is some(stop) and stop.travel > 0 }
+}
+
+test "a driver is told to keep resting until the very minute that's given" (
+  company: Company,
+  history: History,
+  route: Route,
+  warning: Short,
+) {
+  var timeline = history.timeline()
+  now = history.minutes().size
+  timeline.set_from(now, :resting)
+
+  :keep_resting(until) =
+    advise(company.limits(), warning, timeline, now, route.stops()).prompt else return
+  expect until > now
+  for minute in now..=until {
+    prompt = advise(company.limits(), warning, timeline, minute, route.stops()).prompt
+    if minute < until {
+      expect prompt == :keep_resting(until)
+    } else {
+      expect prompt is :resume | :no_stop_in_reach
+    }
+  }
+}

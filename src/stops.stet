@@ -1,0 +1,26 @@
+// The stopping places ahead of a truck, which may be listed in any order.
+
+import ./timeline { max_minutes }
+
+// `id` is the daemon's own. `travel` is the minutes of driving from where the truck is now, so it's
+// 0 for a stop that the truck is at.
+pub data Stop { id: Int, travel: Int }
+
+pub fn Stop.is_valid(self) -> Bool { 0 <= @travel <= max_minutes }
+
+// Returns the farthest stop that's at most `drive` minutes away, or the first listed of a tie.
+pub fn last_within(stops: [Stop], drive: Int) -> Stop? {
+  var last: Stop? = none
+  for stop in stops {
+    if stop.travel <= drive and (last is none or last is some(best) and best.travel < stop.travel) {
+      last = stop
+    }
+  }
+
+  last
+}
+
+// Returns the travel time to the nearest stop that's at least `drive` minutes away.
+pub fn nearest_from(stops: [Stop], drive: Int) -> Int? {
+  stops.map(stop => stop.travel).filter(travel => travel >= drive).min()
+}
