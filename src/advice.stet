@@ -31,6 +31,10 @@ pub data Advice {
   binding_limit: Size,
   // The minutes of driving until it does.
   driving_left: Int,
+  // The first minute at which the prompt or the suggested stop will change, or none if they never
+  // will. It supposes that the driver carries on as they are, and that travel times count down
+  // while they drive and otherwise stay the same.
+  wake_at: Int?,
 }
 
 // What the prompt depends on.
@@ -58,14 +62,16 @@ pub fn advise(
   stop = last_within(stops, driving_left)
 
   situation = Situation { forecast, stops, warning, now, driving_left, stop }
-  prompt = match timeline.current() {
-    :driving | :unknown => situation.while_driving()
-    :working => situation.while_working()
-    :resting => situation.while_resting()
+  (prompt, wake_at) = match timeline.current() {
+    :driving | :unknown => (situation.while_driving(), situation.wake_while_driving())
+    :working => (situation.while_working(), situation.wake_while_working())
+    :resting => (situation.while_resting(), situation.wake_while_resting())
   }
 
-  Advice { prompt, stop, binding_limit: binding.limit, driving_left }
+  Advice { prompt, stop, binding_limit: binding.limit, driving_left, wake_at }
 }
+
+// ---- Prompts
 
 fn Situation.while_driving(self) -> Prompt {
   if @driving_left == 0 { return :stop_now }
@@ -73,15 +79,19 @@ fn Situation.while_driving(self) -> Prompt {
   if stop.travel <= @warning { :stop_soon } else { :carry_on }
 }
 
-// The truck stands still, but duty time runs on, so the stops go out of reach one by one.
 fn Situation.while_working(self) -> Prompt {
   if @driving_left == 0 { return :stop_now }
   if @stop is none { return :no_stop_in_reach }
+  if @warning_to_set_off() is some(at) and at <= @now { :stop_soon } else { :carry_on }
+}
 
-  // The last chance goes with the nearest stop or, for a truck that's at one, with the last minute.
-  too_late = @forecast.next_change(max(nearest_from(@stops, 0) else 0, 1)) else return :carry_on
-  last_chance = too_late - 1
-  if last_chance - @now <= @warning { :stop_soon } else { :carry_on }
+// Returns when to warn a working driver who has a stop in reach. Their truck stands still while
+// duty time runs on, so their last chance goes with the nearest stop or, if they're at one, with
+// their last minute of driving.
+fn Situation.warning_to_set_off(self) -> Int? {
+  nearest = try nearest_from(@stops, 0)
+  too_late = try @forecast.next_change(max(nearest, 1))
+  too_late - 1 - @warning
 }
 
 fn Situation.while_resting(self) -> Prompt {
@@ -100,4 +110,40 @@ fn Situation.worthwhile_drive(self) -> Int {
   longest = @forecast.longest_drive()
   if nearest_from(@stops, @warning + 1) is some(travel) and travel <= longest { return travel }
   max(last_within(@stops, longest)?.travel else 0, 1)
+}
+
+// ---- Wake-up times
+
+// Travel times and the driving that's left fall together, so the suggested stop stays the same
+// until the truck passes it. With none suggested, the next is whichever stop the truck comes to.
+fn Situation.wake_while_driving(self) -> Int? {
+  time_runs_out = if @driving_left > 0 { some(@driving_left) } else { none }
+  stop_changes = match @stop {
+    some(stop) if stop.travel > @warning => some(stop.travel - @warning)
+    some(stop) => some(stop.travel + 1)
+    none => nearest_from(@stops, 0)
+  }
+
+  @now + try earlier(time_runs_out, stop_changes)
+}
+
+fn Situation.wake_while_working(self) -> Int? {
+  warning = if @while_working() is :carry_on { @warning_to_set_off() } else { none }
+  earlier(earlier(warning, @forecast.next_change(1)), @next_stop_change())
+}
+
+fn Situation.wake_while_resting(self) -> Int? {
+  earlier(@forecast.next_change(@worthwhile_drive()), @next_stop_change())
+}
+
+// Returns when, for a truck that stands still, the suggested stop goes out of reach or the one
+// beyond it comes within reach.
+fn Situation.next_stop_change(self) -> Int? {
+  lost = if @stop is some(stop) { @forecast.next_change(stop.travel) } else { none }
+  beyond = nearest_from(@stops, @driving_left + 1) else return lost
+  earlier(lost, @forecast.next_change(beyond))
+}
+
+fn earlier(a: Int?, b: Int?) -> Int? {
+  if a is some(first) and b is some(second) { min(first, second) } else { a else b }
 }

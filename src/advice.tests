@@ -1,6 +1,6 @@
 import ./limits { Limit, Split }
 import ./timeline { Activity }
-import /tests/model { Company, History, Route, Short }
+import /tests/model { Company, History, Nearby, Route, Short }
 
 const stint_and_shift: Limits = [
   Limit { counted: :driving, max: 270, full_break: 45, splits: [Split { parts: [15, 30] }] },
@@ -101,5 +101,46 @@ test "a driver is told to keep resting until the very minute that's given" (
     } else {
       expect prompt is :resume | :no_stop_in_reach
     }
+  }
+}
+
+test "the daemon is woken for the warning, and again if the driver passes the stop" {
+  expect advice_at(200, driving, [10, 60, 80]).wake_at == 230
+  expect advice_at(230, driving, [30, 50]).wake_at == 261
+  expect advice_at(261, driving, [19]).wake_at == 270
+}
+
+test "the daemon sleeps through a rest" {
+  expect advice_at(250, parked, [0, 50]).wake_at == 295
+  expect advice_at(295, parked, [0, 50]).wake_at is none
+}
+
+// Returns the stops that are still ahead after some minutes of an activity.
+fn stops_after(stops: [Stop], activity: Activity, minutes: Int) -> List<Stop> {
+  driven = if activity is :driving | :unknown { minutes } else { 0 }
+  stops.map(stop => Stop { ..stop, travel: stop.travel - driven }).filter(stop => stop.travel >= 0)
+}
+
+test "the wake-up time is the first minute at which asking again gives a new prompt or stop" (
+  company: Company,
+  history: History,
+  route: Route,
+  warning: Nearby,
+) {
+  limits = company.limits()
+  activity = each(Activity.all)
+  var timeline = history.timeline()
+  began = history.minutes().size
+  timeline.set_from(began, activity)
+
+  advice = List.filled_by(2 * model.horizon, wait => {
+    advise(limits, warning, timeline, began + wait, stops_after(route.stops(), activity, wait))
+  })
+
+  for wait, first in advice[..model.horizon] {
+    change = advice[wait..].find_where(
+      later => later.prompt != first.prompt or later.stop?.id != first.stop?.id
+    )
+    expect first.wake_at == change.map(minutes => began + wait + minutes)
   }
 }
