@@ -1,3 +1,92 @@
 // Tracks a truck driver's driving and rest limits, and says where and when to stop.
+//
+// Times are whole minutes on the daemon's clock, within max_minutes of 0. Numbers come in as plain
+// integers and are checked here, since one that broke a parameter's type would abort the daemon.
 
-import ./src/advice
+import ./src/advice { Advice, Warning }
+import ./src/forecast { Limits }
+import ./src/limits { Flaw, Limit, ValidLimit }
+import ./src/stops { Stop }
+import ./src/timeline { Activity, Minute, Timeline, max_minutes }
+
+pub data BadLimit { index: Size, flaw: Flaw }
+
+// Why a driver couldn't be set up.
+pub type BadSetup = no_limits | bad_limit(BadLimit) | warning_out_of_range
+
+// Why a call was refused. A call that's refused changes nothing.
+pub type Refusal =
+  // A time is more than max_minutes from 0.
+  | time_out_of_range
+  // A report begins, or a correction ends, after now.
+  | in_the_future
+  // A report begins before the previous one. Send it as a correction.
+  | out_of_order
+  // A correction ends before it starts.
+  | ends_before_start
+  // The record has a change that's later than now.
+  | clock_went_back
+  // The stop at this index has a travel time that's negative, or above max_minutes.
+  | bad_travel_time(Size)
+
+// One driver's record, and the limits that they drive under.
+pub type Driver {
+  limits: Limits,
+  warning: Warning,
+  timeline: Timeline = Timeline.new(),
+  last_report: Minute = -max_minutes,
+}
+
+// Starts a record in which all time is unknown. The limits are copied. `warning` is how many
+// minutes ahead the driver is told to stop.
+export fn Driver.new(limits: [Limit], warning: Int) -> Driver fails BadSetup {
+  var valid = List<ValidLimit>()
+  for index, limit in limits {
+    if limit.flaw() is some(flaw) { fail :bad_limit(BadLimit { index, flaw }) }
+    valid.push(limit)
+  }
+
+  if valid.is_empty() { fail :no_limits }
+  Driver { limits: valid, warning: Warning.of(warning) else fail :warning_out_of_range }
+}
+
+// Records that the driver has been at this activity from minute `since`, and is until the next
+// report. Report `unknown` when the link to the truck is lost.
+export fn Driver.report(edit self, now: Int, activity: Activity, since: Int) fails Refusal {
+  start = past_minute(since, now)
+  if start < @last_report { fail :out_of_order }
+
+  @timeline.set_from(start, activity)
+  @last_report = start
+}
+
+// Replaces the activity in the minutes from `start` up to, but not including, `end`.
+export fn Driver.correct(edit self, now: Int, activity: Activity, start: Int, end: Int)
+    fails Refusal {
+  from = to_minute(start)
+  until = past_minute(end, now)
+  if until < from { fail :ends_before_start }
+
+  @timeline.set_between(from, until, activity)
+}
+
+// Returns what the record says that the driver did in this minute.
+export fn Driver.activity_at(self, minute: Int) -> Activity { @timeline.activity_at(minute) }
+
+// Returns what to tell the driver, given the stops ahead and the latest travel times to them. Call
+// it after each report or correction, when the travel times change, and at the advice's `wake_at`.
+export fn Driver.advise(self, now: Int, stops: [Stop]) -> Advice fails Refusal {
+  minute = to_minute(now)
+  if @timeline.last_change() is some(latest) and minute < latest { fail :clock_went_back }
+  if stops.find_where(stop => not stop.is_valid()) is some(index) { fail :bad_travel_time(index) }
+
+  advice.advise(@limits, @warning, @timeline, minute, stops)
+}
+
+fn to_minute(time: Int) -> Minute fails Refusal { Minute.of(time) else fail :time_out_of_range }
+
+fn past_minute(time: Int, now: Int) -> Minute fails Refusal {
+  minute = to_minute(time)
+  if minute > to_minute(now) { fail :in_the_future }
+  minute
+}

@@ -105,7 +105,7 @@ fn last_break_end(limit: Limit, minutes: [Activity]) -> Int? {
 }
 
 // Returns the oldest minute that counts after these. No small limit looks back as far as -50.
-pub fn oldest_counted(limit: Limit, minutes: [Activity]) -> Int {
+fn oldest_counted(limit: Limit, minutes: [Activity]) -> Int {
   max(last_break_end(limit, minutes) else -50, minutes.size - (limit.window else 1000))
 }
 

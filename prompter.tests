@@ -1,0 +1,103 @@
+import ./src/limits { Split }
+
+const stint = Limit {
+  counted: :driving,
+  max: 270,
+  full_break: 45,
+  splits: [Split { parts: [15, 30] }],
+}
+
+const route: List<Stop> = [Stop { id: 7, travel: 60 }, Stop { id: 8, travel: 200 }]
+
+// The driver rested until minute 0, and has driven since.
+fn on_the_road() -> Driver {
+  var driver = Driver.new([stint], 30)
+  driver.report(0, :resting, -600)
+  driver.report(0, :driving, 0)
+  driver
+}
+
+test "a setup that can't be used is refused" {
+  expect Driver.new([], 30) fails :no_limits
+  expect Driver.new([stint], each(-1, max_minutes + 1)) fails :warning_out_of_range
+  expect Driver.new([stint, Limit { ..stint, max: 0 }], 30) fails :bad_limit(BadLimit {
+    index: 1,
+    flaw: :length_out_of_range,
+  })
+}
+
+test "a new driver has no time until their history is filled in" {
+  var driver = Driver.new([stint], 30)
+  driver.report(0, :driving, 0)
+  expect driver.advise(10, route).prompt == :stop_now
+
+  driver.correct(10, :resting, -45, 0)
+  expect driver.advise(10, route).stop?.id == 8
+}
+
+test "a correction can make a break, and unmake it" {
+  var driver = on_the_road()
+  driver.report(100, :resting, 100)
+  driver.report(115, :driving, 115)
+  driver.report(200, :unknown, 200)
+  driver.report(230, :driving, 230)
+  expect driver.advise(230, route).stop is none
+
+  driver.correct(230, :resting, 200, 230)
+  expect driver.advise(230, route).driving_left == 270
+
+  driver.correct(230, :working, 114, 115)
+  expect driver.advise(230, route).driving_left == 270 - 185
+}
+
+test "a report that arrives late can't wipe out newer driving" {
+  var driver = on_the_road()
+  driver.report(200, :driving, 200)
+  expect driver.report(201, :resting, 150) fails :out_of_order
+  expect driver.advise(201, route).driving_left == 69
+}
+
+test "of two reports for one minute, the second holds" {
+  var driver = on_the_road()
+  driver.report(50, :resting, 50)
+  driver.report(50, :working, 50)
+  expect driver.activity_at(49) == :driving and driver.activity_at(50) == :working
+}
+
+test "bad times are refused, and change nothing" {
+  var driver = on_the_road()
+  far = each(Int.min_value(), -max_minutes - 1, max_minutes + 1, Int.max_value())
+  expect driver.report(100, :resting, far) fails :time_out_of_range
+  expect driver.report(far, :resting, 100) fails :time_out_of_range
+  expect driver.report(100, :resting, 101) fails :in_the_future
+  expect driver.correct(100, :resting, far, 100) fails :time_out_of_range
+  expect driver.correct(100, :resting, 50, 101) fails :in_the_future
+  expect driver.correct(100, :resting, 50, 49) fails :ends_before_start
+  expect driver.advise(far, route) fails :time_out_of_range
+  expect driver.advise(-1, route) fails :clock_went_back
+  expect driver == on_the_road()
+}
+
+test "a bad travel time is refused" {
+  stop = Stop { id: 9, travel: each(-1, max_minutes + 1) }
+  expect on_the_road().advise(10, route + [stop]) fails :bad_travel_time(2)
+}
+
+test "forgetting what came before a full break changes no advice" {
+  var driver = on_the_road()
+  driver.report(200, :resting, 200)
+  driver.report(245, :driving, 245)
+  before = driver.advise(300, route)
+
+  driver.correct(300, :unknown, -max_minutes, 200)
+  expect driver.advise(300, route) == before
+}
+
+test "the largest times and lengths work" {
+  longest = Limit { counted: :duty, max: max_minutes - 1, window: max_minutes }
+  var driver = Driver.new([longest], max_minutes)
+  driver.report(max_minutes, :resting, max_minutes)
+
+  advice = driver.advise(max_minutes, [Stop { id: 1, travel: max_minutes - 1 }])
+  expect advice.prompt == :keep_resting(max_minutes + 1)
+}
