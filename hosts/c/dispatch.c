@@ -1,0 +1,161 @@
+// A small dispatch daemon for one truck. It replays a trip from standard input, asks for advice
+// after each event and at each wake-up time, and prints what the driver would be told.
+//
+// Each line of the trip is a minute and then an event. A line that begins with # is a comment.
+//   MINUTE ACTIVITY                     driving, working, resting or unknown, from this minute on
+//   MINUTE correct ACTIVITY START END
+//   MINUTE stops ID:TRAVEL ...          replaces the stops ahead
+//   MINUTE wait                         only moves the clock
+
+#include "prompter.h"
+
+#include <inttypes.h>
+#include <stdio.h>
+#include <stdlib.h>
+#include <string.h>
+
+#define COUNT(array) (sizeof(array) / sizeof(array)[0])
+
+// ---- The company's limits, in minutes
+
+static int64_t short_then_long[] = {15, 30};
+static prompter_Split stint_splits[] = {{.parts = {short_then_long, 2, 0}}};
+
+static const char *const limit_names[] = {"stint", "daily driving", "shift", "weekly duty"};
+static const prompter_Limit limits[] = {
+    {.counted = prompter_Counted_driving, .max = 270, .full_break = {true, 45}, .splits = {stint_splits, 1, 0}},
+    {.counted = prompter_Counted_driving, .max = 9 * 60, .full_break = {true, 11 * 60}},
+    {.counted = prompter_Counted_elapsed, .max = 13 * 60, .full_break = {true, 11 * 60}},
+    {.counted = prompter_Counted_duty, .max = 60 * 60, .window = {true, 7 * 24 * 60}},
+};
+static const int64_t warning = 30;
+
+// ---- The truck
+
+typedef struct {
+  prompter_Driver driver;
+  int64_t now;
+  prompter_Stop stops[64];
+  size_t stop_count;
+  prompter_IntOrNone wake_at;
+} Truck;
+
+static void quit(const char *why) {
+  fprintf(stderr, "dispatch: %s\n", why);
+  exit(1);
+}
+
+// Stands in for the clock and for routing: a truck that may be moving gets nearer to each stop.
+static void move_clock(Truck *truck, int64_t minute) {
+  prompter_Activity activity = prompter_Driver_activity_at(&truck->driver, truck->now);
+  if (activity == prompter_Activity_driving || activity == prompter_Activity_unknown) {
+    size_t kept = 0;
+    for (size_t i = 0; i < truck->stop_count; i++) {
+      truck->stops[i].travel -= minute - truck->now;
+      if (truck->stops[i].travel >= 0) truck->stops[kept++] = truck->stops[i];
+    }
+    truck->stop_count = kept;
+  }
+  truck->now = minute;
+}
+
+static void prompt_driver(Truck *truck, const char *cause) {
+  prompter_StopSlice stops = {truck->stops, truck->stop_count};
+  prompter_AdviceOrRefusal answer = prompter_Driver_advise(&truck->driver, truck->now, stops);
+  if (answer.kind != prompter_AdviceOrRefusal_ok) quit("the library refused to advise");
+
+  prompter_Advice advice = answer.ok;
+  truck->wake_at = advice.wake_at;
+
+  printf("%4" PRId64 " %-8s ", truck->now, cause);
+  switch (advice.prompt.kind) {
+    case prompter_Prompt_carry_on: printf("Carry on."); break;
+    case prompter_Prompt_stop_soon: printf("Stop soon."); break;
+    case prompter_Prompt_stop_now: printf("Stop now."); break;
+    case prompter_Prompt_no_stop_in_reach: printf("No stop ahead is in reach."); break;
+    case prompter_Prompt_keep_resting: printf("Rest until %" PRId64 ".", advice.prompt.keep_resting); break;
+    case prompter_Prompt_resume: printf("You may resume."); break;
+  }
+
+  printf(" %" PRId64 " min left (%s).", advice.driving_left, limit_names[advice.binding_limit]);
+  if (advice.stop.is_some) {
+    printf(" Last stop: %" PRId64 ", %" PRId64 " min away.", advice.stop.value.id, advice.stop.value.travel);
+  }
+  printf("\n");
+}
+
+// ---- Events
+
+static const char *next_word(void) { return strtok(NULL, " :\r\n"); }
+
+static int64_t parse_number(const char *word) {
+  if (!word) quit("a number is missing");
+  char *end;
+  int64_t number = strtoll(word, &end, 10);
+  if (*end || number < -prompter_max_minutes || number > prompter_max_minutes) quit("a number is bad");
+  return number;
+}
+
+static prompter_Activity parse_activity(const char *word) {
+  if (!word) quit("an activity is missing");
+  if (!strcmp(word, "driving")) return prompter_Activity_driving;
+  if (!strcmp(word, "working")) return prompter_Activity_working;
+  if (!strcmp(word, "resting")) return prompter_Activity_resting;
+  if (strcmp(word, "unknown")) quit("there's no such event or activity");
+  return prompter_Activity_unknown;
+}
+
+static void read_stops(Truck *truck) {
+  truck->stop_count = 0;
+  for (const char *word; (word = next_word());) {
+    if (truck->stop_count == COUNT(truck->stops)) quit("there are too many stops");
+    int64_t id = parse_number(word), travel = parse_number(next_word());
+    truck->stops[truck->stop_count++] = (prompter_Stop){.id = id, .travel = travel};
+  }
+}
+
+static void apply_event(Truck *truck, const char *event) {
+  prompter_NothingOrRefusal outcome = {.kind = prompter_NothingOrRefusal_ok};
+  if (!strcmp(event, "stops")) {
+    read_stops(truck);
+  } else if (!strcmp(event, "correct")) {
+    prompter_Activity activity = parse_activity(next_word());
+    int64_t start = parse_number(next_word()), end = parse_number(next_word());
+    outcome = prompter_Driver_correct(&truck->driver, truck->now, activity, start, end);
+  } else if (strcmp(event, "wait")) {
+    outcome = prompter_Driver_report(&truck->driver, truck->now, parse_activity(event), truck->now);
+  }
+
+  if (outcome.kind != prompter_NothingOrRefusal_ok) quit("the library refused an event");
+}
+
+int main(void) {
+  prompter_DriverOrBadSetup setup = prompter_Driver_new((prompter_LimitSlice){limits, COUNT(limits)}, warning);
+  if (setup.kind != prompter_DriverOrBadSetup_ok) quit("the library refused the limits");
+  Truck truck = {.driver = setup.ok, .now = -prompter_max_minutes};
+
+  char line[4096];
+  while (fgets(line, sizeof line, stdin)) {
+    if (!strchr(line, '\n') && !feof(stdin)) quit("a line is too long");
+    const char *first = strtok(line, " \r\n");
+    if (!first || first[0] == '#') continue;
+
+    int64_t minute = parse_number(first);
+    const char *event = next_word();
+    if (!event) quit("an event is missing");
+    if (minute < truck.now) quit("the events are out of order");
+
+    // A real daemon would sleep until the next event or the wake-up time, whichever came first.
+    while (truck.wake_at.is_some && truck.wake_at.value < minute) {
+      move_clock(&truck, truck.wake_at.value);
+      prompt_driver(&truck, "wake");
+    }
+
+    move_clock(&truck, minute);
+    apply_event(&truck, event);
+    prompt_driver(&truck, event);
+  }
+
+  prompter_drop_Driver(&truck.driver);
+  return 0;
+}
