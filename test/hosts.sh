@@ -11,3 +11,6 @@ compile() {
 compile dispatch
 dist/dispatch < hosts/c/trip.txt > dist/trip.out
 diff hosts/c/trip.expected dist/trip.out
+
+compile test_prompter
+dist/test_prompter
