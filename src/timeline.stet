@@ -20,6 +20,13 @@ pub table counts(counted: Counted, activity: Activity) -> Bool {
   _                 | _                    => false
 }
 
+claim every counted: Counted {
+  counts(counted, :driving)
+    and counts(counted, :unknown)
+    and counts(counted, :working) == (counted is not :driving)
+    and counts(counted, :resting) == (counted is :elapsed)
+}
+
 // An unbroken rest, from `start` up to `end`.
 pub data Rest { start: Minute, end: Minute }
 
@@ -28,13 +35,45 @@ pub fn Rest.length(self) -> Int { @end - @start }
 data Change { at: Minute, activity: Activity }
 
 // Each change lasts until the next, and the last has no end. Time before the first is unknown.
-// The changes are in order, and neighbors differ, so an unbroken rest is always a single change.
 pub type Timeline { changes: List<Change> = [] }
+  claim is_tidy(@changes)
 
-pub fn Timeline.new() -> Timeline { Timeline {} }
+// The changes are in order, and each changes the activity, so an unbroken rest is a single change.
+spec fn is_tidy(changes: [Change]) -> Bool {
+  (every i in 0..changes.size {
+    every j in 0..i { changes[j].at < changes[i].at }
+  }) and (every i in 1..changes.size { changes[i - 1].activity != changes[i].activity })
+}
+
+spec fn activity_in(changes: [Change], minute: Int) -> Activity {
+  last = changes.last() else return :unknown
+  if last.at <= minute { last.activity } else { activity_in(changes[..changes.size - 1], minute) }
+}
+
+// The one activity that a minute belongs to.
+pub spec fn Timeline.at(self, minute: Int) -> Activity { activity_in(@changes, minute) }
+
+// How many of the minutes from `start` up to `end` are counted, taken one at a time.
+pub spec fn Timeline.total(self, counted: Counted, start: Int, end: Int) -> Int {
+  claim 0 <= result <= max(end - start, 0)
+  decreases end - start
+
+  if end <= start { return 0 }
+  @total(counted, start + 1, end) + if counts(counted, @at(start)) { 1 } else { 0 }
+}
+
+pub fn Timeline.new() -> Timeline {
+  claim every minute: Int { result.at(minute) is :unknown }
+
+  Timeline {}
+}
 
 pub fn Timeline.activity_at(self, minute: Int) -> Activity {
-  for change in reverse @changes {
+  claim result == @at(minute)
+
+  for i, change in reverse @changes {
+    invariant @at(minute) == activity_in(@changes[..i], minute)
+
     if change.at <= minute { return change.activity }
   }
 
@@ -49,46 +88,159 @@ pub fn Timeline.last_change(self) -> Minute? { @changes.last()?.at }
 
 // Gives this activity to every minute from `start` on.
 pub fn Timeline.set_from(edit self, start: Minute, activity: Activity) {
-  while @changes.last() is some(last) and last.at >= start { _ = @changes.pop() }
+  claim every minute: Int {
+    @at(minute) == if minute >= start { activity } else { (old self).at(minute) }
+  }
+
+  while @changes.last() is some(last) and last.at >= start {
+    invariant is_tidy(@changes)
+    invariant every minute: Int {
+      if minute < start { activity_in(@changes, minute) == (old self).at(minute) }
+    }
+
+    decreases @changes.size
+
+    _ = @changes.pop()
+  }
+
   if @current() != activity { @changes.push(Change { at: start, activity }) }
 }
 
 // Gives this activity to the minutes from `start` up to, but not including, `end`.
 pub fn Timeline.set_between(edit self, start: Minute, end: Minute, activity: Activity) {
   require start <= end
+  claim every minute: Int {
+    @at(minute) == if start <= minute < end { activity } else { (old self).at(minute) }
+  }
 
   at_end = @activity_at(end)
-  later = @changes.split_off(@changes.partition_point(change => change.at <= end))
+  kept = @changes.partition_point(change => change.at <= end)
+  later = @changes.split_off(kept)
+  proof ignores_later(old @changes, kept, end + 1)
   @set_from(start, activity)
   @set_from(end, at_end)
-  for change in later { @set_from(change.at, change.activity) }
+  for i, change in later {
+    invariant every minute: Int {
+      @at(minute)
+        == if start <= minute < end {
+          activity
+        } else {
+          activity_in((old @changes)[..kept + i], minute)
+        }
+    }
+
+    @set_from(change.at, change.activity)
+  }
 }
 
 // Returns how many of the minutes from `start` up to `end` are counted. It works back from the
 // newest change, so history from before `start` costs nothing.
 pub fn Timeline.count(self, counted: Counted, start: Int, end: Int) -> Int {
+  claim result == @total(counted, start, end)
+
   var total = 0, until = end
-  for change in reverse @changes {
+  for i, change in reverse @changes {
+    invariant min(start, end) <= until <= end and total == @total(counted, until, end)
+    invariant until <= start or every minute: Int {
+      if minute < until { @at(minute) == activity_in(@changes[..i], minute) }
+    }
+
     if until <= start { return total }
     if change.at >= until { continue }
 
     from = max(change.at, start)
+    proof total_of_spell(self, counted, change.activity, from, until, end)
     if counts(counted, change.activity) { total += until - from }
     until = from
   }
 
   // The rest is before the first change, and so is unknown.
+  proof if start < until { total_of_spell(self, counted, :unknown, start, until, end) }
   total + max(until - start, 0)
+}
+
+// Every minute of it is known to be rest, and the minutes on either side aren't.
+pub spec fn Timeline.is_whole_rest(self, rest: Rest) -> Bool {
+  rest.start < rest.end
+    and (every minute in rest.start..rest.end { @at(minute) is :resting })
+    and @at(rest.start - 1) is not :resting
+    and @at(rest.end) is not :resting
 }
 
 // Returns the rests that are over, oldest first.
 pub fn Timeline.finished_rests(self) -> List<Rest> {
+  claim every rest in result { @is_whole_rest(rest) }
+  claim every i in 1..result.size { result[i - 1].end < result[i].start }
+
   var rests = List<Rest>()
   for i in 1..@changes.size {
+    invariant every rest in rests { @is_whole_rest(rest) }
+    invariant every k in 1..rests.size { rests[k - 1].end < rests[k].start }
+    invariant if rests.last() is some(last) {
+      last.end < @changes[i - 1].at
+        or last.end == @changes[i - 1].at and @changes[i - 1].activity is not :resting
+    }
+
     if @changes[i - 1].activity is :resting {
+      proof spell_of(@changes, i - 1)
+      proof spell_of(@changes, i)
+      proof if i > 1 {
+        spell_of(@changes, i - 2)
+      } else {
+        ignores_later(@changes, 0, @changes[0].at)
+      }
+
       rests.push(Rest { start: @changes[i - 1].at, end: @changes[i].at })
     }
   }
 
   rests
+}
+
+// ---- Lemmas
+
+// Changes from `bound` on make no difference to the minutes before it.
+proof fn ignores_later(changes: [Change], kept: Int, bound: Int) {
+  require 0 <= kept <= changes.size
+  require every i in kept..changes.size { changes[i].at >= bound }
+  claim every minute: Int {
+    if minute < bound {
+      activity_in(changes, minute) == activity_in(changes[..kept], minute)
+    }
+  }
+
+  if kept < changes.size { ignores_later(changes[..changes.size - 1], kept, bound) }
+}
+
+// A change holds until the next.
+proof fn spell_of(changes: [Change], i: Int) {
+  require is_tidy(changes), 0 <= i < changes.size
+  claim every minute: Int {
+    if changes[i].at <= minute and (i == changes.size - 1 or minute < changes[i + 1].at) {
+      activity_in(changes, minute) == changes[i].activity
+    }
+  }
+
+  if i < changes.size - 1 { ignores_later(changes, i + 1, changes[i + 1].at) }
+}
+
+// A spell of one activity is counted whole, or not at all.
+pub proof fn total_of_spell(
+  timeline: Timeline,
+  counted: Counted,
+  activity: Activity,
+  start: Int,
+  until: Int,
+  end: Int,
+) {
+  require start <= until <= end
+  require every minute in start..until { timeline.at(minute) == activity }
+  claim timeline.total(counted, start, end)
+    == timeline.total(counted, until, end)
+      + if counts(counted, activity) { until - start } else { 0 }
+  decreases until - start
+
+  if start < until {
+    total_of_spell(timeline, counted, activity, start + 1, until, end)
+  }
 }
