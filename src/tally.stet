@@ -3,7 +3,7 @@
 // Each question is about a drive that begins at some minute `start`, which is no earlier than the
 // last change. The driver is taken to carry on with their current activity until then.
 
-import ./breaks { find_breaks }
+import ./breaks { completes_break, find_breaks, used_up }
 import ./limits { ValidLimit }
 import ./timeline { Timeline, max_minutes }
 
@@ -11,16 +11,52 @@ import ./timeline { Timeline, max_minutes }
 // that the unknown time since then exceeds every limit.
 const long_ago = -2 * max_minutes
 
+// ---- What a limit means
+
+// When the driver's last break ended, as they set off at `start`.
+spec fn last_break_end(limit: ValidLimit, timeline: Timeline, start: Int) -> Int {
+  rests = timeline.finished_rests()
+  used = used_up(limit, rests)
+  if timeline.current() is :resting
+      and timeline.last_change() is some(began)
+      and completes_break(limit, rests[used..], start - began) {
+    return start
+  }
+
+  if used > 0 { rests[used - 1].end } else { long_ago }
+}
+
+// The minutes that count against the limit once the driver has driven this long from `start`.
+spec fn count_after(limit: ValidLimit, timeline: Timeline, start: Int, driven: Int) -> Int {
+  last_break = last_break_end(limit, timeline, start)
+  window = limit.window else return timeline.total(limit.counted, last_break, start) + driven
+  timeline.total(limit.counted, max(last_break, start + driven - window), start)
+    + min(driven, window)
+}
+
+// Whether every minute of a drive keeps within the limit.
+pub spec fn is_within(limit: ValidLimit, timeline: Timeline, start: Int, drive: Int) -> Bool {
+  every driven in 1..=drive { count_after(limit, timeline, start, driven) <= limit.max }
+}
+
+// ---- Working it out
+
 pub type Tally {
   pub readonly limit: read ValidLimit,
-  timeline: read Timeline,
+  pub readonly timeline: read Timeline,
   // When the last break that's over ended.
   last_break: Int,
   // When the rest that's under way completes a break.
   next_break: Int?,
 }
+  claim every start: Int {
+    last_break_end(@limit, @timeline, start)
+      == if @next_break is some(complete) and complete <= start { start } else { @last_break }
+  }
 
 pub fn Tally.new(limit: ValidLimit, timeline: Timeline) -> Tally {
+  claim result.limit == limit and result.timeline == timeline
+
   breaks = find_breaks(limit, timeline.finished_rests())
   var next_break: Int? = none
   if timeline.current() is :resting
@@ -42,14 +78,29 @@ fn Tally.counts_from(self, start: Int, drive: Int) -> Int {
 // Returns whether a drive of this many minutes keeps within the limit. The count never falls during
 // a drive, since each minute adds one and a window drops at most one, so only its end is tested.
 pub fn Tally.allows(self, start: Int, drive: Int) -> Bool {
+  require drive >= 0
+  claim result == is_within(@limit, @timeline, start, drive)
+
   if drive == 0 { return true }
+  proof count_never_falls(@limit, @timeline, start, drive)
   drive <= @limit.max
     and @timeline.count(@limit.counted, @counts_from(start, drive), start) + drive <= @limit.max
 }
 
 // Returns the longest drive that the limit allows.
 pub fn Tally.driving_left(self, start: Int) -> Int {
-  @limit.max.partition_point(driven => @allows(start, driven + 1))
+  claim 0 <= result <= @limit.max
+  claim every drive: Int {
+    is_within(@limit, @timeline, start, drive) == (drive <= result)
+  }
+
+  left = @limit.max.partition_point(driven => @allows(start, driven + 1))
+  prove is_within(@limit, @timeline, start, left)
+  prove not is_within(@limit, @timeline, start, left + 1) by {
+    prove count_after(@limit, @timeline, start, @limit.max + 1) > @limit.max
+  }
+
+  left
 }
 
 // Returns the minute from which waiting makes no more difference: the break is complete, or else
@@ -70,4 +121,21 @@ pub fn Tally.next_change(self, start: Int, drive: Int) -> Int? {
   is_allowed = @allows(start, drive)
   at = start + (end - start).partition_point(wait => @allows(start + wait, drive) == is_allowed)
   if @allows(at, drive) != is_allowed { at } else { none }
+}
+
+// ---- Lemmas
+
+proof fn count_never_falls(limit: ValidLimit, timeline: Timeline, start: Int, drive: Int) {
+  require drive >= 1
+  claim every driven in 1..=drive {
+    count_after(limit, timeline, start, driven) <= count_after(limit, timeline, start, drive)
+  }
+
+  decreases drive
+
+  if drive > 1 {
+    count_never_falls(limit, timeline, start, drive - 1)
+    prove count_after(limit, timeline, start, drive - 1)
+      <= count_after(limit, timeline, start, drive)
+  }
 }

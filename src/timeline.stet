@@ -169,6 +169,7 @@ pub spec fn Timeline.is_whole_rest(self, rest: Rest) -> Bool {
 
 // Returns the rests that are over, oldest first.
 pub fn Timeline.finished_rests(self) -> List<Rest> {
+  claim never panics
   claim every rest in result { @is_whole_rest(rest) }
   claim every i in 1..result.size { result[i - 1].end < result[i].start }
 
