@@ -3,7 +3,7 @@
 // Times are whole minutes on the daemon's clock, within max_minutes of 0. Numbers come in as plain
 // integers and are checked here, since one that broke a parameter's type would abort the daemon.
 
-import ./src/advice { Advice, Warning }
+import ./src/advice { Advice, Warning, is_sound }
 import ./src/forecast { Limits }
 import ./src/limits { Flaw, Limit, ValidLimit }
 import ./src/stops { Stop }
@@ -36,10 +36,23 @@ pub type Driver {
   timeline: Timeline = Timeline.new(),
   last_report: Minute = -max_minutes,
 }
+  claim every method { @limits == old @limits and @warning == old @warning }
 
 // Starts a record in which all time is unknown. The limits are copied. `warning` is how many
 // minutes ahead the driver is told to stop.
 export fn Driver.new(limits: [Limit], warning: Int) -> Driver fails BadSetup {
+  claim succeeds
+    == (limits.size > 0
+      and limits.all(limit => limit.flaw() is none)
+      and 0 <= warning <= max_minutes)
+  claim if succeeds {
+    result.limits.size == limits.size and every i, limit in limits { result.limits[i] == limit }
+  }
+
+  claim if succeeds {
+    result.warning == warning and every minute: Int { result.timeline.at(minute) is :unknown }
+  }
+
   var valid = List<ValidLimit>()
   for index, limit in limits {
     if limit.flaw() is some(flaw) { fail :bad_limit(BadLimit { index, flaw }) }
@@ -53,6 +66,13 @@ export fn Driver.new(limits: [Limit], warning: Int) -> Driver fails BadSetup {
 // Records that the driver has been at this activity from minute `since`, and is until the next
 // report. Report `unknown` when the link to the truck is lost.
 export fn Driver.report(edit self, now: Int, activity: Activity, since: Int) fails Refusal {
+  claim succeeds == (old @last_report <= since <= now <= max_minutes)
+  claim if fails { self == old self } else { @last_report == since }
+  claim every minute: Int {
+    @timeline.at(minute)
+      == if succeeds and minute >= since { activity } else { (old @timeline).at(minute) }
+  }
+
   start = past_minute(since, now)
   if start < @last_report { fail :out_of_order }
 
@@ -63,6 +83,13 @@ export fn Driver.report(edit self, now: Int, activity: Activity, since: Int) fai
 // Replaces the activity in the minutes from `start` up to, but not including, `end`.
 export fn Driver.correct(edit self, now: Int, activity: Activity, start: Int, end: Int)
     fails Refusal {
+  claim succeeds == (-max_minutes <= start <= end <= now <= max_minutes)
+  claim if fails { self == old self }
+  claim every minute: Int {
+    @timeline.at(minute)
+      == if succeeds and start <= minute < end { activity } else { (old @timeline).at(minute) }
+  }
+
   from = to_minute(start)
   until = past_minute(end, now)
   if until < from { fail :ends_before_start }
@@ -71,11 +98,20 @@ export fn Driver.correct(edit self, now: Int, activity: Activity, start: Int, en
 }
 
 // Returns what the record says that the driver did in this minute.
-export fn Driver.activity_at(self, minute: Int) -> Activity { @timeline.activity_at(minute) }
+export fn Driver.activity_at(self, minute: Int) -> Activity {
+  claim result == @timeline.at(minute)
+
+  @timeline.activity_at(minute)
+}
 
 // Returns what to tell the driver, given the stops ahead and the latest travel times to them. Call
 // it after each report or correction, when the travel times change, and at the advice's `wake_at`.
 export fn Driver.advise(self, now: Int, stops: [Stop]) -> Advice fails Refusal {
+  claim succeeds
+    == ((@timeline.last_change() else -max_minutes) <= now <= max_minutes
+      and stops.all(stop => 0 <= stop.travel <= max_minutes))
+  claim if succeeds { is_sound(result, @limits, @timeline, now, stops) }
+
   minute = to_minute(now)
   if @timeline.last_change() is some(latest) and minute < latest { fail :clock_went_back }
   if stops.find_where(stop => not stop.is_valid()) is some(index) { fail :bad_travel_time(index) }

@@ -1,7 +1,8 @@
 // Decides what to tell a driver.
 
-import ./forecast { Forecast, Limits }
+import ./forecast { Forecast, Limits, can_drive }
 import ./stops { Stop, last_within, nearest_from }
+import ./tally { is_within }
 import ./timeline { Minute, Timeline, max_minutes }
 
 // How many minutes ahead a driver is warned.
@@ -37,6 +38,32 @@ pub data Advice {
   wake_at: Int?,
 }
 
+// What all advice is proved to say.
+pub spec fn is_sound(
+  advice: Advice,
+  limits: Limits,
+  timeline: Timeline,
+  now: Int,
+  stops: [Stop],
+) -> Bool {
+  // The driving that's left is exact, and the binding limit is one that a minute more would break.
+  (every drive: Int {
+    can_drive(limits, timeline, now, drive) == (drive <= advice.driving_left)
+  })
+    and limits.get(advice.binding_limit) is some(binding)
+    and not is_within(binding, timeline, now, advice.driving_left + 1)
+    // The suggested stop is one of those given, and is in reach.
+    and (if advice.stop is some(last) {
+      stops.has(last) and can_drive(limits, timeline, now, last.travel)
+    })
+    // If any stop is in reach then one is suggested, and none in reach is farther.
+    and (every stop in stops {
+      if can_drive(limits, timeline, now, stop.travel) {
+        advice.stop is some(last) and stop.travel <= last.travel
+      }
+    })
+}
+
 // What the prompt depends on.
 type Situation {
   forecast: Forecast,
@@ -55,6 +82,7 @@ pub fn advise(
   stops: [Stop],
 ) -> Advice {
   require stops.all(stop => stop.is_valid())
+  claim is_sound(result, limits, timeline, now, stops)
 
   forecast = Forecast.new(limits, timeline, now)
   binding = forecast.binding()

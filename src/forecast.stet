@@ -1,26 +1,59 @@
 // Measures a driver's record against all of the limits at once.
 
 import ./limits { ValidLimit }
-import ./tally { Tally }
-import ./timeline { Minute, Timeline }
+import ./tally { Tally, is_within }
+import ./timeline { Minute, Timeline, max_minutes }
 
 pub type Limits = List<ValidLimit> where not it.is_empty()
+
+// Whether a drive from `start` keeps within every limit.
+pub spec fn can_drive(limits: Limits, timeline: Timeline, start: Int, drive: Int) -> Bool {
+  every limit in limits { is_within(limit, timeline, start, drive) }
+}
 
 // The limit that would bind first if the driver drove on from now, and after how many minutes.
 pub data Binding { limit: Size, driving_left: Int }
 
-pub type Forecast { now: Minute, tallies: List<Tally> }
+pub type Forecast {
+  pub readonly limits: read Limits,
+  pub readonly timeline: read Timeline,
+  pub readonly now: Minute,
+  tallies: List<Tally>,
+}
+  claim @tallies.size == @limits.size
+  claim every i, tally in @tallies { tally.limit == @limits[i] and tally.timeline == @timeline }
 
 pub fn Forecast.new(limits: Limits, timeline: Timeline, now: Minute) -> Forecast {
+  claim result.limits == limits and result.timeline == timeline and result.now == now
+
   var tallies = List<Tally>()
   for limit in limits { tallies.push(Tally.new(limit, timeline)) }
-  Forecast { now, tallies }
+  Forecast { limits, timeline, now, tallies }
 }
 
 // Of limits that tie, this gives the first.
 pub fn Forecast.binding(self) -> Binding {
+  claim every drive: Int {
+    can_drive(@limits, @timeline, @now, drive) == (drive <= result.driving_left)
+  }
+
+  claim result.limit < @limits.size
+    and not is_within(@limits[result.limit], @timeline, @now, result.driving_left + 1)
+  claim 0 <= result.driving_left <= max_minutes
+
   var first = Binding { limit: 0, driving_left: @tallies[0].driving_left(@now) }
   for limit in 1..@tallies.size {
+    invariant first.limit < @limits.size and 0 <= first.driving_left <= max_minutes
+    invariant every drive: Int {
+      is_within(@limits[first.limit], @timeline, @now, drive) == (drive <= first.driving_left)
+    }
+
+    invariant every drive: Int {
+      every i in 0..limit {
+        drive > first.driving_left or is_within(@limits[i], @timeline, @now, drive)
+      }
+    }
+
     driving_left = @tallies[limit].driving_left(@now)
     if driving_left < first.driving_left { first = Binding { limit, driving_left } }
   }
@@ -30,8 +63,8 @@ pub fn Forecast.binding(self) -> Binding {
 
 // Returns the longest drive that any amount of rest can make possible.
 pub fn Forecast.longest_drive(self) -> Int {
-  var longest = @tallies[0].limit.max
-  for tally in @tallies { longest = min(longest, tally.limit.max) }
+  var longest = @limits[0].max
+  for limit in @limits { longest = min(longest, limit.max) }
   longest
 }
 

@@ -10,6 +10,11 @@ pub fn Stop.is_valid(self) -> Bool { 0 <= @travel <= max_minutes }
 
 // Returns the farthest stop that's at most `drive` minutes away, or the first listed of a tie.
 pub fn last_within(stops: [Stop], drive: Int) -> Stop? {
+  claim if result is some(last) { stops.has(last) and last.travel <= drive }
+  claim every stop in stops {
+    if stop.travel <= drive { result is some(last) and stop.travel <= last.travel }
+  }
+
   var last: Stop? = none
   for stop in stops {
     if stop.travel <= drive and (last is none or last is some(best) and best.travel < stop.travel) {
