@@ -3,7 +3,7 @@
 // Times are whole minutes on the daemon's clock, within max_minutes of 0. Numbers come in as plain
 // integers and are checked here, since one that broke a parameter's type would abort the daemon.
 
-import ./src/advice { Advice, Warning, is_sound }
+import ./src/advice { Advice, Warning, is_sound, is_timely }
 import ./src/forecast { Limits }
 import ./src/limits { Flaw, Limit, ValidLimit }
 import ./src/stops { Stop }
@@ -111,6 +111,7 @@ export fn Driver.advise(self, now: Int, stops: [Stop]) -> Advice fails Refusal {
     == ((@timeline.last_change() else -max_minutes) <= now <= max_minutes
       and stops.all(stop => 0 <= stop.travel <= max_minutes))
   claim if succeeds { is_sound(result, @limits, @timeline, now, stops) }
+  claim if succeeds { is_timely(result, @timeline.at(now), @warning, now) }
 
   minute = to_minute(now)
   if @timeline.last_change() is some(latest) and minute < latest { fail :clock_went_back }

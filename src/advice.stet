@@ -3,7 +3,7 @@
 import ./forecast { Forecast, Limits, can_drive }
 import ./stops { Stop, last_within, nearest_from }
 import ./tally { is_within }
-import ./timeline { Minute, Timeline, max_minutes }
+import ./timeline { Activity, Minute, Timeline, max_minutes }
 
 // How many minutes ahead a driver is warned.
 pub type Warning = Int where 0 <= it <= max_minutes
@@ -38,7 +38,7 @@ pub data Advice {
   wake_at: Int?,
 }
 
-// What all advice is proved to say.
+// The advice is right about what's in reach.
 pub spec fn is_sound(
   advice: Advice,
   limits: Limits,
@@ -64,6 +64,25 @@ pub spec fn is_sound(
     })
 }
 
+// The prompt leaves no driver heading for nowhere, and the daemon doesn't sleep through a warning.
+pub spec fn is_timely(advice: Advice, activity: Activity, warning: Int, now: Int) -> Bool {
+  if advice.wake_at is some(wake) and wake <= now { return false }
+  if activity is not :resting and advice.driving_left == 0 { return advice.prompt is :stop_now }
+
+  match advice.prompt {
+    :carry_on if activity is :driving | :unknown => {
+      advice.stop is some(stop)
+        and advice.wake_at is some(wake)
+        and wake <= now + stop.travel - warning
+    }
+    :carry_on | :stop_soon => activity is not :resting and advice.stop is not none
+    :stop_now => false
+    :no_stop_in_reach => (advice.stop?.travel else 0) == 0
+    :keep_resting(until) => activity is :resting and until > now
+    :resume => activity is :resting and advice.stop is some(stop) and stop.travel > 0
+  }
+}
+
 // What the prompt depends on.
 type Situation {
   forecast: Forecast,
@@ -83,6 +102,7 @@ pub fn advise(
 ) -> Advice {
   require stops.all(stop => stop.is_valid())
   claim is_sound(result, limits, timeline, now, stops)
+  claim is_timely(result, timeline.current(), warning, now)
 
   forecast = Forecast.new(limits, timeline, now)
   binding = forecast.binding()

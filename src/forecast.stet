@@ -75,6 +75,8 @@ fn Forecast.allows(self, start: Int, drive: Int) -> Bool {
 // Returns the first minute at which a drive that's allowed now no longer is, or one that isn't
 // allowed now becomes so, if the driver carries on with their current activity.
 pub fn Forecast.next_change(self, drive: Int) -> Int? {
+  claim if result is some(at) { at > @now }
+
   is_allowed = @allows(@now, drive)
 
   // One limit may run out while the driver waits for another, so each change is tried in turn.

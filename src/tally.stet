@@ -113,6 +113,8 @@ fn Tally.settles_at(self) -> Int {
 // Returns the first minute after `start` at which `allows` gives the opposite answer for this
 // drive.
 pub fn Tally.next_change(self, start: Int, drive: Int) -> Int? {
+  claim if result is some(at) { at > start }
+
   end = @settles_at()
   if end <= start { return none }
 
