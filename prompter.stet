@@ -3,11 +3,14 @@
 // Times are whole minutes on the daemon's clock, within max_minutes of 0. Numbers come in as plain
 // integers and are checked here, since one that broke a parameter's type would abort the daemon.
 
-import ./src/advice { Advice, Warning, is_sound, is_timely }
+// A panic would abort the daemon.
+must not panic
+
+import ./src/advice { Advice, is_sound, is_timely }
 import ./src/forecast { Limits }
 import ./src/limits { Flaw, Limit, ValidLimit }
 import ./src/stops { Stop }
-import ./src/timeline { Activity, Minute, Timeline, max_minutes }
+import ./src/timeline { Activity, Length, Minute, Timeline, max_minutes }
 
 pub data BadLimit { index: Size, flaw: Flaw }
 
@@ -32,7 +35,7 @@ pub type Refusal =
 // One driver's record, and the limits that they drive under.
 pub type Driver {
   limits: Limits,
-  warning: Warning,
+  warning: Length,
   timeline: Timeline = Timeline.new(),
   last_report: Minute = -max_minutes,
 }
@@ -60,7 +63,7 @@ export fn Driver.new(limits: [Limit], warning: Int) -> Driver fails BadSetup {
   }
 
   if valid.is_empty() { fail :no_limits }
-  Driver { limits: valid, warning: Warning.of(warning) else fail :warning_out_of_range }
+  Driver { limits: valid, warning: Length.of(warning) else fail :warning_out_of_range }
 }
 
 // Records that the driver has been at this activity from minute `since`, and is until the next
@@ -107,6 +110,7 @@ export fn Driver.activity_at(self, minute: Int) -> Activity {
 // Returns what to tell the driver, given the stops ahead and the latest travel times to them. Call
 // it after each report or correction, when the travel times change, and at the advice's `wake_at`.
 export fn Driver.advise(self, now: Int, stops: [Stop]) -> Advice fails Refusal {
+  claim terminates
   claim succeeds
     == ((@timeline.last_change() else -max_minutes) <= now <= max_minutes
       and stops.all(stop => 0 <= stop.travel <= max_minutes))

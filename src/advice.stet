@@ -3,10 +3,7 @@
 import ./forecast { Forecast, Limits, can_drive }
 import ./stops { Stop, last_within, nearest_from }
 import ./tally { is_within }
-import ./timeline { Activity, Minute, Timeline, max_minutes }
-
-// How many minutes ahead a driver is warned.
-pub type Warning = Int where 0 <= it <= max_minutes
+import ./timeline { Activity, Length, Minute, Timeline }
 
 // What to tell the driver. A driver whose activity is unknown is prompted as one who is driving.
 pub type Prompt =
@@ -87,15 +84,14 @@ pub spec fn is_timely(advice: Advice, activity: Activity, warning: Int, now: Int
 type Situation {
   forecast: Forecast,
   stops: [Stop],
-  warning: Warning,
-  now: Minute,
-  driving_left: Int,
+  warning: Length,
+  driving_left: Length,
   stop: Stop?,
-} where stops.all(it => it.is_valid())
+} where stops.all(it => it.is_valid()) and (stop is none or stop is some(it) and it.is_valid())
 
 pub fn advise(
   limits: Limits,
-  warning: Warning,
+  warning: Length,
   timeline: Timeline,
   now: Minute,
   stops: [Stop],
@@ -109,7 +105,7 @@ pub fn advise(
   driving_left = binding.driving_left
   stop = last_within(stops, driving_left)
 
-  situation = Situation { forecast, stops, warning, now, driving_left, stop }
+  situation = Situation { forecast, stops, warning, driving_left, stop }
   (prompt, wake_at) = match timeline.current() {
     :driving | :unknown => (situation.while_driving(), situation.wake_while_driving())
     :working => (situation.while_working(), situation.wake_while_working())
@@ -130,7 +126,7 @@ fn Situation.while_driving(self) -> Prompt {
 fn Situation.while_working(self) -> Prompt {
   if @driving_left == 0 { return :stop_now }
   if @stop is none { return :no_stop_in_reach }
-  if @warning_to_set_off() is some(at) and at <= @now { :stop_soon } else { :carry_on }
+  if @warning_to_set_off() is some(at) and at <= @forecast.now { :stop_soon } else { :carry_on }
 }
 
 // Returns when to warn a working driver who has a stop in reach. Their truck stands still while
@@ -143,6 +139,12 @@ fn Situation.warning_to_set_off(self) -> Int? {
 }
 
 fn Situation.while_resting(self) -> Prompt {
+  proved require @forecast.timeline.current() is :resting
+  proved require every drive: Int {
+    can_drive(@forecast.limits, @forecast.timeline, @forecast.now, drive)
+      == (drive <= @driving_left)
+  }
+
   drive = @worthwhile_drive()
   if @driving_left < drive {
     return :keep_resting(@forecast.next_change(drive) else panic("rest restores every limit"))
@@ -154,7 +156,7 @@ fn Situation.while_resting(self) -> Prompt {
 // Returns the driving that a resting driver waits for. That's enough to reach a stop beyond the
 // warning time, or they would be told to stop again as they set off. If no rest can bring such a
 // stop within reach, it's enough for the farthest that rest can, or failing that a single minute.
-fn Situation.worthwhile_drive(self) -> Int {
+fn Situation.worthwhile_drive(self) -> Length {
   longest = @forecast.longest_drive()
   if nearest_from(@stops, @warning + 1) is some(travel) and travel <= longest { return travel }
   max(last_within(@stops, longest)?.travel else 0, 1)
@@ -172,7 +174,7 @@ fn Situation.wake_while_driving(self) -> Int? {
     none => nearest_from(@stops, 0)
   }
 
-  @now + try earlier(time_runs_out, stop_changes)
+  @forecast.now + try earlier(time_runs_out, stop_changes)
 }
 
 fn Situation.wake_while_working(self) -> Int? {

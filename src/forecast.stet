@@ -2,7 +2,7 @@
 
 import ./limits { ValidLimit }
 import ./tally { Tally, is_within }
-import ./timeline { Minute, Timeline, max_minutes }
+import ./timeline { Length, Minute, Time, Timeline, max_minutes }
 
 pub type Limits = List<ValidLimit> where not it.is_empty()
 
@@ -12,7 +12,7 @@ pub spec fn can_drive(limits: Limits, timeline: Timeline, start: Int, drive: Int
 }
 
 // The limit that would bind first if the driver drove on from now, and after how many minutes.
-pub data Binding { limit: Size, driving_left: Int }
+pub data Binding { limit: Size, driving_left: Length }
 
 pub type Forecast {
   pub readonly limits: read Limits,
@@ -39,11 +39,10 @@ pub fn Forecast.binding(self) -> Binding {
 
   claim result.limit < @limits.size
     and not is_within(@limits[result.limit], @timeline, @now, result.driving_left + 1)
-  claim 0 <= result.driving_left <= max_minutes
 
   var first = Binding { limit: 0, driving_left: @tallies[0].driving_left(@now) }
   for limit in 1..@tallies.size {
-    invariant first.limit < @limits.size and 0 <= first.driving_left <= max_minutes
+    invariant first.limit < @limits.size
     invariant every drive: Int {
       is_within(@limits[first.limit], @timeline, @now, drive) == (drive <= first.driving_left)
     }
@@ -62,26 +61,41 @@ pub fn Forecast.binding(self) -> Binding {
 }
 
 // Returns the longest drive that any amount of rest can make possible.
-pub fn Forecast.longest_drive(self) -> Int {
+pub fn Forecast.longest_drive(self) -> Length {
+  claim result >= 1 and every limit in @limits { result <= limit.max }
+
   var longest = @limits[0].max
   for limit in @limits { longest = min(longest, limit.max) }
   longest
 }
 
-fn Forecast.allows(self, start: Int, drive: Int) -> Bool {
+fn Forecast.allows(self, start: Time, drive: Length) -> Bool {
+  claim result == can_drive(@limits, @timeline, start, drive)
+
   @tallies.all(tally => tally.allows(start, drive))
 }
 
 // Returns the first minute at which a drive that's allowed now no longer is, or one that isn't
 // allowed now becomes so, if the driver carries on with their current activity.
-pub fn Forecast.next_change(self, drive: Int) -> Int? {
-  claim if result is some(at) { at > @now }
+pub fn Forecast.next_change(self, drive: Length) -> Time? {
+  claim if result is some(at) {
+    at > @now
+      and can_drive(@limits, @timeline, at, drive) != can_drive(@limits, @timeline, @now, drive)
+  }
+
+  claim if result is none
+      and @timeline.current() is :resting
+      and @limits.all(limit => drive <= limit.max) {
+    can_drive(@limits, @timeline, @now, drive)
+  }
 
   is_allowed = @allows(@now, drive)
 
   // One limit may run out while the driver waits for another, so each change is tried in turn.
-  var at: Int = @now
+  var at: Time = @now
   while @allows(at, drive) == is_allowed {
+    decreases 2 * max_minutes - at
+
     at = try @tallies.filter_map(tally => tally.next_change(at, drive)).min()
   }
 

@@ -27,5 +27,7 @@ pub fn last_within(stops: [Stop], drive: Int) -> Stop? {
 
 // Returns the travel time to the nearest stop that's at least `drive` minutes away.
 pub fn nearest_from(stops: [Stop], drive: Int) -> Int? {
+  claim if result is some(travel) { travel >= drive and stops.any(stop => stop.travel == travel) }
+
   stops.map(stop => stop.travel).filter(travel => travel >= drive).min()
 }

@@ -5,7 +5,7 @@
 
 import ./breaks { completes_break, find_breaks, used_up }
 import ./limits { ValidLimit }
-import ./timeline { Timeline, max_minutes }
+import ./timeline { Length, Time, Timeline, max_minutes, total_of_spell }
 
 // A driver with no break on record is counted from here, which is so long before any real minute
 // that the unknown time since then exceeds every limit.
@@ -45,20 +45,23 @@ pub type Tally {
   pub readonly limit: read ValidLimit,
   pub readonly timeline: read Timeline,
   // When the last break that's over ended.
-  last_break: Int,
+  last_break: Time,
   // When the rest that's under way completes a break.
-  next_break: Int?,
+  next_break: Time?,
 }
   claim every start: Int {
     last_break_end(@limit, @timeline, start)
       == if @next_break is some(complete) and complete <= start { start } else { @last_break }
+  }
+  claim if @timeline.current() is :resting and @limit.full_break is not none {
+    @next_break is not none
   }
 
 pub fn Tally.new(limit: ValidLimit, timeline: Timeline) -> Tally {
   claim result.limit == limit and result.timeline == timeline
 
   breaks = find_breaks(limit, timeline.finished_rests())
-  var next_break: Int? = none
+  var next_break: Time? = none
   if timeline.current() is :resting
       and timeline.last_change() is some(began)
       and breaks.rest_needed is some(needed) {
@@ -69,7 +72,9 @@ pub fn Tally.new(limit: ValidLimit, timeline: Timeline) -> Tally {
 }
 
 // Returns the oldest minute that still counts at the end of a drive.
-fn Tally.counts_from(self, start: Int, drive: Int) -> Int {
+fn Tally.counts_from(self, start: Time, drive: Length) -> Time {
+  require drive <= @limit.max
+
   if @next_break is some(complete) and complete <= start { return start }
   window = @limit.window else return @last_break
   max(@last_break, start + drive - window)
@@ -77,8 +82,7 @@ fn Tally.counts_from(self, start: Int, drive: Int) -> Int {
 
 // Returns whether a drive of this many minutes keeps within the limit. The count never falls during
 // a drive, since each minute adds one and a window drops at most one, so only its end is tested.
-pub fn Tally.allows(self, start: Int, drive: Int) -> Bool {
-  require drive >= 0
+pub fn Tally.allows(self, start: Time, drive: Length) -> Bool {
   claim result == is_within(@limit, @timeline, start, drive)
 
   if drive == 0 { return true }
@@ -88,8 +92,8 @@ pub fn Tally.allows(self, start: Int, drive: Int) -> Bool {
 }
 
 // Returns the longest drive that the limit allows.
-pub fn Tally.driving_left(self, start: Int) -> Int {
-  claim 0 <= result <= @limit.max
+pub fn Tally.driving_left(self, start: Time) -> Length {
+  claim result <= @limit.max
   claim every drive: Int {
     is_within(@limit, @timeline, start, drive) == (drive <= result)
   }
@@ -105,17 +109,26 @@ pub fn Tally.driving_left(self, start: Int) -> Int {
 
 // Returns the minute from which waiting makes no more difference: the break is complete, or else
 // the current activity has filled the cap or the window.
-fn Tally.settles_at(self) -> Int {
+fn Tally.settles_at(self) -> Time {
   began = @timeline.last_change() else -max_minutes
   @next_break else (began + (@limit.window else @limit.max))
 }
 
 // Returns the first minute after `start` at which `allows` gives the opposite answer for this
 // drive.
-pub fn Tally.next_change(self, start: Int, drive: Int) -> Int? {
+pub fn Tally.next_change(self, start: Time, drive: Length) -> Time? {
   claim if result is some(at) { at > start }
 
+  // Enough rest brings back any drive that fits the cap.
+  claim if result is none and @timeline.current() is :resting and drive <= @limit.max {
+    is_within(@limit, @timeline, start, drive)
+  }
+
   end = @settles_at()
+  proof if @timeline.current() is :resting and drive <= @limit.max {
+    rest_restores(self, max(start, end), drive)
+  }
+
   if end <= start { return none }
 
   // Before `end` the count only rises or only falls, so the answer changes at most once there. A
@@ -139,5 +152,24 @@ proof fn count_never_falls(limit: ValidLimit, timeline: Timeline, start: Int, dr
     count_never_falls(limit, timeline, start, drive - 1)
     prove count_after(limit, timeline, start, drive - 1)
       <= count_after(limit, timeline, start, drive)
+  }
+}
+
+proof fn rest_restores(tally: Tally, start: Int, drive: Int) {
+  require tally.timeline.current() is :resting,
+    start >= tally.settles_at(),
+    drive <= tally.limit.max
+  claim is_within(tally.limit, tally.timeline, start, drive)
+
+  if drive >= 1 {
+    count_never_falls(tally.limit, tally.timeline, start, drive)
+    if tally.next_break is none and tally.limit.window is some(window) {
+      from = max(tally.last_break, start + drive - window)
+      if from <= start {
+        total_of_spell(tally.timeline, tally.limit.counted, :resting, from, start, start)
+      }
+    }
+
+    prove count_after(tally.limit, tally.timeline, start, drive) <= tally.limit.max
   }
 }

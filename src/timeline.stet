@@ -6,6 +6,12 @@ export const max_minutes = 10_000_000_000
 // A minute on the daemon's clock.
 pub type Minute = Int where -max_minutes <= it <= max_minutes
 
+// A number of minutes.
+pub type Length = Int where 0 <= it <= max_minutes
+
+// A minute that's up to a Length before or after one on the clock.
+pub type Time = Int where -2 * max_minutes <= it <= 2 * max_minutes
+
 // What a driver is doing. `working` is any duty other than driving.
 pub type Activity = unknown | driving | working | resting
 
@@ -84,7 +90,13 @@ pub fn Timeline.activity_at(self, minute: Int) -> Activity {
 pub fn Timeline.current(self) -> Activity { @changes.last()?.activity else :unknown }
 
 // Returns when the current activity began, or none if all time is unknown.
-pub fn Timeline.last_change(self) -> Minute? { @changes.last()?.at }
+pub fn Timeline.last_change(self) -> Minute? {
+  claim every minute: Int {
+    if minute >= (result else minute) { @at(minute) == @current() }
+  }
+
+  @changes.last()?.at
+}
 
 // Gives this activity to every minute from `start` on.
 pub fn Timeline.set_from(edit self, start: Minute, activity: Activity) {
@@ -135,10 +147,10 @@ pub fn Timeline.set_between(edit self, start: Minute, end: Minute, activity: Act
 
 // Returns how many of the minutes from `start` up to `end` are counted. It works back from the
 // newest change, so history from before `start` costs nothing.
-pub fn Timeline.count(self, counted: Counted, start: Int, end: Int) -> Int {
+pub fn Timeline.count(self, counted: Counted, start: Time, end: Time) -> Int {
   claim result == @total(counted, start, end)
 
-  var total = 0, until = end
+  var total = 0, until: Int = end
   for i, change in reverse @changes {
     invariant min(start, end) <= until <= end and total == @total(counted, until, end)
     invariant until <= start or every minute: Int {
@@ -170,11 +182,21 @@ pub spec fn Timeline.is_whole_rest(self, rest: Rest) -> Bool {
 // Returns the rests that are over, oldest first.
 pub fn Timeline.finished_rests(self) -> List<Rest> {
   claim never panics
+  claim every rest: Rest {
+    if @is_whole_rest(rest) { result.has(rest) }
+  }
+
   claim every rest in result { @is_whole_rest(rest) }
   claim every i in 1..result.size { result[i - 1].end < result[i].start }
 
   var rests = List<Rest>()
   for i in 1..@changes.size {
+    invariant every k in 1..i {
+      if @changes[k - 1].activity is :resting {
+        rests.has(Rest { start: @changes[k - 1].at, end: @changes[k].at })
+      }
+    }
+
     invariant every rest in rests { @is_whole_rest(rest) }
     invariant every k in 1..rests.size { rests[k - 1].end < rests[k].start }
     invariant if rests.last() is some(last) {
@@ -193,6 +215,12 @@ pub fn Timeline.finished_rests(self) -> List<Rest> {
 
       rests.push(Rest { start: @changes[i - 1].at, end: @changes[i].at })
     }
+  }
+
+  prove every rest: Rest {
+    if @is_whole_rest(rest) { rests.has(rest) }
+  } by {
+    rest_is_one_change(self, rest)
   }
 
   rests
@@ -243,5 +271,37 @@ pub proof fn total_of_spell(
 
   if start < until {
     total_of_spell(timeline, counted, activity, start + 1, until, end)
+  }
+}
+
+// The activity only changes at a change.
+proof fn change_at(changes: [Change], minute: Int) {
+  require activity_in(changes, minute - 1) != activity_in(changes, minute)
+  claim any change in changes { change.at == minute }
+
+  if changes.last() is some(last) and last.at > minute {
+    change_at(changes[..changes.size - 1], minute)
+  }
+}
+
+proof fn rest_is_one_change(timeline: Timeline, rest: Rest) {
+  spec changes = timeline.changes
+
+  require timeline.is_whole_rest(rest)
+
+  claim any i in 1..changes.size {
+    changes[i - 1].activity is :resting
+      and changes[i - 1].at == rest.start
+      and changes[i].at == rest.end
+  }
+
+  change_at(changes, rest.start)
+  if changes.find_where(change => change.at == rest.start) is some(i) {
+    spell_of(changes, i)
+    prove timeline.at(rest.start) is :resting and timeline.at(rest.end) is not :resting
+    prove i + 1 < changes.size
+    spell_of(changes, i + 1)
+    prove timeline.at(changes[i + 1].at) is not :resting
+    prove changes[i + 1].at == rest.end
   }
 }
