@@ -50,6 +50,20 @@ test "a correction can make a break, and unmake it" {
   expect driver.advise(230, route).driving_left == 270 - 185
 }
 
+test "a rest that's added can move a break earlier, and leave less time" {
+  var driver = on_the_road()
+  for start in [100, 200] {
+    driver.report(start, :resting, start)
+    driver.report(start + 30, :driving, start + 30)
+  }
+
+  expect driver.advise(230, route).driving_left == 270
+
+  // Now the first half hour completes the split, and the second only begins another.
+  driver.correct(230, :resting, 50, 65)
+  expect driver.advise(230, route).driving_left == 200
+}
+
 test "a report that arrives late can't wipe out newer driving" {
   var driver = on_the_road()
   driver.report(200, :driving, 200)

@@ -5,7 +5,9 @@
 
 import ./breaks { completes_break, find_breaks, used_up }
 import ./limits { ValidLimit }
-import ./timeline { Length, Time, Timeline, max_minutes, total_of_spell }
+import ./timeline {
+  Length, Minute, Time, Timeline, max_minutes, total_covers_driving, total_of_spell,
+}
 
 // A driver with no break on record is counted from here, which is so long before any real minute
 // that the unknown time since then exceeds every limit.
@@ -37,6 +39,38 @@ spec fn count_after(limit: ValidLimit, timeline: Timeline, start: Int, driven: I
 // Whether every minute of a drive keeps within the limit.
 pub spec fn is_within(limit: ValidLimit, timeline: Timeline, start: Int, drive: Int) -> Bool {
   every driven in 1..=drive { count_after(limit, timeline, start, driven) <= limit.max }
+}
+
+// Whatever the limit says about breaks, nobody drives past its cap without a minute of known rest.
+// The stretch from `from` may be unknown time, or reach back before the first report.
+pub proof fn no_time_without_rest(
+  limit: ValidLimit,
+  timeline: Timeline,
+  from: Time,
+  now: Minute,
+  drive: Length,
+) {
+  require from <= now, (timeline.last_change() else now) <= now
+  require every minute in from..now { timeline.at(minute) is not :resting }
+  require if limit.window is some(window) { now + drive - from <= window }
+  require drive >= 1, is_within(limit, timeline, now, drive)
+  claim timeline.total(:driving, from, now) + drive <= limit.max
+
+  rests = timeline.finished_rests()
+  used = used_up(limit, rests)
+  if used > 0 { prove timeline.at(rests[used - 1].end - 1) is :resting }
+  prove if from < now { timeline.at(now - 1) is not :resting }
+
+  last_break = last_break_end(limit, timeline, now)
+  prove last_break <= from
+  prove count_after(limit, timeline, now, drive) <= limit.max
+  oldest = if limit.window is some(window) {
+    max(last_break, now + drive - window)
+  } else {
+    last_break
+  }
+
+  total_covers_driving(timeline, limit.counted, oldest, from, now)
 }
 
 // ---- Working it out

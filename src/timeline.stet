@@ -274,6 +274,23 @@ pub proof fn total_of_spell(
   }
 }
 
+// Every kind of count includes the driving in any later part of its range.
+pub proof fn total_covers_driving(
+  timeline: Timeline,
+  counted: Counted,
+  start: Int,
+  later: Int,
+  end: Int,
+) {
+  require start <= later
+  claim timeline.total(counted, start, end) >= timeline.total(:driving, later, end)
+  decreases end - start
+
+  if start < end {
+    total_covers_driving(timeline, counted, start + 1, max(later, start + 1), end)
+  }
+}
+
 // The activity only changes at a change.
 proof fn change_at(changes: [Change], minute: Int) {
   require activity_in(changes, minute - 1) != activity_in(changes, minute)
