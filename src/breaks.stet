@@ -81,11 +81,9 @@ pub fn find_breaks(limit: ValidLimit, rests: [Rest]) -> Breaks {
     } else {
       take_parts(limit, edit taken, rest.length())
       proof progress_goes_on(limit, before, taken, earlier, rest)
-      prove earlier + [rest] == rests[used_up(limit, rests[..i])..i + 1]
     }
   }
 
-  proof needed_completes(limit, taken, rests[used..])
   Breaks { last_end, rest_needed: rest_needed(limit, taken) }
 }
 
@@ -100,12 +98,6 @@ fn rest_needed(limit: ValidLimit, taken: [Int]) -> Int? {
 
   var shortest = limit.full_break
   for i, split in limit.splits {
-    invariant every length: Int {
-      (shortest is some(needed) and length >= needed) == is_enough(limit, taken, i, length)
-    }
-
-    invariant if shortest is some(needed) { 1 <= needed <= max_minutes }
-
     if taken[i] == split.parts.size - 1 {
       part = split.parts[taken[i]]
       shortest = min(shortest else part, part)
@@ -156,10 +148,6 @@ proof fn needed_completes(limit: ValidLimit, taken: [Int], rests: [Rest]) {
   claim every length: Int {
     completes_break(limit, rests, length) == is_enough(limit, taken, taken.size, length)
   }
-
-  prove every i, split in limit.splits {
-    has_parts(split.parts[..split.parts.size - 1], rests) == (taken[i] == split.parts.size - 1)
-  }
 }
 
 proof fn progress_goes_on(
@@ -176,20 +164,4 @@ proof fn progress_goes_on(
   }
 
   claim is_progress(limit, after, rests + [rest])
-
-  prove every i, split in limit.splits { has_taken(split.parts, after[i], rests + [rest]) } by {
-    takes_next_part(split.parts, before[i], after[i], rests, rest)
-  }
-}
-
-proof fn takes_next_part(parts: [Int], before: Int, after: Int, rests: [Rest], rest: Rest) {
-  require has_taken(parts, before, rests), after < parts.size
-  require after == before + if rest.end - rest.start >= parts[before] { 1 } else { 0 }
-  claim has_taken(parts, after, rests + [rest])
-
-  prove every count in 1..=parts.size {
-    has_parts(parts[..count], rests + [rest])
-      == (has_parts(parts[..count], rests)
-        or (rest.end - rest.start >= parts[count - 1] and has_parts(parts[..count - 1], rests)))
-  }
 }

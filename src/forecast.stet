@@ -42,17 +42,6 @@ pub fn Forecast.binding(self) -> Binding {
 
   var first = Binding { limit: 0, driving_left: @tallies[0].driving_left(@now) }
   for limit in 1..@tallies.size {
-    invariant first.limit < @limits.size
-    invariant every drive: Int {
-      is_within(@limits[first.limit], @timeline, @now, drive) == (drive <= first.driving_left)
-    }
-
-    invariant every drive: Int {
-      every i in 0..limit {
-        drive > first.driving_left or is_within(@limits[i], @timeline, @now, drive)
-      }
-    }
-
     driving_left = @tallies[limit].driving_left(@now)
     if driving_left < first.driving_left { first = Binding { limit, driving_left } }
   }

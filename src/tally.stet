@@ -5,9 +5,7 @@
 
 import ./breaks { completes_break, find_breaks, used_up }
 import ./limits { ValidLimit }
-import ./timeline {
-  Length, Minute, Time, Timeline, max_minutes, total_covers_driving, total_of_spell,
-}
+import ./timeline { Length, Minute, Time, Timeline, max_minutes }
 
 // A driver with no break on record is counted from here, which is so long before any real minute
 // that the unknown time since then exceeds every limit.
@@ -55,22 +53,6 @@ pub proof fn no_time_without_rest(
   require if limit.window is some(window) { now + drive - from <= window }
   require drive >= 1, is_within(limit, timeline, now, drive)
   claim timeline.total(:driving, from, now) + drive <= limit.max
-
-  rests = timeline.finished_rests()
-  used = used_up(limit, rests)
-  if used > 0 { prove timeline.at(rests[used - 1].end - 1) is :resting }
-  prove if from < now { timeline.at(now - 1) is not :resting }
-
-  last_break = last_break_end(limit, timeline, now)
-  prove last_break <= from
-  prove count_after(limit, timeline, now, drive) <= limit.max
-  oldest = if limit.window is some(window) {
-    max(last_break, now + drive - window)
-  } else {
-    last_break
-  }
-
-  total_covers_driving(timeline, limit.counted, oldest, from, now)
 }
 
 // ---- Working it out
@@ -120,7 +102,6 @@ pub fn Tally.allows(self, start: Time, drive: Length) -> Bool {
   claim result == is_within(@limit, @timeline, start, drive)
 
   if drive == 0 { return true }
-  proof count_never_falls(@limit, @timeline, start, drive)
   drive <= @limit.max
     and @timeline.count(@limit.counted, @counts_from(start, drive), start) + drive <= @limit.max
 }
@@ -132,13 +113,7 @@ pub fn Tally.driving_left(self, start: Time) -> Length {
     is_within(@limit, @timeline, start, drive) == (drive <= result)
   }
 
-  left = @limit.max.partition_point(driven => @allows(start, driven + 1))
-  prove is_within(@limit, @timeline, start, left)
-  prove not is_within(@limit, @timeline, start, left + 1) by {
-    prove count_after(@limit, @timeline, start, @limit.max + 1) > @limit.max
-  }
-
-  left
+  @limit.max.partition_point(driven => @allows(start, driven + 1))
 }
 
 // Returns the minute from which waiting makes no more difference: the break is complete, or else
@@ -159,10 +134,6 @@ pub fn Tally.next_change(self, start: Time, drive: Length) -> Time? {
   }
 
   end = @settles_at()
-  proof if @timeline.current() is :resting and drive <= @limit.max {
-    rest_restores(self, max(start, end), drive)
-  }
-
   if end <= start { return none }
 
   // Before `end` the count only rises or only falls, so the answer changes at most once there. A
@@ -170,40 +141,4 @@ pub fn Tally.next_change(self, start: Time, drive: Length) -> Time? {
   is_allowed = @allows(start, drive)
   at = start + (end - start).partition_point(wait => @allows(start + wait, drive) == is_allowed)
   if @allows(at, drive) != is_allowed { at } else { none }
-}
-
-// ---- Lemmas
-
-proof fn count_never_falls(limit: ValidLimit, timeline: Timeline, start: Int, drive: Int) {
-  require drive >= 1
-  claim every driven in 1..=drive {
-    count_after(limit, timeline, start, driven) <= count_after(limit, timeline, start, drive)
-  }
-
-  decreases drive
-
-  if drive > 1 {
-    count_never_falls(limit, timeline, start, drive - 1)
-    prove count_after(limit, timeline, start, drive - 1)
-      <= count_after(limit, timeline, start, drive)
-  }
-}
-
-proof fn rest_restores(tally: Tally, start: Int, drive: Int) {
-  require tally.timeline.current() is :resting,
-    start >= tally.settles_at(),
-    drive <= tally.limit.max
-  claim is_within(tally.limit, tally.timeline, start, drive)
-
-  if drive >= 1 {
-    count_never_falls(tally.limit, tally.timeline, start, drive)
-    if tally.next_break is none and tally.limit.window is some(window) {
-      from = max(tally.last_break, start + drive - window)
-      if from <= start {
-        total_of_spell(tally.timeline, tally.limit.counted, :resting, from, start, start)
-      }
-    }
-
-    prove count_after(tally.limit, tally.timeline, start, drive) <= tally.limit.max
-  }
 }

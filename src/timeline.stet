@@ -77,9 +77,7 @@ pub fn Timeline.new() -> Timeline {
 pub fn Timeline.activity_at(self, minute: Int) -> Activity {
   claim result == @at(minute)
 
-  for i, change in reverse @changes {
-    invariant @at(minute) == activity_in(@changes[..i], minute)
-
+  for change in reverse @changes {
     if change.at <= minute { return change.activity }
   }
 
@@ -105,7 +103,6 @@ pub fn Timeline.set_from(edit self, start: Minute, activity: Activity) {
   }
 
   while @changes.last() is some(last) and last.at >= start {
-    invariant is_tidy(@changes)
     invariant every minute: Int {
       if minute < start { activity_in(@changes, minute) == (old self).at(minute) }
     }
@@ -249,12 +246,10 @@ proof fn spell_of(changes: [Change], i: Int) {
       activity_in(changes, minute) == changes[i].activity
     }
   }
-
-  if i < changes.size - 1 { ignores_later(changes, i + 1, changes[i + 1].at) }
 }
 
 // A spell of one activity is counted whole, or not at all.
-pub proof fn total_of_spell(
+proof fn total_of_spell(
   timeline: Timeline,
   counted: Counted,
   activity: Activity,
@@ -271,23 +266,6 @@ pub proof fn total_of_spell(
 
   if start < until {
     total_of_spell(timeline, counted, activity, start + 1, until, end)
-  }
-}
-
-// Every kind of count includes the driving in any later part of its range.
-pub proof fn total_covers_driving(
-  timeline: Timeline,
-  counted: Counted,
-  start: Int,
-  later: Int,
-  end: Int,
-) {
-  require start <= later
-  claim timeline.total(counted, start, end) >= timeline.total(:driving, later, end)
-  decreases end - start
-
-  if start < end {
-    total_covers_driving(timeline, counted, start + 1, max(later, start + 1), end)
   }
 }
 
@@ -315,10 +293,6 @@ proof fn rest_is_one_change(timeline: Timeline, rest: Rest) {
   change_at(changes, rest.start)
   if changes.find_where(change => change.at == rest.start) is some(i) {
     spell_of(changes, i)
-    prove timeline.at(rest.start) is :resting and timeline.at(rest.end) is not :resting
-    prove i + 1 < changes.size
-    spell_of(changes, i + 1)
     prove timeline.at(changes[i + 1].at) is not :resting
-    prove changes[i + 1].at == rest.end
   }
 }
