@@ -3,10 +3,9 @@
 ## Open questions
 SPEC.md is a brief, and leaves these to us. Each has the answer that the library gives today.
 
-1. **Is unknown time driving?** SPEC.md only says that it isn't rest. A stop has to be reachable
-   whatever the driver was doing, so unknown time counts against every limit, as driving does. All
-   time before the first report is unknown, so a new driver is told to stop until the daemon fills
-   in their history or they have rested.
+1. **Is unknown time driving?** SPEC.md only says that it isn't rest. The driver may have been
+   driving, so it counts against every limit, as driving does. All time before the first report is
+   unknown, so a new driver has no time until the daemon fills in their history or they have rested.
 2. **What does a split break give back?** All of the limit, at the end of its last part, as in the
    EU's 15 + 30 minutes. The US sleeper-berth split, which recounts from the end of the *first*
    part, can't be expressed. Supplying it as a split would allow too much driving.
@@ -15,6 +14,9 @@ SPEC.md is a brief, and leaves these to us. Each has the answer that the library
    limit whether other work may go on.
 4. **May a driver resume with nowhere to stop?** No. A rested driver for whom no stop ahead is in
    reach is told that, and isn't told to resume.
+5. **Which rests pair up, when there's a choice?** A break is complete at the first rest that can
+   complete it, and uses up every rest before it. Under 15 + 30, rests of 15, 30 and 30 make one
+   break, at the first 30. So a correction that adds an earlier rest can leave a driver less time.
 
 ## Rules that must always hold
 1. Every minute of my day is exactly one activity, and a report or a correction changes only the
@@ -26,3 +28,25 @@ SPEC.md is a brief, and leaves these to us. Each has the answer that the library
 5. I'm never told to resume unless I can reach a stop ahead within every limit.
 6. A daemon that sleeps until the wake-up time never gives me a prompt late.
 7. Bad data from my truck is refused, and neither changes my record nor crashes the daemon.
+
+## Other rules
+- A driver may use a limit up exactly: a stop 70 minutes away is in reach with 70 minutes left.
+- A stop that's 0 minutes away is always in reach, even for a driver who is over a limit.
+- Of stops that are equally far, or limits that bind in the same minute, the first listed is given.
+- One unbroken rest is at most one part of a split, however long it is. One minute of anything else,
+  or of unknown time, breaks a rest in two.
+- A limit on elapsed time counts short rests too, including the earlier parts of a split.
+- A resting driver keeps resting until they can reach a stop that's beyond the warning time, so that
+  they aren't stopped again as they set off. If no rest would allow that, they wait for the farthest
+  stop that rest can bring in reach or, with none, until they have any driving left.
+- `resume` means that the driver may go, and is given even partway through a break. It turns back
+  into `keep_resting` if a limit on elapsed time runs down while they stay.
+- A working driver is warned the warning time before their last chance to set off for a stop.
+- A driver whose activity is unknown is prompted as if driving.
+- Where reports and corrections overlap, the latest call holds. A correction never changes what the
+  driver is doing from its end on, even if it ends now.
+- A report that begins before the previous report is refused, and so is a report or a correction
+  that lies in the future. If the daemon's own clock jumps ahead and back, reports made in between
+  block later ones, and the handle has to be built again.
+- A handle's limits are fixed. To change them, make a new one and replay the history.
+- Times, lengths and travel times are refused beyond 10,000,000,000 minutes.

@@ -1,3 +1,99 @@
 # Driver Rest Prompter
 A library for a C dispatch daemon. It tracks a truck driver's overlapping driving and rest limits,
-and says which upcoming stopping place is the last one within reach.
+says which will bind first and which upcoming stop is the last within reach, and prompts the driver
+to stop, keep resting or resume. The daemon keeps the vehicle links, routing and clock.
+
+## Try it
+Build the library, and replay a day's trip through the small daemon in hosts/c/:
+
+    stet release prompter.stet --lib c -o dist/c
+    cc -O2 -iquote dist/c hosts/c/dispatch.c dist/c/libprompter.a -pthread -o dist/dispatch
+    dist/dispatch < hosts/c/trip.txt
+
+Among its lines are:
+
+     265 wake     Stop soon. 50 min left (stint). Last stop: 2, 30 min away.
+     295 resting  Rest until 325. 20 min left (stint). Last stop: 2, 0 min away.
+     325 wake     You may resume. 270 min left (stint). Last stop: 5, 250 min away.
+
+## Call it
+All times are whole minutes on the daemon's clock. dist/c/prompter.h documents each type and call.
+
+```c
+#include "prompter.h"
+#include <stdio.h>
+
+int main(void) {
+  // At most 270 minutes of driving between breaks. A break is 45 minutes, or 15 and later 30.
+  int64_t parts[] = {15, 30};
+  prompter_Split split = {.parts = {parts, 2, 0}};
+  prompter_Limit limit = {
+      .counted = prompter_Counted_driving, .max = 270, .full_break = {true, 45}, .splits = {&split, 1, 0}};
+
+  // Warn the driver 30 minutes ahead.
+  prompter_DriverOrBadSetup setup = prompter_Driver_new((prompter_LimitSlice){&limit, 1}, 30);
+  if (setup.kind != prompter_DriverOrBadSetup_ok) return 1;
+  prompter_Driver driver = setup.ok;
+
+  // It's minute 800. The driver rested from minute 0, and has been driving since 600.
+  int64_t now = 800;
+  if (prompter_Driver_report(&driver, now, prompter_Activity_resting, 0).kind != prompter_NothingOrRefusal_ok) return 1;
+  if (prompter_Driver_report(&driver, now, prompter_Activity_driving, 600).kind != prompter_NothingOrRefusal_ok) return 1;
+
+  prompter_Stop stops[] = {{.id = 1, .travel = 20}, {.id = 2, .travel = 65}, {.id = 3, .travel = 80}};
+  prompter_AdviceOrRefusal answer = prompter_Driver_advise(&driver, now, (prompter_StopSlice){stops, 3});
+  if (answer.kind != prompter_AdviceOrRefusal_ok) return 1;
+
+  prompter_Advice advice = answer.ok;
+  if (advice.stop.is_some && advice.wake_at.is_some) {
+    // Prints "Last stop 2. Ask again at 835."
+    printf("Last stop %lld. Ask again at %lld.\n", (long long)advice.stop.value.id, (long long)advice.wake_at.value);
+  }
+
+  prompter_drop_Driver(&driver);
+}
+```
+
+**Limits.** Each caps the minutes of driving, of duty (driving and other work) or of elapsed time.
+The count starts again after a `full_break` or any of its `splits`, and a `window` makes it a rolling
+limit, such as 70 hours in any 8 days. The US sleeper-berth split can't be expressed (see NOTES.md).
+
+**The daemon's part:**
+- Fill in a new driver's history, back to their last full break under each limit and through the
+  longest window. Unknown time counts as driving, so until then they may have no time left.
+- `report` each change of activity, and `unknown` when a link is lost. An activity lasts until the
+  next report. `correct` replaces any range of past minutes.
+- Call `advise` after each of those, when travel times change, and at the last advice's `wake_at`.
+- Pass every stop ahead to beyond `driving_left`, with any safety margin in its travel time. The
+  farthest stop that you pass is taken for the last place to park.
+- Use one handle for each driver. Several threads may ask it for advice at once, but not during a
+  report or a correction.
+- To forget old history, correct it to `unknown`, keeping as much as a new driver needs. Advice takes
+  about 20 µs on two weeks of busy days with 1,000 stops, and under 1 ms on ten years.
+
+## What's proved
+These hold for every record, set of valid limits and route:
+- Each minute has one activity. A report or a correction changes just the minutes that it names, and
+  one that's refused changes nothing.
+- A rest is an unbroken run of minutes that are all known to be rest. Every limit counts unknown
+  minutes, so nobody is allowed past a cap without some known rest, unless its window has moved on.
+- A split break counts exactly when each part has a rest of its own that's long enough, in order. No
+  rest is part of two breaks.
+- The driving that's left is exactly what all the limits allow, and one minute more would break the
+  binding limit. The suggested stop is the farthest within that, and there's none only if none is.
+- A driver who isn't resting is told to stop now exactly when no driving is left. Nobody is told to
+  carry on without a stop in reach, or to resume without one ahead.
+- The wake-up time is after now. For a driver who's told to carry on driving, it leaves at least the
+  warning time before the suggested stop.
+- No call panics, and `advise` always ends. C can still abort a call by passing a value that isn't in
+  its enum, as can a lack of memory.
+
+## What's only tested
+- That the wake-up time is the very minute at which the prompt or the stop changes. It's compared
+  with asking again every minute, under generated limits, records and routes.
+- How long a driver is told to keep resting, that they're then told to resume, and when a driver who
+  is doing other work is warned.
+- Which limits are refused as invalid, the reason that each refusal gives, and how ties are broken.
+- The C interface and the sample daemon, by the programs in hosts/c/.
+
+The driving that's left is also compared with a minute-by-minute model, in tests/model.tests.
