@@ -85,8 +85,8 @@ These hold for every record, set of valid limits and route:
   carry on without a stop in reach, or to resume without one ahead.
 - The wake-up time is after now. For a driver who's told to carry on driving, it leaves at least the
   warning time before the suggested stop.
-- No call panics, and `advise` always ends. C can still abort a call by passing a value that isn't in
-  its enum, as can a lack of memory.
+- No call panics, and `advise` always ends. A report or a correction with a bad activity code is
+  refused. A limit whose `counted` isn't in its enum still aborts, as does a lack of memory.
 
 ## What's only tested
 - That the wake-up time is the very minute at which the prompt or the stop changes. It's compared

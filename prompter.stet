@@ -1,7 +1,8 @@
 // Tracks a truck driver's driving and rest limits, and says where and when to stop.
 //
-// Times are whole minutes on the daemon's clock, within max_minutes of 0. Numbers come in as plain
-// integers and are checked here, since one that broke a parameter's type would abort the daemon.
+// Times are whole minutes on the daemon's clock, within max_minutes of 0. Numbers and activities
+// come in as plain integers and are checked here, since a value that broke a parameter's type would
+// abort the daemon.
 
 // A panic would abort the daemon.
 must not panic
@@ -31,6 +32,8 @@ pub type Refusal =
   | clock_went_back
   // The stop at this index has a travel time that's negative, or above max_minutes.
   | bad_travel_time(Size)
+  // The activity code isn't one of Activity's. This is given whatever else is wrong with the call.
+  | bad_activity
 
 // One driver's record, and the limits that they drive under.
 pub type Driver {
@@ -67,15 +70,16 @@ export fn Driver.new(limits: [Limit], warning: Int) -> Driver fails BadSetup {
 }
 
 // Records that the driver has been at this activity from minute `since`, and is until the next
-// report. Report `unknown` when the link to the truck is lost.
-export fn Driver.report(edit self, now: Int, activity: Activity, since: Int) fails Refusal {
-  claim succeeds == (old @last_report <= since <= now <= max_minutes)
+// report. `code` is one of Activity's values. Report `unknown` when the link to the truck is lost.
+export fn Driver.report(edit self, now: Int, code: Int, since: Int) fails Refusal {
+  claim succeeds == (0 <= code <= 3 and old @last_report <= since <= now <= max_minutes)
   claim if fails { self == old self } else { @last_report == since }
   claim every minute: Int {
-    @timeline.at(minute)
-      == if succeeds and minute >= since { activity } else { (old @timeline).at(minute) }
+    Int(@timeline.at(minute))
+      == if succeeds and minute >= since { code } else { Int((old @timeline).at(minute)) }
   }
 
+  activity = to_activity(code)
   start = past_minute(since, now)
   if start < @last_report { fail :out_of_order }
 
@@ -83,16 +87,17 @@ export fn Driver.report(edit self, now: Int, activity: Activity, since: Int) fai
   @last_report = start
 }
 
-// Replaces the activity in the minutes from `start` up to, but not including, `end`.
-export fn Driver.correct(edit self, now: Int, activity: Activity, start: Int, end: Int)
-    fails Refusal {
-  claim succeeds == (-max_minutes <= start <= end <= now <= max_minutes)
+// Replaces the activity in the minutes from `start` up to, but not including, `end`. `code` is one
+// of Activity's values.
+export fn Driver.correct(edit self, now: Int, code: Int, start: Int, end: Int) fails Refusal {
+  claim succeeds == (0 <= code <= 3 and -max_minutes <= start <= end <= now <= max_minutes)
   claim if fails { self == old self }
   claim every minute: Int {
-    @timeline.at(minute)
-      == if succeeds and start <= minute < end { activity } else { (old @timeline).at(minute) }
+    Int(@timeline.at(minute))
+      == if succeeds and start <= minute < end { code } else { Int((old @timeline).at(minute)) }
   }
 
+  activity = to_activity(code)
   from = to_minute(start)
   until = past_minute(end, now)
   if until < from { fail :ends_before_start }
@@ -122,6 +127,10 @@ export fn Driver.advise(self, now: Int, stops: [Stop]) -> Advice fails Refusal {
   if stops.find_where(stop => not stop.is_valid()) is some(index) { fail :bad_travel_time(index) }
 
   advice.advise(@limits, @warning, @timeline, minute, stops)
+}
+
+fn to_activity(code: Int) -> Activity fails Refusal {
+  Activity.all.get(code) else fail :bad_activity
 }
 
 fn to_minute(time: Int) -> Minute fails Refusal { Minute.of(time) else fail :time_out_of_range }

@@ -9,11 +9,13 @@ const stint = Limit {
 
 const route: List<Stop> = [Stop { id: 7, travel: 60 }, Stop { id: 8, travel: 200 }]
 
+fn code(activity: Activity) -> Int { Int(activity) }
+
 // The driver rested until minute 0, and has driven since.
 fn on_the_road() -> Driver {
   var driver = Driver.new([stint], 30)
-  driver.report(0, :resting, -600)
-  driver.report(0, :driving, 0)
+  driver.report(0, code(:resting), -600)
+  driver.report(0, code(:driving), 0)
   driver
 }
 
@@ -28,67 +30,76 @@ test "a setup that can't be used is refused" {
 
 test "a new driver has no time until their history is filled in" {
   var driver = Driver.new([stint], 30)
-  driver.report(0, :driving, 0)
+  driver.report(0, code(:driving), 0)
   expect driver.advise(10, route).prompt == :stop_now
 
-  driver.correct(10, :resting, -45, 0)
+  driver.correct(10, code(:resting), -45, 0)
   expect driver.advise(10, route).stop?.id == 8
 }
 
 test "a correction can make a break, and unmake it" {
   var driver = on_the_road()
-  driver.report(100, :resting, 100)
-  driver.report(115, :driving, 115)
-  driver.report(200, :unknown, 200)
-  driver.report(230, :driving, 230)
+  driver.report(100, code(:resting), 100)
+  driver.report(115, code(:driving), 115)
+  driver.report(200, code(:unknown), 200)
+  driver.report(230, code(:driving), 230)
   expect driver.advise(230, route).stop is none
 
-  driver.correct(230, :resting, 200, 230)
+  driver.correct(230, code(:resting), 200, 230)
   expect driver.advise(230, route).driving_left == 270
 
-  driver.correct(230, :working, 114, 115)
+  driver.correct(230, code(:working), 114, 115)
   expect driver.advise(230, route).driving_left == 270 - 185
 }
 
 test "a rest that's added can move a break earlier, and leave less time" {
   var driver = on_the_road()
   for start in [100, 200] {
-    driver.report(start, :resting, start)
-    driver.report(start + 30, :driving, start + 30)
+    driver.report(start, code(:resting), start)
+    driver.report(start + 30, code(:driving), start + 30)
   }
 
   expect driver.advise(230, route).driving_left == 270
 
   // Now the first half hour completes the split, and the second only begins another.
-  driver.correct(230, :resting, 50, 65)
+  driver.correct(230, code(:resting), 50, 65)
   expect driver.advise(230, route).driving_left == 200
 }
 
 test "a report that arrives late can't wipe out newer driving" {
   var driver = on_the_road()
-  driver.report(200, :driving, 200)
-  expect driver.report(201, :resting, 150) fails :out_of_order
+  driver.report(200, code(:driving), 200)
+  expect driver.report(201, code(:resting), 150) fails :out_of_order
   expect driver.advise(201, route).driving_left == 69
 }
 
 test "of two reports for one minute, the second holds" {
   var driver = on_the_road()
-  driver.report(50, :resting, 50)
-  driver.report(50, :working, 50)
+  driver.report(50, code(:resting), 50)
+  driver.report(50, code(:working), 50)
   expect driver.activity_at(49) == :driving and driver.activity_at(50) == :working
 }
 
 test "bad times are refused, and change nothing" {
   var driver = on_the_road()
   far = each(Int.min_value(), -max_minutes - 1, max_minutes + 1, Int.max_value())
-  expect driver.report(100, :resting, far) fails :time_out_of_range
-  expect driver.report(far, :resting, 100) fails :time_out_of_range
-  expect driver.report(100, :resting, 101) fails :in_the_future
-  expect driver.correct(100, :resting, far, 100) fails :time_out_of_range
-  expect driver.correct(100, :resting, 50, 101) fails :in_the_future
-  expect driver.correct(100, :resting, 50, 49) fails :ends_before_start
+  expect driver.report(100, code(:resting), far) fails :time_out_of_range
+  expect driver.report(far, code(:resting), 100) fails :time_out_of_range
+  expect driver.report(100, code(:resting), 101) fails :in_the_future
+  expect driver.correct(100, code(:resting), far, 100) fails :time_out_of_range
+  expect driver.correct(100, code(:resting), 50, 101) fails :in_the_future
+  expect driver.correct(100, code(:resting), 50, 49) fails :ends_before_start
   expect driver.advise(far, route) fails :time_out_of_range
   expect driver.advise(-1, route) fails :clock_went_back
+  expect driver == on_the_road()
+}
+
+test "a bad activity code is refused, and changes nothing" {
+  var driver = on_the_road()
+  bad = each(Int.min_value(), -1, 4, 7, 256 + code(:resting), Int.max_value())
+  expect driver.report(100, bad, 100) fails :bad_activity
+  expect driver.correct(100, bad, 0, 100) fails :bad_activity
+  expect driver.report(100, bad, 101) fails :bad_activity
   expect driver == on_the_road()
 }
 
@@ -99,18 +110,18 @@ test "a bad travel time is refused" {
 
 test "forgetting what came before a full break changes no advice" {
   var driver = on_the_road()
-  driver.report(200, :resting, 200)
-  driver.report(245, :driving, 245)
+  driver.report(200, code(:resting), 200)
+  driver.report(245, code(:driving), 245)
   before = driver.advise(300, route)
 
-  driver.correct(300, :unknown, -max_minutes, 200)
+  driver.correct(300, code(:unknown), -max_minutes, 200)
   expect driver.advise(300, route) == before
 }
 
 test "the largest times and lengths work" {
   longest = Limit { counted: :duty, max: max_minutes - 1, window: max_minutes }
   var driver = Driver.new([longest], max_minutes)
-  driver.report(max_minutes, :resting, max_minutes)
+  driver.report(max_minutes, code(:resting), max_minutes)
 
   advice = driver.advise(max_minutes, [Stop { id: 1, travel: max_minutes - 1 }])
   expect advice.prompt == :keep_resting(max_minutes + 1)

@@ -65,6 +65,45 @@ static void test_bad_numbers_are_refused(void) {
   prompter_drop_Driver(&driver);
 }
 
+static void test_bad_activity_codes_are_refused(void) {
+  prompter_Limit limit = {.max = 270, .full_break = {true, 45}};
+  prompter_Driver driver = rested_driver(&limit, 1);
+  report(&driver, prompter_Activity_driving, today);
+
+  // Cut down to a byte, 259 would be taken for rest.
+  const int64_t codes[] = {4, 7, 255, 256 + prompter_Activity_resting, -1, INT64_MIN, INT64_MAX};
+  for (size_t i = 0; i < sizeof codes / sizeof codes[0]; i++) {
+    prompter_NothingOrRefusal outcome = prompter_Driver_report(&driver, today + 100, codes[i], today + 50);
+    assert(outcome.kind == prompter_NothingOrRefusal_failed && outcome.failed.kind == prompter_Refusal_bad_activity);
+    outcome = prompter_Driver_correct(&driver, today + 100, codes[i], today, today + 50);
+    assert(outcome.kind == prompter_NothingOrRefusal_failed && outcome.failed.kind == prompter_Refusal_bad_activity);
+    assert(advise(&driver, today + 100, NULL, 0).driving_left == 170);
+  }
+
+  // The handle still takes each of the header's codes, and gives the same one back.
+  for (prompter_Activity activity = prompter_Activity_unknown; activity <= prompter_Activity_resting; activity++) {
+    report(&driver, activity, today + 10);
+    assert(prompter_Driver_activity_at(&driver, today + 10) == activity);
+  }
+  prompter_drop_Driver(&driver);
+}
+
+// A limit's `counted` is the only enum that C passes in. A bad one stops the call before there's a
+// handle to lose, so prompter_TRY is all that it takes to carry on.
+static void test_a_bad_kind_of_limit_can_be_survived(void) {
+  prompter_Limit limit = {.counted = 7, .max = 270, .full_break = {true, 45}};
+  prompter_LimitSlice limits = {&limit, 1};
+  prompter_DriverOrBadSetup setup;
+  assert(prompter_TRY(NULL, setup = prompter_Driver_new(limits, 30)) == prompter_PANICKED);
+
+  limit.counted = prompter_Counted_duty;
+  assert(prompter_TRY(NULL, setup = prompter_Driver_new(limits, 30)) == prompter_RETURNED);
+  assert(setup.kind == prompter_DriverOrBadSetup_ok);
+  report(&setup.ok, prompter_Activity_resting, today);
+  assert(advise(&setup.ok, today + 45, NULL, 0).driving_left == 270);
+  prompter_drop_Driver(&setup.ok);
+}
+
 // ---- Ten years of one driver's record, and a route with a thousand stops
 
 static int64_t short_then_long[] = {15, 30};
@@ -123,6 +162,8 @@ static void test_a_long_record(void) {
 int main(void) {
   test_the_limits_are_copied();
   test_bad_numbers_are_refused();
+  test_bad_activity_codes_are_refused();
+  test_a_bad_kind_of_limit_can_be_survived();
   test_a_long_record();
   return 0;
 }
