@@ -9,8 +9,10 @@ compile() {
 }
 
 compile dispatch
-dist/dispatch < hosts/c/trip.txt > dist/trip.out
-diff hosts/c/trip.expected dist/trip.out
+for trip in trip bad_link; do
+  dist/dispatch < "hosts/c/$trip.txt" > "dist/$trip.out"
+  diff "hosts/c/$trip.expected" "dist/$trip.out"
+done
 
 compile test_prompter
 dist/test_prompter

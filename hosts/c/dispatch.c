@@ -6,6 +6,9 @@
 //   MINUTE correct ACTIVITY START END
 //   MINUTE stops ID:TRAVEL ...          replaces the stops ahead
 //   MINUTE wait                         only moves the clock
+//
+// An ACTIVITY may also be a number, as a truck's link would send it. If the library refuses an
+// event, the daemon says so and carries on with what it knew. A line that it can't read ends it.
 
 #include "prompter.h"
 
@@ -92,26 +95,52 @@ static int64_t parse_number(const char *word) {
   if (!word) quit("a number is missing");
   char *end;
   int64_t number = strtoll(word, &end, 10);
-  if (*end || number < -prompter_max_minutes || number > prompter_max_minutes) quit("a number is bad");
+  if (*end) quit("a number is bad");
   return number;
 }
 
-static prompter_Activity parse_activity(const char *word) {
+// A number is passed on as it came, since the library checks it.
+static int64_t parse_activity(const char *word) {
   if (!word) quit("an activity is missing");
   if (!strcmp(word, "driving")) return prompter_Activity_driving;
   if (!strcmp(word, "working")) return prompter_Activity_working;
   if (!strcmp(word, "resting")) return prompter_Activity_resting;
-  if (strcmp(word, "unknown")) quit("there's no such event or activity");
-  return prompter_Activity_unknown;
+  if (!strcmp(word, "unknown")) return prompter_Activity_unknown;
+  if (!strchr("-0123456789", word[0])) quit("there's no such event or activity");
+  return parse_number(word);
+}
+
+static void log_refusal(const Truck *truck, prompter_Refusal refusal) {
+  static const char *const reasons[] = {
+      [prompter_Refusal_time_out_of_range] = "A time is out of range.",
+      [prompter_Refusal_in_the_future] = "It's in the future.",
+      [prompter_Refusal_out_of_order] = "It's before the last report.",
+      [prompter_Refusal_ends_before_start] = "It ends before it starts.",
+      [prompter_Refusal_clock_went_back] = "The clock went back.",
+      [prompter_Refusal_bad_travel_time] = "A travel time is bad.",
+      [prompter_Refusal_bad_activity] = "There's no such activity.",
+  };
+  printf("%4" PRId64 " refused  %s\n", truck->now, reasons[refusal.kind]);
 }
 
 static void read_stops(Truck *truck) {
-  truck->stop_count = 0;
+  prompter_Stop stops[COUNT(truck->stops)];
+  size_t count = 0;
   for (const char *word; (word = next_word());) {
-    if (truck->stop_count == COUNT(truck->stops)) quit("there are too many stops");
+    if (count == COUNT(stops)) quit("there are too many stops");
     int64_t id = parse_number(word), travel = parse_number(next_word());
-    truck->stops[truck->stop_count++] = (prompter_Stop){.id = id, .travel = travel};
+    stops[count++] = (prompter_Stop){.id = id, .travel = travel};
   }
+
+  // The old stops are kept until the library has accepted the new ones.
+  prompter_AdviceOrRefusal answer = prompter_Driver_advise(&truck->driver, truck->now, (prompter_StopSlice){stops, count});
+  if (answer.kind != prompter_AdviceOrRefusal_ok) {
+    log_refusal(truck, answer.failed);
+    return;
+  }
+
+  memcpy(truck->stops, stops, count * sizeof stops[0]);
+  truck->stop_count = count;
 }
 
 static void apply_event(Truck *truck, const char *event) {
@@ -119,14 +148,14 @@ static void apply_event(Truck *truck, const char *event) {
   if (!strcmp(event, "stops")) {
     read_stops(truck);
   } else if (!strcmp(event, "correct")) {
-    prompter_Activity activity = parse_activity(next_word());
+    int64_t activity = parse_activity(next_word());
     int64_t start = parse_number(next_word()), end = parse_number(next_word());
     outcome = prompter_Driver_correct(&truck->driver, truck->now, activity, start, end);
   } else if (strcmp(event, "wait")) {
     outcome = prompter_Driver_report(&truck->driver, truck->now, parse_activity(event), truck->now);
   }
 
-  if (outcome.kind != prompter_NothingOrRefusal_ok) quit("the library refused an event");
+  if (outcome.kind != prompter_NothingOrRefusal_ok) log_refusal(truck, outcome.failed);
 }
 
 int main(void) {
@@ -143,6 +172,7 @@ int main(void) {
     int64_t minute = parse_number(first);
     const char *event = next_word();
     if (!event) quit("an event is missing");
+    if (minute > prompter_max_minutes) quit("the clock is out of range");
     if (minute < truck.now) quit("the events are out of order");
 
     // A real daemon would sleep until the next event or the wake-up time, whichever came first.
