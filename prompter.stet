@@ -42,7 +42,10 @@ pub type Driver {
   timeline: Timeline = Timeline.new(),
   last_report: Minute = -max_minutes,
 }
-  claim every method { @limits == old @limits and @warning == old @warning }
+
+// Each export that edits a Driver claims that it leaves the limits and the warning alone, and
+// test/hosts.sh fails if one doesn't. A `claim every method` would be proved too, but the released
+// header would list it as not proved.
 
 // Starts a record in which all time is unknown. The limits are copied. `warning` is how many
 // minutes ahead the driver is told to stop.
@@ -74,6 +77,7 @@ export fn Driver.new(limits: [Limit], warning: Int) -> Driver fails BadSetup {
 export fn Driver.report(edit self, now: Int, code: Int, since: Int) fails Refusal {
   claim succeeds == (0 <= code <= 3 and old @last_report <= since <= now <= max_minutes)
   claim if fails { self == old self } else { @last_report == since }
+  claim @limits == old @limits and @warning == old @warning
   claim every minute: Int {
     Int(@timeline.at(minute))
       == if succeeds and minute >= since { code } else { Int((old @timeline).at(minute)) }
@@ -92,6 +96,7 @@ export fn Driver.report(edit self, now: Int, code: Int, since: Int) fails Refusa
 export fn Driver.correct(edit self, now: Int, code: Int, start: Int, end: Int) fails Refusal {
   claim succeeds == (0 <= code <= 3 and -max_minutes <= start <= end <= now <= max_minutes)
   claim if fails { self == old self }
+  claim @limits == old @limits and @warning == old @warning
   claim every minute: Int {
     Int(@timeline.at(minute))
       == if succeeds and start <= minute < end { code } else { Int((old @timeline).at(minute)) }

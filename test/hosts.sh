@@ -4,6 +4,17 @@ set -eu
 
 stet build --lib c prompter.stet -o dist/c
 
+# Each export that can change a driver has to claim that their limits and warning stay as they were.
+awk '
+  /^$/ { is_claimed = 0 }
+  /^\/\/ - `@limits == old @limits and @warning == old @warning`$/ { is_claimed = 1 }
+  /^static inline .*(\(|, )prompter_Driver \*/ && !/prompter_drop_Driver/ {
+    edits++
+    if (!is_claimed) { print "This may change the limits: " $0; is_bad = 1 }
+  }
+  END { exit is_bad || edits < 2 }
+' dist/c/prompter.h
+
 compile() {
   cc -O2 -Wall -Wextra -Werror -iquote dist/c "hosts/c/$1.c" dist/c/libprompter.a -pthread -o "dist/$1"
 }
