@@ -1,6 +1,6 @@
 import ./limits { Limit, Split }
 import ./timeline { Activity }
-import /tests/model { Company, History, Nearby, Route, Short }
+import /tests/model { Company, History, Nearby, Route, Short, Told, stops_after }
 
 const stint_and_shift: Limits = [
   Limit { counted: :driving, max: 270, full_break: 45, splits: [Split { parts: [15, 30] }] },
@@ -115,12 +115,6 @@ test "the daemon sleeps through a rest" {
   expect advice_at(295, parked, [0, 50]).wake_at is none
 }
 
-// Returns the stops that are still ahead after some minutes of an activity.
-fn stops_after(stops: [Stop], activity: Activity, minutes: Int) -> List<Stop> {
-  driven = if activity is :driving | :unknown { minutes } else { 0 }
-  stops.map(stop => Stop { ..stop, travel: stop.travel - driven }).filter(stop => stop.travel >= 0)
-}
-
 test "the wake-up time is the first minute at which asking again gives a new prompt or stop" (
   company: Company,
   history: History,
@@ -142,5 +136,58 @@ test "the wake-up time is the first minute at which asking again gives a new pro
       later => later.prompt != first.prompt or later.stop?.id != first.stop?.id
     )
     expect first.wake_at == change.map(minutes => began + wait + minutes)
+  }
+}
+
+// Asks in each minute of an activity that follows the history.
+fn compare_with_model(
+  limits: Limits,
+  warning: Length,
+  history: History,
+  activity: Activity,
+  route: Route,
+) {
+  var timeline = history.timeline()
+  began = history.minutes().size
+  timeline.set_from(began, activity)
+
+  expected = model.prompts(limits, warning, history.minutes(), activity, route.stops())
+  for wait, told in expected {
+    now = began + wait
+    advice = advise(limits, warning, timeline, now, stops_after(route.stops(), activity, wait))
+    expect Told { prompt: advice.prompt, stop_id: advice.stop?.id } == told
+    expect advice.wake_at
+      == expected[wait..].find_where(later => later != told).map(sleep => now + sleep)
+  }
+}
+
+test "the prompt, the stop and the wake-up time agree with the model" (
+  company: Company,
+  history: History,
+  route: Route,
+  warning: Nearby,
+) {
+  for activity in Activity.all {
+    compare_with_model(company.limits(), warning, history, activity, route)
+  }
+}
+
+// Generated limits seldom pull in opposite directions while a stop is in reach.
+test "they agree with the model while one limit gives time back and another runs out" {
+  limits: Limits = [
+    Limit { counted: :driving, max: 8, window: 12 },
+    Limit { counted: each(:duty, :elapsed), max: 14, full_break: 13 },
+  ]
+
+  history = History {
+    is_rested: true,
+    spells: [model.Spell { activity: :driving, length: each(2, 6) }],
+  }
+
+  route = Route { travels: each([], [0], [1], [0, 4], [3, 2, 3], [9, 5, 1], [9]) }
+  for activity in Activity.all {
+    for warning in [0, 2, 6] {
+      compare_with_model(limits, warning, history, activity, route)
+    }
   }
 }

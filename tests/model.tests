@@ -1,6 +1,7 @@
 // Small worlds to test in, and a slow, plain version of the rules, which goes a minute at a time
 // and calls none of the library's functions.
 
+import /src/advice { Prompt }
 import /src/limits { Limit, Split, ValidLimit }
 import /src/stops { Stop }
 import /src/timeline { Activity, Counted, Timeline }
@@ -135,4 +136,60 @@ pub fn driving_left(limit: Limit, minutes: [Activity]) -> Int {
 
 pub fn least_left(limits: [ValidLimit], minutes: [Activity]) -> Int {
   limits.map(limit => driving_left(limit, minutes)).min() else panic("there's always a limit")
+}
+
+// ---- The prompts
+
+// What the driver is told in one minute.
+pub data Told { prompt: Prompt, stop_id: Int? }
+
+// Returns the stops that are still ahead after some minutes of an activity.
+pub fn stops_after(stops: [Stop], activity: Activity, minutes: Int) -> List<Stop> {
+  driven = if activity is :driving | :unknown { minutes } else { 0 }
+  stops.map(stop => Stop { ..stop, travel: stop.travel - driven }).filter(stop => stop.travel >= 0)
+}
+
+// `left` is the driving that's left in each minute from now on, until it has settled.
+fn prompt_on_duty(activity: Activity, left: [Int], travels: [Int], warning: Int) -> Prompt {
+  if left[0] == 0 { return :stop_now }
+  farthest = travels.filter(travel => travel <= left[0]).max() else return :no_stop_in_reach
+  if activity is not :working {
+    return if farthest <= warning { :stop_soon } else { :carry_on }
+  }
+
+  too_late = left.find_where(later => later == 0 or travels.all(travel => travel > later))
+  last_chance = (too_late else return :carry_on) - 1
+  if last_chance <= warning { :stop_soon } else { :carry_on }
+}
+
+fn prompt_at_rest(now: Int, left: [Int], travels: [Int], warning: Int) -> Prompt {
+  possible = travels.filter(travel => travel > 0 and left.any(later => travel <= later))
+  wanted = possible.filter(travel => travel > warning).min() else possible.max() else 1
+  wait = left.find_where(later => later >= wanted) else panic("rest always gives some time")
+  if wait > 0 { return :keep_resting(now + wait) }
+  if possible.is_empty() { :no_stop_in_reach } else { :resume }
+}
+
+// Returns what a driver is told in each minute, if after these minutes they take up an activity and
+// keep to it. Nothing changes after the last.
+pub fn prompts(
+  limits: [ValidLimit],
+  warning: Int,
+  minutes: [Activity],
+  activity: Activity,
+  stops: [Stop],
+) -> List<Told> {
+  left = List.filled_by(horizon, wait => least_left(limits, minutes + List.filled(wait, activity)))
+  List.filled_by(horizon, wait => {
+    ahead = stops_after(stops, activity, wait)
+    travels = ahead.map(stop => stop.travel)
+    prompt = if activity is :resting {
+      prompt_at_rest(minutes.size + wait, left[wait..], travels, warning)
+    } else {
+      prompt_on_duty(activity, left[wait..], travels, warning)
+    }
+
+    last = ahead.filter(stop => stop.travel <= left[wait]).max_by(stop => stop.travel)
+    Told { prompt, stop_id: last?.id }
+  })
 }
