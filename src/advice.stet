@@ -97,6 +97,7 @@ pub fn advise(
   stops: [Stop],
 ) -> Advice {
   require stops.all(stop => stop.is_valid())
+  proved require timeline.is_current(now)
   claim is_sound(result, limits, timeline, now, stops)
   claim is_timely(result, timeline.current(), warning, now)
 

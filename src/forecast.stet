@@ -1,7 +1,7 @@
 // Measures a driver's record against all of the limits at once.
 
 import ./limits { ValidLimit }
-import ./tally { Tally, is_within }
+import ./tally { Tally, is_before, is_within }
 import ./timeline { Length, Minute, Time, Timeline, max_minutes }
 
 pub type Limits = List<ValidLimit> where not it.is_empty()
@@ -20,10 +20,12 @@ pub type Forecast {
   pub readonly now: Minute,
   tallies: List<Tally>,
 }
+  claim @timeline.is_current(@now)
   claim @tallies.size == @limits.size
   claim every i, tally in @tallies { tally.limit == @limits[i] and tally.timeline == @timeline }
 
 pub fn Forecast.new(limits: Limits, timeline: Timeline, now: Minute) -> Forecast {
+  proved require timeline.is_current(now)
   claim result.limits == limits and result.timeline == timeline and result.now == now
 
   var tallies = List<Tally>()
@@ -72,6 +74,12 @@ pub fn Forecast.next_change(self, drive: Length) -> Time? {
       and can_drive(@limits, @timeline, at, drive) != can_drive(@limits, @timeline, @now, drive)
   }
 
+  claim every minute: Int {
+    if @now <= minute and is_before(minute, result) {
+      can_drive(@limits, @timeline, minute, drive) == can_drive(@limits, @timeline, @now, drive)
+    }
+  }
+
   claim if result is none
       and @timeline.current() is :resting
       and @limits.all(limit => drive <= limit.max) {
@@ -83,10 +91,39 @@ pub fn Forecast.next_change(self, drive: Length) -> Time? {
   // One limit may run out while the driver waits for another, so each change is tried in turn.
   var at: Time = @now
   while @allows(at, drive) == is_allowed {
+    invariant at >= @now
+    invariant every minute in @now..at {
+      can_drive(@limits, @timeline, minute, drive) == is_allowed
+    }
+
     decreases 2 * max_minutes - at
 
-    at = try @tallies.filter_map(tally => tally.next_change(at, drive)).min()
+    at = try @next_change_in_any_limit(at, drive)
   }
 
   at
+}
+
+// Returns the first minute after `start` at which some limit gives the opposite answer.
+fn Forecast.next_change_in_any_limit(self, start: Time, drive: Length) -> Time? {
+  proved require start >= @now
+  claim if result is some(at) { at > start }
+  claim every minute: Int {
+    if start <= minute and is_before(minute, result) {
+      can_drive(@limits, @timeline, minute, drive) == can_drive(@limits, @timeline, start, drive)
+    }
+  }
+
+  claim if result is none
+      and @timeline.current() is :resting
+      and @limits.all(limit => drive <= limit.max) {
+    can_drive(@limits, @timeline, start, drive)
+  }
+
+  var first: Time? = none
+  for tally in @tallies {
+    if tally.next_change(start, drive) is some(at) { first = min(first else at, at) }
+  }
+
+  first
 }

@@ -5,7 +5,9 @@
 
 import ./breaks { completes_break, find_breaks, used_up }
 import ./limits { ValidLimit }
-import ./timeline { Length, Minute, Time, Timeline, max_minutes }
+import ./timeline {
+  Length, Minute, Time, Timeline, counts, max_minutes, total_of_current, total_splits,
+}
 
 // A driver with no break on record is counted from here, which is so long before any real minute
 // that the unknown time since then exceeds every limit.
@@ -36,7 +38,14 @@ spec fn count_after(limit: ValidLimit, timeline: Timeline, start: Int, driven: I
 
 // Whether every minute of a drive keeps within the limit.
 pub spec fn is_within(limit: ValidLimit, timeline: Timeline, start: Int, drive: Int) -> Bool {
+  opaque
+
   every driven in 1..=drive { count_after(limit, timeline, start, driven) <= limit.max }
+}
+
+// An `end` of none never comes.
+pub spec fn is_before(minute: Int, end: Int?) -> Bool {
+  if end is some(at) { minute < at }
 }
 
 // Whatever the limit says about breaks, nobody drives past its cap without a minute of known rest.
@@ -126,7 +135,13 @@ fn Tally.settles_at(self) -> Time {
 // Returns the first minute after `start` at which `allows` gives the opposite answer for this
 // drive.
 pub fn Tally.next_change(self, start: Time, drive: Length) -> Time? {
+  proved require @timeline.is_current(start)
   claim if result is some(at) { at > start }
+  claim every minute: Int {
+    if start <= minute and is_before(minute, result) {
+      is_within(@limit, @timeline, minute, drive) == is_within(@limit, @timeline, start, drive)
+    }
+  }
 
   // Enough rest brings back any drive that fits the cap.
   claim if result is none and @timeline.current() is :resting and drive <= @limit.max {
@@ -134,11 +149,144 @@ pub fn Tally.next_change(self, start: Time, drive: Length) -> Time? {
   }
 
   end = @settles_at()
+  prove every minute: Int {
+    if minute >= end {
+      is_within(@limit, @timeline, minute, drive) == is_within(@limit, @timeline, end, drive)
+    }
+  } by {
+    stays_settled(self, drive, minute)
+  }
+
   if end <= start { return none }
 
   // Before `end` the count only rises or only falls, so the answer changes at most once there. A
   // break can change it again at `end`.
   is_allowed = @allows(start, drive)
   at = start + (end - start).partition_point(wait => @allows(start + wait, drive) == is_allowed)
+  prove every minute in start..at { is_within(@limit, @timeline, minute, drive) == is_allowed } by {
+    changes_once(self, drive, start, minute, at - 1)
+  }
+
   if @allows(at, drive) != is_allowed { at } else { none }
+}
+
+// ---- Lemmas
+
+proof fn last_break_is_past(limit: ValidLimit, timeline: Timeline, start: Int) {
+  require timeline.is_current(start)
+  claim last_break_end(limit, timeline, start) <= start
+}
+
+proof fn count_never_falls(
+  limit: ValidLimit,
+  timeline: Timeline,
+  start: Int,
+  less: Int,
+  more: Int,
+) {
+  require 0 <= less <= more
+  claim count_after(limit, timeline, start, less) <= count_after(limit, timeline, start, more)
+
+  if limit.window is some(window) {
+    last_break = last_break_end(limit, timeline, start)
+    older = max(last_break, start + less - window)
+    newer = max(last_break, start + more - window)
+    if newer <= start { total_splits(timeline, limit.counted, older, newer, start) }
+  }
+}
+
+proof fn last_minute_decides(limit: ValidLimit, timeline: Timeline, start: Int, drive: Int) {
+  claim is_within(limit, timeline, start, drive)
+    == (drive <= 0 or count_after(limit, timeline, start, drive) <= limit.max)
+
+  prove every driven in 1..=drive {
+    count_after(limit, timeline, start, driven) <= count_after(limit, timeline, start, drive)
+  } by {
+    count_never_falls(limit, timeline, start, driven, drive)
+  }
+}
+
+// Between breaks, waiting only raises the count if the limit counts the current activity, and
+// otherwise only lowers it.
+proof fn count_moves_one_way(
+  limit: ValidLimit,
+  timeline: Timeline,
+  early: Int,
+  late: Int,
+  drive: Int,
+) {
+  spec at_first = count_after(limit, timeline, early, drive)
+  spec at_last = count_after(limit, timeline, late, drive)
+
+  require timeline.is_current(early), early <= late
+  require last_break_end(limit, timeline, early) == last_break_end(limit, timeline, late)
+
+  claim if counts(limit.counted, timeline.current()) {
+    at_first <= at_last
+  } else {
+    at_first >= at_last
+  }
+
+  last_break_is_past(limit, timeline, early)
+  total_of_current(timeline, limit.counted, early, late)
+  last_break = last_break_end(limit, timeline, early)
+  older = if limit.window is some(window) {
+    max(last_break, early + drive - window)
+  } else {
+    last_break
+  }
+
+  newer = if limit.window is some(window) {
+    max(last_break, late + drive - window)
+  } else {
+    last_break
+  }
+
+  if older <= early {
+    total_splits(timeline, limit.counted, older, early, late)
+    total_splits(timeline, limit.counted, older, newer, late)
+  }
+}
+
+proof fn stays_settled(tally: Tally, drive: Length, late: Int) {
+  spec limit = tally.limit
+  spec timeline = tally.timeline
+  spec end = tally.settles_at()
+
+  require end <= late
+
+  claim is_within(limit, timeline, late, drive) == is_within(limit, timeline, end, drive)
+
+  last_minute_decides(limit, timeline, end, drive)
+  last_minute_decides(limit, timeline, late, drive)
+  if tally.next_break is none and drive <= limit.max {
+    began = timeline.last_change() else -max_minutes
+    last_break_is_past(limit, timeline, began)
+    if limit.window is some(window) {
+      total_of_current(timeline, limit.counted, end + drive - window, end)
+      total_of_current(timeline, limit.counted, late + drive - window, late)
+    } else {
+      total_splits(timeline, limit.counted, tally.last_break, began, end)
+      total_splits(timeline, limit.counted, tally.last_break, began, late)
+      total_of_current(timeline, limit.counted, began, end)
+      total_of_current(timeline, limit.counted, began, late)
+    }
+  }
+}
+
+// Until the next break, an answer that has changed never changes back.
+proof fn changes_once(tally: Tally, drive: Length, early: Time, middle: Time, late: Time) {
+  spec limit = tally.limit
+  spec timeline = tally.timeline
+
+  require timeline.is_current(early), early <= middle <= late, is_before(late, tally.next_break)
+  require is_within(limit, timeline, early, drive) == is_within(limit, timeline, late, drive)
+
+  claim is_within(limit, timeline, middle, drive) == is_within(limit, timeline, early, drive)
+
+  count_moves_one_way(limit, timeline, early, middle, drive)
+  count_moves_one_way(limit, timeline, middle, late, drive)
+  last_minute_decides(limit, timeline, early, drive)
+  last_minute_decides(limit, timeline, middle, drive)
+  last_minute_decides(limit, timeline, late, drive)
 }

@@ -96,6 +96,11 @@ pub fn Timeline.last_change(self) -> Minute? {
   @changes.last()?.at
 }
 
+// Whether the current activity has begun by this minute.
+pub spec fn Timeline.is_current(self, minute: Int) -> Bool {
+  (@last_change() else -max_minutes) <= minute
+}
+
 // Gives this activity to every minute from `start` on.
 pub fn Timeline.set_from(edit self, start: Minute, activity: Activity) {
   claim every minute: Int {
@@ -267,6 +272,23 @@ proof fn total_of_spell(
   if start < until {
     total_of_spell(timeline, counted, activity, start + 1, until, end)
   }
+}
+
+pub proof fn total_splits(timeline: Timeline, counted: Counted, start: Int, middle: Int, end: Int) {
+  require start <= middle <= end
+  claim timeline.total(counted, start, end)
+    == timeline.total(counted, start, middle) + timeline.total(counted, middle, end)
+  decreases middle - start
+
+  if start < middle { total_splits(timeline, counted, start + 1, middle, end) }
+}
+
+pub proof fn total_of_current(timeline: Timeline, counted: Counted, start: Int, end: Int) {
+  require timeline.is_current(start), start <= end
+  claim timeline.total(counted, start, end)
+    == if counts(counted, timeline.current()) { end - start } else { 0 }
+
+  total_of_spell(timeline, counted, timeline.current(), start, end, end)
 }
 
 // The activity only changes at a change.
