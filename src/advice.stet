@@ -1,7 +1,7 @@
 // Decides what to tell a driver.
 
 import ./forecast { Forecast, Limits, can_drive }
-import ./stops { Stop, last_within, nearest_from }
+import ./stops { Stop, is_first_of_tie, last_within, nearest_from }
 import ./tally { is_within }
 import ./timeline { Activity, Length, Minute, Timeline }
 
@@ -43,15 +43,21 @@ pub spec fn is_sound(
   now: Int,
   stops: [Stop],
 ) -> Bool {
-  // The driving that's left is exact, and the binding limit is one that a minute more would break.
+  // The driving that's left is exact.
   (every drive: Int {
     can_drive(limits, timeline, now, drive) == (drive <= advice.driving_left)
   })
+    // The binding limit is the first that a minute more would break.
     and limits.get(advice.binding_limit) is some(binding)
     and not is_within(binding, timeline, now, advice.driving_left + 1)
+    and (every i in 0..advice.binding_limit {
+      is_within(limits[i], timeline, now, advice.driving_left + 1)
+    })
     // The suggested stop is one of those given, and is in reach.
     and (if advice.stop is some(last) {
-      stops.has(last) and can_drive(limits, timeline, now, last.travel)
+      stops.has(last)
+        and is_first_of_tie(stops, last)
+        and can_drive(limits, timeline, now, last.travel)
     })
     // If any stop is in reach then one is suggested, and none in reach is farther.
     and (every stop in stops {

@@ -41,6 +41,9 @@ pub fn Forecast.binding(self) -> Binding {
 
   claim result.limit < @limits.size
     and not is_within(@limits[result.limit], @timeline, @now, result.driving_left + 1)
+  claim every i in 0..result.limit {
+    is_within(@limits[i], @timeline, @now, result.driving_left + 1)
+  }
 
   var first = Binding { limit: 0, driving_left: @tallies[0].driving_left(@now) }
   for limit in 1..@tallies.size {
@@ -54,6 +57,7 @@ pub fn Forecast.binding(self) -> Binding {
 // Returns the longest drive that any amount of rest can make possible.
 pub fn Forecast.longest_drive(self) -> Length {
   claim result >= 1 and every limit in @limits { result <= limit.max }
+  claim any limit in @limits { result == limit.max }
 
   var longest = @limits[0].max
   for limit in @limits { longest = min(longest, limit.max) }

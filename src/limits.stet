@@ -33,6 +33,15 @@ pub type Flaw =
 fn is_length(minutes: Int) -> Bool { 1 <= minutes <= max_minutes }
 
 pub fn Limit.flaw(self) -> Flaw? {
+  claim (result is none)
+    == (1 <= @max <= max_minutes
+      and (if @full_break is some(length) { 1 <= length <= max_minutes })
+      and (if @window is some(length) { @max < length <= max_minutes })
+      and (every split in @splits {
+        split.parts.size > 0 and every part in split.parts { 1 <= part <= max_minutes }
+      })
+      and (@full_break is not none or (@window is not none and @counted is not :elapsed)))
+
   if not is_length(@max)
       or (@full_break is some(length) and not is_length(length))
       or (@window is some(length) and not is_length(length))
