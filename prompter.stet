@@ -10,6 +10,7 @@ must not panic
 import ./src/advice { Advice, is_sound, is_timely }
 import ./src/forecast { Limits }
 import ./src/limits { Flaw, Limit, ValidLimit }
+import ./src/prompts { Trip }
 import ./src/stops { Stop }
 import ./src/timeline { Activity, Length, Minute, Timeline, max_minutes }
 
@@ -120,11 +121,14 @@ export fn Driver.activity_at(self, minute: Int) -> Activity {
 // Returns what to tell the driver, given the stops ahead and the latest travel times to them. Call
 // it after each report or correction, when the travel times change, and at the advice's `wake_at`.
 export fn Driver.advise(self, now: Int, stops: [Stop]) -> Advice fails Refusal {
+  spec trip = Trip { limits: @limits, warning: @warning, timeline: @timeline, now, stops }
+
   claim terminates
   claim succeeds
     == ((@timeline.last_change() else -max_minutes) <= now <= max_minutes
       and stops.all(stop => 0 <= stop.travel <= max_minutes))
   claim if succeeds { is_sound(result, @limits, @timeline, now, stops) }
+  claim if succeeds { trip.is_due(now, result.prompt) }
   claim if succeeds { is_timely(result, @timeline.at(now), @warning, now) }
 
   minute = to_minute(now)

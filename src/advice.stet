@@ -1,25 +1,10 @@
 // Decides what to tell a driver.
 
-import ./forecast { Forecast, Limits, can_drive }
+import ./forecast { Forecast, Limits, can_drive, within_every_cap }
+import ./prompts { Prompt, Trip }
 import ./stops { Stop, is_first_of_tie, last_within, nearest_from }
 import ./tally { is_within }
 import ./timeline { Activity, Length, Minute, Timeline }
-
-// What to tell the driver. A driver whose activity is unknown is prompted as one who is driving.
-pub type Prompt =
-  // There's nothing to say yet.
-  | carry_on
-  // Park at the suggested stop. For a driver who is driving, it's no more than the warning time
-  // away. One who is working has no more than the warning time left in which to set off for a stop.
-  | stop_soon
-  // No driving is left.
-  | stop_now
-  // Some driving is left, but not enough to reach any stop ahead.
-  | no_stop_in_reach
-  // Rest until this minute.
-  | keep_resting(Int)
-  // The resting driver may drive on, as far as the suggested stop.
-  | resume
 
 pub data Advice {
   prompt: Prompt,
@@ -94,6 +79,24 @@ type Situation {
   driving_left: Length,
   stop: Stop?,
 } where stops.all(it => it.is_valid()) and (stop is none or stop is some(it) and it.is_valid())
+  claim every drive: Int {
+    can_drive(@forecast.limits, @forecast.timeline, @forecast.now, drive)
+      == (drive <= @driving_left)
+  }
+  claim if @stop is some(last) { @stops.has(last) and last.travel <= @driving_left }
+  claim every stop in @stops {
+    if stop.travel <= @driving_left { @stop is some(last) and stop.travel <= last.travel }
+  }
+
+spec fn Situation.trip(self) -> Trip {
+  Trip {
+    limits: @forecast.limits,
+    warning: @warning,
+    timeline: @forecast.timeline,
+    now: @forecast.now,
+    stops: @stops,
+  }
+}
 
 pub fn advise(
   limits: Limits,
@@ -105,6 +108,7 @@ pub fn advise(
   require stops.all(stop => stop.is_valid())
   proved require timeline.is_current(now)
   claim is_sound(result, limits, timeline, now, stops)
+  claim Trip { limits, warning, timeline, now, stops }.is_due(now, result.prompt)
   claim is_timely(result, timeline.current(), warning, now)
 
   forecast = Forecast.new(limits, timeline, now)
@@ -125,12 +129,18 @@ pub fn advise(
 // ---- Prompts
 
 fn Situation.while_driving(self) -> Prompt {
+  proved require @trip().is_moving()
+  claim @trip().is_due(@forecast.now, result)
+
   if @driving_left == 0 { return :stop_now }
   stop = @stop else return :no_stop_in_reach
   if stop.travel <= @warning { :stop_soon } else { :carry_on }
 }
 
 fn Situation.while_working(self) -> Prompt {
+  proved require @forecast.timeline.current() is :working
+  claim @trip().is_due(@forecast.now, result)
+
   if @driving_left == 0 { return :stop_now }
   if @stop is none { return :no_stop_in_reach }
   if @warning_to_set_off() is some(at) and at <= @forecast.now { :stop_soon } else { :carry_on }
@@ -140,17 +150,29 @@ fn Situation.while_working(self) -> Prompt {
 // duty time runs on, so their last chance goes with the nearest stop or, if they're at one, with
 // their last minute of driving.
 fn Situation.warning_to_set_off(self) -> Int? {
+  proved require @driving_left > 0 and @stop is not none
+  claim if result is some(at) {
+    at + @warning >= @forecast.now and not @trip().can_set_off(at + @warning + 1)
+  }
+
+  claim every minute: Int {
+    if minute >= @forecast.now and (if result is some(at) { minute <= at + @warning }) {
+      @trip().can_set_off(minute)
+    }
+  }
+
   nearest = try nearest_from(@stops, 0)
+  prove every minute: Int {
+    @trip().can_set_off(minute) == @trip().allows(minute, max(nearest, 1))
+  }
+
   too_late = try @forecast.next_change(max(nearest, 1))
   too_late - 1 - @warning
 }
 
 fn Situation.while_resting(self) -> Prompt {
   proved require @forecast.timeline.current() is :resting
-  proved require every drive: Int {
-    can_drive(@forecast.limits, @forecast.timeline, @forecast.now, drive)
-      == (drive <= @driving_left)
-  }
+  claim @trip().is_due(@forecast.now, result)
 
   drive = @worthwhile_drive()
   if @driving_left < drive {
@@ -164,7 +186,16 @@ fn Situation.while_resting(self) -> Prompt {
 // warning time, or they would be told to stop again as they set off. If no rest can bring such a
 // stop within reach, it's enough for the farthest that rest can, or failing that a single minute.
 fn Situation.worthwhile_drive(self) -> Length {
+  claim result >= 1 and every limit in @forecast.limits { result <= limit.max }
+  claim every minute: Int { @trip().is_rested(minute) == @trip().allows(minute, result) }
+
   longest = @forecast.longest_drive()
+  prove every minute: Int { not @trip().allows(minute, longest + 1) } by {
+    if @trip().allows(minute, longest + 1) {
+      within_every_cap(@forecast.limits, @forecast.timeline, minute, longest + 1)
+    }
+  }
+
   if nearest_from(@stops, @warning + 1) is some(travel) and travel <= longest { return travel }
   max(last_within(@stops, longest)?.travel else 0, 1)
 }
@@ -185,6 +216,8 @@ fn Situation.wake_while_driving(self) -> Int? {
 }
 
 fn Situation.wake_while_working(self) -> Int? {
+  proved require @forecast.timeline.current() is :working
+
   warning = if @while_working() is :carry_on { @warning_to_set_off() } else { none }
   earlier(earlier(warning, @forecast.next_change(1)), @next_stop_change())
 }

@@ -1,13 +1,15 @@
 // Measures a driver's record against all of the limits at once.
 
 import ./limits { ValidLimit }
-import ./tally { Tally, is_before, is_within }
+import ./tally { Tally, is_before, is_within, within_the_cap }
 import ./timeline { Length, Minute, Time, Timeline, max_minutes }
 
 pub type Limits = List<ValidLimit> where not it.is_empty()
 
 // Whether a drive from `start` keeps within every limit.
 pub spec fn can_drive(limits: Limits, timeline: Timeline, start: Int, drive: Int) -> Bool {
+  opaque
+
   every limit in limits { is_within(limit, timeline, start, drive) }
 }
 
@@ -130,4 +132,26 @@ fn Forecast.next_change_in_any_limit(self, start: Time, drive: Length) -> Time? 
   }
 
   first
+}
+
+// ---- Lemmas
+
+pub proof fn shorter_is_allowed(
+  limits: Limits,
+  timeline: Timeline,
+  start: Int,
+  shorter: Int,
+  longer: Int,
+) {
+  about can_drive(limits, timeline, start, shorter), can_drive(limits, timeline, start, longer)
+  claim if shorter <= longer and can_drive(limits, timeline, start, longer) {
+    can_drive(limits, timeline, start, shorter)
+  }
+}
+
+pub proof fn within_every_cap(limits: Limits, timeline: Timeline, start: Int, drive: Int) {
+  require can_drive(limits, timeline, start, drive)
+  claim every limit in limits { drive <= limit.max } by {
+    within_the_cap(limit, timeline, start, drive)
+  }
 }

@@ -290,3 +290,10 @@ proof fn changes_once(tally: Tally, drive: Length, early: Time, middle: Time, la
   last_minute_decides(limit, timeline, middle, drive)
   last_minute_decides(limit, timeline, late, drive)
 }
+
+pub proof fn within_the_cap(limit: ValidLimit, timeline: Timeline, start: Int, drive: Int) {
+  require is_within(limit, timeline, start, drive)
+  claim drive <= limit.max
+
+  last_minute_decides(limit, timeline, start, drive)
+}

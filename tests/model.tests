@@ -1,8 +1,8 @@
 // Small worlds to test in, and a slow, plain version of the rules, which goes a minute at a time
 // and calls none of the library's functions.
 
-import /src/advice { Prompt }
 import /src/limits { Limit, Split, ValidLimit }
+import /src/prompts { Prompt }
 import /src/stops { Stop }
 import /src/timeline { Activity, Counted, Timeline }
 
