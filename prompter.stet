@@ -129,6 +129,10 @@ export fn Driver.advise(self, now: Int, stops: [Stop]) -> Advice fails Refusal {
       and stops.all(stop => 0 <= stop.travel <= max_minutes))
   claim if succeeds { is_sound(result, @limits, @timeline, now, stops) }
   claim if succeeds { trip.is_due(now, result.prompt) }
+  claim if succeeds {
+    trip.stands_until(result.wake_at, result.prompt, result.stop)
+  }
+
   claim if succeeds { is_timely(result, @timeline.at(now), @warning, now) }
 
   minute = to_minute(now)

@@ -1,9 +1,9 @@
 // Decides what to tell a driver.
 
-import ./forecast { Forecast, Limits, can_drive, within_every_cap }
+import ./forecast { Forecast, Limits, can_drive, driving_uses_time_up, within_every_cap }
 import ./prompts { Prompt, Trip }
 import ./stops { Stop, is_first_of_tie, last_within, nearest_from }
-import ./tally { is_within }
+import ./tally { is_before, is_within }
 import ./timeline { Activity, Length, Minute, Timeline }
 
 pub data Advice {
@@ -105,10 +105,13 @@ pub fn advise(
   now: Minute,
   stops: [Stop],
 ) -> Advice {
+  spec trip = Trip { limits, warning, timeline, now, stops }
+
   require stops.all(stop => stop.is_valid())
   proved require timeline.is_current(now)
   claim is_sound(result, limits, timeline, now, stops)
-  claim Trip { limits, warning, timeline, now, stops }.is_due(now, result.prompt)
+  claim trip.is_due(now, result.prompt)
+  claim trip.stands_until(result.wake_at, result.prompt, result.stop)
   claim is_timely(result, timeline.current(), warning, now)
 
   forecast = Forecast.new(limits, timeline, now)
@@ -205,6 +208,10 @@ fn Situation.worthwhile_drive(self) -> Length {
 // Travel times and the driving that's left fall together, so the suggested stop stays the same
 // until the truck passes it. With none suggested, the next is whichever stop the truck comes to.
 fn Situation.wake_while_driving(self) -> Int? {
+  proved require @trip().is_moving()
+  claim @trip().stands_until(result, @while_driving(), @stop)
+
+  proof time_counts_down(self)
   time_runs_out = if @driving_left > 0 { some(@driving_left) } else { none }
   stop_changes = match @stop {
     some(stop) if stop.travel > @warning => some(stop.travel - @warning)
@@ -217,18 +224,28 @@ fn Situation.wake_while_driving(self) -> Int? {
 
 fn Situation.wake_while_working(self) -> Int? {
   proved require @forecast.timeline.current() is :working
+  claim @trip().stands_until(result, @while_working(), @stop)
 
   warning = if @while_working() is :carry_on { @warning_to_set_off() } else { none }
   earlier(earlier(warning, @forecast.next_change(1)), @next_stop_change())
 }
 
 fn Situation.wake_while_resting(self) -> Int? {
+  proved require @forecast.timeline.current() is :resting
+  claim @trip().stands_until(result, @while_resting(), @stop)
+
   earlier(@forecast.next_change(@worthwhile_drive()), @next_stop_change())
 }
 
 // Returns when, for a truck that stands still, the suggested stop goes out of reach or the one
 // beyond it comes within reach.
 fn Situation.next_stop_change(self) -> Int? {
+  proved require not @trip().is_moving()
+  claim if result is some(at) { at > @forecast.now and not @trip().is_last_stop(at, @stop) }
+  claim every minute: Int {
+    if @forecast.now <= minute and is_before(minute, result) { @trip().is_last_stop(minute, @stop) }
+  }
+
   lost = if @stop is some(stop) { @forecast.next_change(stop.travel) } else { none }
   beyond = nearest_from(@stops, @driving_left + 1) else return lost
   earlier(lost, @forecast.next_change(beyond))
@@ -236,4 +253,37 @@ fn Situation.next_stop_change(self) -> Int? {
 
 fn earlier(a: Int?, b: Int?) -> Int? {
   if a is some(first) and b is some(second) { min(first, second) } else { a else b }
+}
+
+// ---- Lemmas
+
+// While the truck moves, the driving that's left falls by a minute each minute, as do travel times.
+proof fn time_counts_down(situation: Situation) {
+  spec trip = situation.trip()
+  spec left = situation.driving_left
+
+  require trip.is_moving()
+
+  claim every minute: Int {
+    if minute >= trip.now { trip.allows(minute, 1) == (minute < trip.now + left) }
+  } by {
+    driving_uses_time_up(trip.limits, trip.timeline, trip.now, minute, 1)
+  }
+
+  claim every minute: Int {
+    every stop in trip.stops {
+      if minute >= trip.now {
+        trip.reaches(minute, stop)
+          == (minute - trip.now == stop.travel or minute - trip.now < stop.travel <= left)
+      }
+    }
+  } by {
+    driving_uses_time_up(
+      trip.limits,
+      trip.timeline,
+      trip.now,
+      minute,
+      stop.travel - trip.driven_by(minute),
+    )
+  }
 }

@@ -1,7 +1,7 @@
 // Measures a driver's record against all of the limits at once.
 
 import ./limits { ValidLimit }
-import ./tally { Tally, is_before, is_within, within_the_cap }
+import ./tally { Tally, drive_goes_on, is_before, is_within, within_the_cap }
 import ./timeline { Length, Minute, Time, Timeline, max_minutes }
 
 pub type Limits = List<ValidLimit> where not it.is_empty()
@@ -153,5 +153,26 @@ pub proof fn within_every_cap(limits: Limits, timeline: Timeline, start: Int, dr
   require can_drive(limits, timeline, start, drive)
   claim every limit in limits { drive <= limit.max } by {
     within_the_cap(limit, timeline, start, drive)
+  }
+}
+
+pub proof fn driving_uses_time_up(
+  limits: Limits,
+  timeline: Timeline,
+  now: Int,
+  later: Int,
+  drive: Int,
+) {
+  require timeline.current() is :driving | :unknown, timeline.is_current(now), now <= later
+  claim can_drive(limits, timeline, later, drive)
+    == (drive <= 0 or can_drive(limits, timeline, now, later - now + drive))
+
+  if drive >= 1 {
+    prove every limit in limits {
+      is_within(limit, timeline, later, drive)
+        == is_within(limit, timeline, now, later - now + drive)
+    } by {
+      drive_goes_on(limit, timeline, now, later, drive)
+    }
   }
 }

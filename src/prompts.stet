@@ -5,7 +5,8 @@
 
 import ./forecast { Limits, can_drive }
 import ./stops { Stop }
-import ./timeline { Timeline }
+import ./tally { is_before }
+import ./timeline { Time, Timeline }
 
 // What to tell the driver. A driver whose activity is unknown is prompted as one who is driving.
 pub type Prompt =
@@ -89,5 +90,25 @@ spec fn Trip.is_due_at_rest(self, minute: Int, prompt: Prompt) -> Bool {
     :resume => @is_rested(minute) and @reaches_beyond(minute, 0)
     :no_stop_in_reach => @is_rested(minute) and not @reaches_beyond(minute, 0)
     :carry_on | :stop_soon | :stop_now => false
+  }
+}
+
+// Whether this is the farthest stop in reach at that minute, or is none because none is in reach.
+pub spec fn Trip.is_last_stop(self, minute: Int, suggested: Stop?) -> Bool {
+  (if suggested is some(last) { @stops.has(last) and @reaches(minute, last) })
+    and every stop in @stops {
+      if @reaches(minute, stop) { suggested is some(last) and stop.travel <= last.travel }
+    }
+}
+
+pub spec fn Trip.stands(self, minute: Int, prompt: Prompt, stop: Stop?) -> Bool {
+  @is_due(minute, prompt) and @is_last_stop(minute, stop)
+}
+
+// The prompt and the stop are right in every minute from now until `end`, and not at `end`. With no
+// end, they're right for good.
+pub spec fn Trip.stands_until(self, end: Int?, prompt: Prompt, stop: Stop?) -> Bool {
+  (if end is some(at) { at > @now and not @stands(at, prompt, stop) }) and every minute: Time {
+    if @now <= minute and is_before(minute, end) { @stands(minute, prompt, stop) }
   }
 }

@@ -297,3 +297,32 @@ pub proof fn within_the_cap(limit: ValidLimit, timeline: Timeline, start: Int, d
 
   last_minute_decides(limit, timeline, start, drive)
 }
+
+// For a driver who is driving, a later drive is just the end of a longer one from now.
+pub proof fn drive_goes_on(
+  limit: ValidLimit,
+  timeline: Timeline,
+  now: Int,
+  later: Int,
+  drive: Int,
+) {
+  require timeline.current() is :driving | :unknown, timeline.is_current(now)
+  require now <= later, drive >= 1
+  claim is_within(limit, timeline, later, drive)
+    == is_within(limit, timeline, now, later - now + drive)
+
+  last_minute_decides(limit, timeline, later, drive)
+  last_minute_decides(limit, timeline, now, later - now + drive)
+  last_break_is_past(limit, timeline, now)
+  last_break = last_break_end(limit, timeline, now)
+  oldest = if limit.window is some(window) {
+    max(last_break, later + drive - window)
+  } else {
+    last_break
+  }
+
+  if oldest <= now { total_splits(timeline, limit.counted, oldest, now, later) }
+  if oldest <= later {
+    total_of_current(timeline, limit.counted, max(oldest, now), later)
+  }
+}
