@@ -133,7 +133,7 @@ export fn Driver.advise(self, now: Int, stops: [Stop]) -> Advice fails Refusal {
     trip.stands_until(result.wake_at, result.prompt, result.stop)
   }
 
-  claim if succeeds { is_timely(result, @timeline.at(now), @warning, now) }
+  claim if succeeds { is_timely(result, trip) }
 
   minute = to_minute(now)
   if @timeline.last_change() is some(latest) and minute < latest { fail :clock_went_back }

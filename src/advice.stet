@@ -4,7 +4,7 @@ import ./forecast { Forecast, Limits, can_drive, driving_uses_time_up, within_ev
 import ./prompts { Prompt, Trip }
 import ./stops { Stop, is_first_of_tie, last_within, nearest_from }
 import ./tally { is_before, is_within }
-import ./timeline { Activity, Length, Minute, Timeline }
+import ./timeline { Activity, Length, Minute, Time, Timeline }
 
 pub data Advice {
   prompt: Prompt,
@@ -53,21 +53,53 @@ pub spec fn is_sound(
 }
 
 // The prompt leaves no driver heading for nowhere, and the daemon doesn't sleep through a warning.
-pub spec fn is_timely(advice: Advice, activity: Activity, warning: Int, now: Int) -> Bool {
-  if advice.wake_at is some(wake) and wake <= now { return false }
-  if activity is not :resting and advice.driving_left == 0 { return advice.prompt is :stop_now }
+// These are the harms to rule out whatever the rules for prompts say, so they don't use `is_due`.
+pub spec fn is_timely(advice: Advice, trip: Trip) -> Bool {
+  now = trip.now
+  is_resting = trip.timeline.at(now) is :resting
+  if advice.wakes_by(now) or not is_safe_to_sleep(advice, trip) { return false }
+  if not is_resting and advice.driving_left == 0 { return advice.prompt is :stop_now }
 
   match advice.prompt {
-    :carry_on if activity is :driving | :unknown => {
-      advice.stop is some(stop)
-        and advice.wake_at is some(wake)
-        and wake <= now + stop.travel - warning
-    }
-    :carry_on | :stop_soon => activity is not :resting and advice.stop is not none
+    :carry_on | :stop_soon => not is_resting and is_warned_in_time(advice, trip)
     :stop_now => false
     :no_stop_in_reach => (advice.stop?.travel else 0) == 0
-    :keep_resting(until) => activity is :resting and until > now
-    :resume => activity is :resting and advice.stop is some(stop) and stop.travel > 0
+    :keep_resting(until) => is_resting and advice.wakes_by(until) and trip.allows(until, 1)
+    :resume => is_resting and advice.stop is some(stop) and stop.travel > 0
+  }
+}
+
+spec fn Advice.wakes_by(self, minute: Int) -> Bool { @wake_at is some(wake) and wake <= minute }
+
+// While the daemon sleeps, the suggested stop is neither passed nor lost, and a driver who isn't
+// resting doesn't run out of time.
+spec fn is_safe_to_sleep(advice: Advice, trip: Trip) -> Bool {
+  is_using_time = trip.timeline.at(trip.now) is not :resting and advice.driving_left > 0
+  every minute: Time {
+    if trip.now <= minute and not advice.wakes_by(minute) {
+      (if advice.stop is some(stop) { trip.reaches(minute, stop) })
+        and (if is_using_time { trip.allows(minute, 1) })
+    }
+  }
+}
+
+// A driver who is told to carry on still has all of the warning time when the daemon wakes, and one
+// who is told to stop soon has no more than that.
+spec fn is_warned_in_time(advice: Advice, trip: Trip) -> Bool {
+  stop = advice.stop else return false
+  if trip.timeline.at(trip.now) is not :working {
+    if advice.prompt is :stop_soon { return stop.travel <= trip.warning }
+    return advice.wakes_by(trip.now + stop.travel - trip.warning)
+  }
+
+  if advice.prompt is :stop_soon {
+    return any minute in trip.now..=trip.now + trip.warning + 1 { not trip.can_set_off(minute) }
+  }
+
+  every minute: Time {
+    if trip.now <= minute and not advice.wakes_by(minute - trip.warning - 1) {
+      trip.can_set_off(minute)
+    }
   }
 }
 
@@ -112,7 +144,7 @@ pub fn advise(
   claim is_sound(result, limits, timeline, now, stops)
   claim trip.is_due(now, result.prompt)
   claim trip.stands_until(result.wake_at, result.prompt, result.stop)
-  claim is_timely(result, timeline.current(), warning, now)
+  claim is_timely(result, trip)
 
   forecast = Forecast.new(limits, timeline, now)
   binding = forecast.binding()
