@@ -8,10 +8,12 @@
 must not panic
 
 import ./src/advice { Advice, is_sound, is_timely }
+import ./src/asking_again { advice_repeats, stops_after }
 import ./src/forecast { Limits }
 import ./src/limits { Flaw, Limit, ValidLimit }
 import ./src/prompts { Trip }
 import ./src/stops { Stop }
+import ./src/tally { is_before }
 import ./src/timeline { Activity, Length, Minute, Timeline, max_minutes }
 
 pub data BadLimit { index: Size, flaw: Flaw }
@@ -121,7 +123,7 @@ export fn Driver.activity_at(self, minute: Int) -> Activity {
 // Returns what to tell the driver, given the stops ahead and the latest travel times to them. Call
 // it after each report or correction, when the travel times change, and at the advice's `wake_at`.
 export fn Driver.advise(self, now: Int, stops: [Stop]) -> Advice fails Refusal {
-  spec trip = Trip { limits: @limits, warning: @warning, timeline: @timeline, now, stops }
+  spec trip = @trip(now, stops)
 
   claim terminates
   claim succeeds
@@ -140,6 +142,31 @@ export fn Driver.advise(self, now: Int, stops: [Stop]) -> Advice fails Refusal {
   if stops.find_where(stop => not stop.is_valid()) is some(index) { fail :bad_travel_time(index) }
 
   advice.advise(@limits, @warning, @timeline, minute, stops)
+}
+
+// A daemon that sleeps until the wake-up time misses nothing: had it asked at any minute before
+// then, it would have been given the same prompt and the same stop.
+pub proof fn sleeping_misses_nothing(driver: Driver, now: Minute, stops: [Stop], later: Minute) {
+  spec driven = if driver.timeline.at(now) is :driving | :unknown { later - now } else { 0 }
+  spec ahead = stops_after(stops, driven)
+
+  require now <= later
+
+  claim if driver.advise(now, stops) returns first
+      and is_before(later, first.wake_at)
+      and driver.advise(later, ahead) returns second {
+    second.prompt == first.prompt and second.stop?.id == first.stop?.id
+  }
+
+  if driver.advise(now, stops) returns first
+      and is_before(later, first.wake_at)
+      and driver.advise(later, ahead) returns second {
+    advice_repeats(driver.trip(now, stops), later, driven, first, second)
+  }
+}
+
+spec fn Driver.trip(self, now: Int, stops: [Stop]) -> Trip {
+  Trip { limits: @limits, warning: @warning, timeline: @timeline, now, stops }
 }
 
 fn to_activity(code: Int) -> Activity fails Refusal {
