@@ -17,6 +17,8 @@ const long_ago = -2 * max_minutes
 
 // When the driver's last break ended, as they set off at `start`.
 spec fn last_break_end(limit: ValidLimit, timeline: Timeline, start: Int) -> Int {
+  opaque
+
   rests = timeline.finished_rests()
   used = used_up(limit, rests)
   if timeline.current() is :resting
@@ -248,6 +250,38 @@ proof fn count_moves_one_way(
   }
 }
 
+// The count once the current activity has filled any window, if it brings no break.
+proof fn settled_count(
+  limit: ValidLimit,
+  timeline: Timeline,
+  began: Int,
+  start: Int,
+  drive: Length,
+) {
+  spec is_counted = counts(limit.counted, timeline.current())
+  spec last_break = last_break_end(limit, timeline, began)
+
+  require timeline.is_current(began), began + (limit.window else 0) <= start, drive <= limit.max
+  require last_break_end(limit, timeline, start) == last_break
+
+  claim count_after(limit, timeline, start, drive)
+    == if limit.window is some(window) {
+      if is_counted { window } else { drive }
+    } else {
+      timeline.total(limit.counted, last_break, began)
+        + drive
+        + if is_counted { start - began } else { 0 }
+    }
+
+  last_break_is_past(limit, timeline, began)
+  if limit.window is some(window) {
+    total_of_current(timeline, limit.counted, start + drive - window, start)
+  } else {
+    total_splits(timeline, limit.counted, last_break, began, start)
+    total_of_current(timeline, limit.counted, began, start)
+  }
+}
+
 proof fn stays_settled(tally: Tally, drive: Length, late: Int) {
   spec limit = tally.limit
   spec timeline = tally.timeline
@@ -259,18 +293,15 @@ proof fn stays_settled(tally: Tally, drive: Length, late: Int) {
 
   last_minute_decides(limit, timeline, end, drive)
   last_minute_decides(limit, timeline, late, drive)
-  if tally.next_break is none and drive <= limit.max {
+  if tally.next_break is not none {
+    prove count_after(limit, timeline, late, drive) == count_after(limit, timeline, end, drive)
+  } else if drive > limit.max {
+    prove count_after(limit, timeline, late, drive) > limit.max
+    prove count_after(limit, timeline, end, drive) > limit.max
+  } else {
     began = timeline.last_change() else -max_minutes
-    last_break_is_past(limit, timeline, began)
-    if limit.window is some(window) {
-      total_of_current(timeline, limit.counted, end + drive - window, end)
-      total_of_current(timeline, limit.counted, late + drive - window, late)
-    } else {
-      total_splits(timeline, limit.counted, tally.last_break, began, end)
-      total_splits(timeline, limit.counted, tally.last_break, began, late)
-      total_of_current(timeline, limit.counted, began, end)
-      total_of_current(timeline, limit.counted, began, late)
-    }
+    settled_count(limit, timeline, began, end, drive)
+    settled_count(limit, timeline, began, late, drive)
   }
 }
 
