@@ -98,7 +98,7 @@ export fn Driver.report(edit self, now: Int, code: Int, since: Int) fails Refusa
 // of Activity's values.
 export fn Driver.correct(edit self, now: Int, code: Int, start: Int, end: Int) fails Refusal {
   claim succeeds == (0 <= code <= 3 and -max_minutes <= start <= end <= now <= max_minutes)
-  claim if fails { self == old self }
+  claim if fails { self == old self } else { @last_report == old @last_report }
   claim @limits == old @limits and @warning == old @warning
   claim every minute: Int {
     Int(@timeline.at(minute))

@@ -73,6 +73,13 @@ test "a report that arrives late can't wipe out newer driving" {
   expect driver.advise(201, route).driving_left == 69
 }
 
+test "a correction doesn't change which reports are in order" {
+  var driver = on_the_road()
+  driver.correct(100, code(:working), -10, 90)
+  expect driver.report(100, code(:resting), -1) fails :out_of_order
+  expect driver.report(100, code(:resting), 0) succeeds
+}
+
 test "of two reports for one minute, the second holds" {
   var driver = on_the_road()
   driver.report(50, code(:resting), 50)

@@ -93,6 +93,9 @@ pub fn Timeline.last_change(self) -> Minute? {
     if minute >= (result else minute) { @at(minute) == @current() }
   }
 
+  // The rules measure a rest that's under way from here, so this mustn't be late either.
+  claim if @current() is not :unknown { result is some(began) and @at(began - 1) != @current() }
+
   @changes.last()?.at
 }
 
