@@ -1,6 +1,6 @@
 // Decides what to tell a driver.
 
-import ./forecast { Forecast, Limits, can_drive, driving_uses_time_up, within_every_cap }
+import ./forecast { Forecast, Limits, can_drive, driving_uses_time_up }
 import ./prompts { Prompt, Trip }
 import ./stops { Stop, is_first_of_tie, last_within, nearest_from }
 import ./tally { is_before, is_within }
@@ -197,6 +197,8 @@ fn Situation.warning_to_set_off(self) -> Int? {
   }
 
   nearest = try nearest_from(@stops, 0)
+
+  // This is why one drive can stand for all of the stops.
   prove every minute: Int {
     @trip().can_set_off(minute) == @trip().allows(minute, max(nearest, 1))
   }
@@ -225,12 +227,6 @@ fn Situation.worthwhile_drive(self) -> Length {
   claim every minute: Int { @trip().is_rested(minute) == @trip().allows(minute, result) }
 
   longest = @forecast.longest_drive()
-  prove every minute: Int { not @trip().allows(minute, longest + 1) } by {
-    if @trip().allows(minute, longest + 1) {
-      within_every_cap(@forecast.limits, @forecast.timeline, minute, longest + 1)
-    }
-  }
-
   if nearest_from(@stops, @warning + 1) is some(travel) and travel <= longest { return travel }
   max(last_within(@stops, longest)?.travel else 0, 1)
 }
@@ -309,13 +305,5 @@ proof fn time_counts_down(situation: Situation) {
           == (minute - trip.now == stop.travel or minute - trip.now < stop.travel <= left)
       }
     }
-  } by {
-    driving_uses_time_up(
-      trip.limits,
-      trip.timeline,
-      trip.now,
-      minute,
-      stop.travel - trip.driven_by(minute),
-    )
   }
 }

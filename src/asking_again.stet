@@ -30,11 +30,6 @@ spec fn moved_on(trip: Trip, later: Int, driven: Size) -> Trip {
   Trip { ..trip, now: later, stops: stops_after(trip.stops, driven) }
 }
 
-proof fn only_one_is_due(trip: Trip, minute: Int, one: Prompt, other: Prompt) {
-  require trip.is_due(minute, one), trip.is_due(minute, other)
-  claim one == other
-}
-
 proof fn same_prompt_is_due(trip: Trip, later: Int, driven: Size, prompt: Prompt) {
   require driven == trip.driven_by(later), every stop in trip.stops { stop.travel >= 0 }
   require trip.is_due(later, prompt)
@@ -51,12 +46,7 @@ proof fn tie_keeps_its_order(stops: [Stop], driven: Size, chosen: Stop) {
   })
 
   others = stops[..stops.size - 1]
-  if is_first_of_tie(others, chosen) {
-    tie_keeps_its_order(others, driven, chosen)
-  } else {
-    prove stops[others.size] == chosen and every stop in others { stop.travel != chosen.travel }
-    prove stops_after(stops, driven)[stops_after(others, driven).size].id == chosen.id
-  }
+  if is_first_of_tie(others, chosen) { tie_keeps_its_order(others, driven, chosen) }
 }
 
 // While a prompt and a stop stand, new advice can only repeat them.
@@ -78,9 +68,5 @@ pub proof fn advice_repeats(
   claim second.prompt == first.prompt and second.stop?.id == first.stop?.id
 
   same_prompt_is_due(trip, later, driven, first.prompt)
-  only_one_is_due(moved, later, first.prompt, second.prompt)
-  if first.stop is some(stop) {
-    tie_keeps_its_order(trip.stops, driven, stop)
-    prove second.stop is some(again) and again.travel == stop.travel - driven
-  }
+  if first.stop is some(stop) { tie_keeps_its_order(trip.stops, driven, stop) }
 }

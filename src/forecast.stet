@@ -1,7 +1,7 @@
 // Measures a driver's record against all of the limits at once.
 
 import ./limits { ValidLimit }
-import ./tally { Tally, drive_goes_on, is_before, is_within, within_the_cap }
+import ./tally { Tally, drive_goes_on, is_before, is_within }
 import ./timeline { Length, Minute, Time, Timeline, max_minutes }
 
 pub type Limits = List<ValidLimit> where not it.is_empty()
@@ -97,7 +97,6 @@ pub fn Forecast.next_change(self, drive: Length) -> Time? {
   // One limit may run out while the driver waits for another, so each change is tried in turn.
   var at: Time = @now
   while @allows(at, drive) == is_allowed {
-    invariant at >= @now
     invariant every minute in @now..at {
       can_drive(@limits, @timeline, minute, drive) == is_allowed
     }
@@ -146,13 +145,6 @@ pub proof fn shorter_is_allowed(
   about can_drive(limits, timeline, start, shorter), can_drive(limits, timeline, start, longer)
   claim if shorter <= longer and can_drive(limits, timeline, start, longer) {
     can_drive(limits, timeline, start, shorter)
-  }
-}
-
-pub proof fn within_every_cap(limits: Limits, timeline: Timeline, start: Int, drive: Int) {
-  require can_drive(limits, timeline, start, drive)
-  claim every limit in limits { drive <= limit.max } by {
-    within_the_cap(limit, timeline, start, drive)
   }
 }
 

@@ -174,11 +174,6 @@ pub fn Tally.next_change(self, start: Time, drive: Length) -> Time? {
 
 // ---- Lemmas
 
-proof fn last_break_is_past(limit: ValidLimit, timeline: Timeline, start: Int) {
-  require timeline.is_current(start)
-  claim last_break_end(limit, timeline, start) <= start
-}
-
 proof fn count_never_falls(
   limit: ValidLimit,
   timeline: Timeline,
@@ -188,13 +183,6 @@ proof fn count_never_falls(
 ) {
   require 0 <= less <= more
   claim count_after(limit, timeline, start, less) <= count_after(limit, timeline, start, more)
-
-  if limit.window is some(window) {
-    last_break = last_break_end(limit, timeline, start)
-    older = max(last_break, start + less - window)
-    newer = max(last_break, start + more - window)
-    if newer <= start { total_splits(timeline, limit.counted, older, newer, start) }
-  }
 }
 
 proof fn last_minute_decides(limit: ValidLimit, timeline: Timeline, start: Int, drive: Int) {
@@ -229,7 +217,6 @@ proof fn count_moves_one_way(
     at_first >= at_last
   }
 
-  last_break_is_past(limit, timeline, early)
   total_of_current(timeline, limit.counted, early, late)
   last_break = last_break_end(limit, timeline, early)
   older = if limit.window is some(window) {
@@ -273,12 +260,10 @@ proof fn settled_count(
         + if is_counted { start - began } else { 0 }
     }
 
-  last_break_is_past(limit, timeline, began)
   if limit.window is some(window) {
     total_of_current(timeline, limit.counted, start + drive - window, start)
   } else {
     total_splits(timeline, limit.counted, last_break, began, start)
-    total_of_current(timeline, limit.counted, began, start)
   }
 }
 
@@ -291,14 +276,8 @@ proof fn stays_settled(tally: Tally, drive: Length, late: Int) {
 
   claim is_within(limit, timeline, late, drive) == is_within(limit, timeline, end, drive)
 
-  last_minute_decides(limit, timeline, end, drive)
-  last_minute_decides(limit, timeline, late, drive)
-  if tally.next_break is not none {
-    prove count_after(limit, timeline, late, drive) == count_after(limit, timeline, end, drive)
-  } else if drive > limit.max {
-    prove count_after(limit, timeline, late, drive) > limit.max
-    prove count_after(limit, timeline, end, drive) > limit.max
-  } else {
+  // Without a break, the two counts are equal, or else both have used up the cap.
+  if tally.next_break is none and drive <= limit.max {
     began = timeline.last_change() else -max_minutes
     settled_count(limit, timeline, began, end, drive)
     settled_count(limit, timeline, began, late, drive)
@@ -315,18 +294,9 @@ proof fn changes_once(tally: Tally, drive: Length, early: Time, middle: Time, la
 
   claim is_within(limit, timeline, middle, drive) == is_within(limit, timeline, early, drive)
 
+  // The count at `middle` lies between the other two.
   count_moves_one_way(limit, timeline, early, middle, drive)
   count_moves_one_way(limit, timeline, middle, late, drive)
-  last_minute_decides(limit, timeline, early, drive)
-  last_minute_decides(limit, timeline, middle, drive)
-  last_minute_decides(limit, timeline, late, drive)
-}
-
-pub proof fn within_the_cap(limit: ValidLimit, timeline: Timeline, start: Int, drive: Int) {
-  require is_within(limit, timeline, start, drive)
-  claim drive <= limit.max
-
-  last_minute_decides(limit, timeline, start, drive)
 }
 
 // For a driver who is driving, a later drive is just the end of a longer one from now.
@@ -343,8 +313,6 @@ pub proof fn drive_goes_on(
     == is_within(limit, timeline, now, later - now + drive)
 
   last_minute_decides(limit, timeline, later, drive)
-  last_minute_decides(limit, timeline, now, later - now + drive)
-  last_break_is_past(limit, timeline, now)
   last_break = last_break_end(limit, timeline, now)
   oldest = if limit.window is some(window) {
     max(last_break, later + drive - window)

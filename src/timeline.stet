@@ -210,14 +210,6 @@ pub fn Timeline.finished_rests(self) -> List<Rest> {
     }
 
     if @changes[i - 1].activity is :resting {
-      proof spell_of(@changes, i - 1)
-      proof spell_of(@changes, i)
-      proof if i > 1 {
-        spell_of(@changes, i - 2)
-      } else {
-        ignores_later(@changes, 0, @changes[0].at)
-      }
-
       rests.push(Rest { start: @changes[i - 1].at, end: @changes[i].at })
     }
   }
@@ -290,8 +282,6 @@ pub proof fn total_of_current(timeline: Timeline, counted: Counted, start: Int, 
   require timeline.is_current(start), start <= end
   claim timeline.total(counted, start, end)
     == if counts(counted, timeline.current()) { end - start } else { 0 }
-
-  total_of_spell(timeline, counted, timeline.current(), start, end, end)
 }
 
 // The activity only changes at a change.
