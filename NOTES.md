@@ -17,6 +17,9 @@ SPEC.md is a brief, and leaves these to us. Each has the answer that the library
 5. **Which rests pair up, when there's a choice?** A break is complete at the first rest that can
    complete it, and uses up every rest before it. Under 15 + 30, rests of 15, 30 and 30 make one
    break, at the first 30. So a correction that adds an earlier rest can leave a driver less time.
+6. **Should a garbled report end a rest?** It doesn't. A bad activity code is refused and changes
+   nothing (rule 7), so a resting driver goes on earning rest, though the truck may have been trying
+   to say that they set off. It's for the daemon to report `unknown` if it distrusts the link.
 
 ## Rules that must always hold
 1. Every minute of my day is exactly one activity, and a report or a correction changes only the
@@ -43,10 +46,13 @@ SPEC.md is a brief, and leaves these to us. Each has the answer that the library
   into `keep_resting` if a limit on elapsed time runs down while they stay.
 - A working driver is warned the warning time before their last chance to set off for a stop.
 - A driver whose activity is unknown is prompted as if driving.
+- The wake-up time is only for a change of prompt or suggested stop. The driving that's left and the
+  binding limit may change before it.
 - Where reports and corrections overlap, the latest call holds. A correction never changes what the
   driver is doing from its end on, even if it ends now.
 - A report that begins before the previous report is refused, and so is a report or a correction
   that lies in the future. If the daemon's own clock jumps ahead and back, reports made in between
   block later ones, and the handle has to be built again.
 - A handle's limits are fixed. To change them, make a new one and replay the history.
-- Times, lengths and travel times are refused beyond 10,000,000,000 minutes.
+- Times, lengths and travel times are refused beyond 10,000,000,000 minutes. A wake-up time or the
+  end of a rest may lie beyond that.

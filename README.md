@@ -63,6 +63,9 @@ limit, such as 70 hours in any 8 days. The US sleeper-berth split can't be expre
   longest window. Unknown time counts as driving, so until then they may have no time left.
 - `report` each change of activity, and `unknown` when a link is lost. An activity lasts until the
   next report. `correct` replaces any range of past minutes.
+- Check each call's result. One that's refused, such as a report with a bad activity code, changes
+  nothing, so log it and carry on, as the sample daemon does with hosts/c/bad_link.txt. The last
+  activity goes on, even if it's rest, so report `unknown` if you no longer trust it.
 - Call `advise` after each of those, when travel times change, and at the last advice's `wake_at`.
 - Pass every stop ahead to beyond `driving_left`, with any safety margin in its travel time. The
   farthest stop that you pass is taken for the last place to park.
@@ -83,17 +86,38 @@ These hold for every record, set of valid limits and route:
   binding limit. The suggested stop is the farthest within that, and there's none only if none is.
 - A driver who isn't resting is told to stop now exactly when no driving is left. Nobody is told to
   carry on without a stop in reach, or to resume without one ahead.
-- The wake-up time is after now. For a driver who's told to carry on driving, it leaves at least the
-  warning time before the suggested stop.
-- No call panics, and `advise` always ends. A report or a correction with a bad activity code is
-  refused. A limit whose `counted` isn't in its enum still aborts, as does a lack of memory.
+- A driver with time left and a stop in reach is told to stop soon exactly when the suggested stop
+  is within the warning time. For one who is doing other work, it's when their last chance to set
+  off for a stop is. Until then they're told to carry on.
+- A resting driver is told to keep resting exactly while they lack the driving that NOTES.md says
+  they wait for, and the minute that they're given is the first at which they'll have it. With it,
+  they're told to resume if a stop ahead is in reach.
+- For every activity and prompt, the wake-up time is the first minute at which the prompt or the
+  suggested stop is no longer right, and there's none only if they stay right for as long as the
+  clock can run. Asking at any minute before it gives the same prompt and stop. So while the daemon
+  sleeps, no warning falls due, the stop isn't lost, and no driver on duty runs out of time.
+- Exactly which setups, reports, corrections and routes are refused, bad activity codes included.
+  No report or correction changes a driver's limits or warning.
+- Of equally far stops, or limits that bind in the same minute, the first listed is given.
+- No call panics, and `advise` always ends.
+
+Where the proofs stop:
+- What they say of later minutes supposes that the driver keeps to their activity. Travel times
+  count down minute for minute while that's driving or unknown, and otherwise stay the same. If
+  either is no longer so, the daemon has to ask again.
+- They show that the code follows the rules as src/breaks.stet, src/tally.stet and src/prompts.stet
+  state them, and not that those are the rules that a company or the law intends.
+- They're about the Stet source. C has to pass valid pointers and sizes, and a lack of memory still
+  aborts the process.
+
+## What's checked at run time
+- That each limit's `counted` is in its enum. If it isn't, `prompter_Driver_new` aborts the process,
+  unless it's called inside `prompter_TRY`, as hosts/c/test_prompter.c shows.
 
 ## What's only tested
-- That the wake-up time is the very minute at which the prompt or the stop changes. It's compared
-  with asking again every minute, under generated limits, records and routes.
-- How long a driver is told to keep resting, that they're then told to resume, and when a driver who
-  is doing other work is warned.
-- Which limits are refused as invalid, the reason that each refusal gives, and how ties are broken.
+- The reason that each refusal gives.
 - The C interface and the sample daemon, by the programs in hosts/c/.
+- That each export which edits a driver has the claim about limits and warning, by test/hosts.sh.
 
-The driving that's left is also compared with a minute-by-minute model, in tests/model.tests.
+The driving that's left, the prompt, the stop and the wake-up time are also compared with a
+minute-by-minute model, in tests/model.tests, which shares none of the library's calculations.
