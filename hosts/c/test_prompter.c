@@ -88,20 +88,15 @@ static void test_bad_activity_codes_are_refused(void) {
   prompter_drop_Driver(&driver);
 }
 
-// A limit's `counted` is the only enum that C passes in. A bad one stops the call before there's a
-// handle to lose, so prompter_TRY is all that it takes to carry on.
-static void test_a_bad_kind_of_limit_can_be_survived(void) {
-  prompter_Limit limit = {.counted = 7, .max = 270, .full_break = {true, 45}};
-  prompter_LimitSlice limits = {&limit, 1};
-  prompter_DriverOrBadSetup setup;
-  assert(prompter_TRY(NULL, setup = prompter_Driver_new(limits, 30)) == prompter_PANICKED);
-
-  limit.counted = prompter_Counted_duty;
-  assert(prompter_TRY(NULL, setup = prompter_Driver_new(limits, 30)) == prompter_RETURNED);
-  assert(setup.kind == prompter_DriverOrBadSetup_ok);
-  report(&setup.ok, prompter_Activity_resting, today);
-  assert(advise(&setup.ok, today + 45, NULL, 0).driving_left == 270);
-  prompter_drop_Driver(&setup.ok);
+static void test_a_bad_kind_of_limit_is_refused(void) {
+  prompter_Limit limits[] = {{.max = 270, .full_break = {true, 45}}, {.max = 540, .full_break = {true, 660}}};
+  const int64_t codes[] = {3, 7, 255, -1};
+  for (size_t i = 0; i < sizeof codes / sizeof codes[0]; i++) {
+    limits[1].counted = codes[i];
+    prompter_DriverOrBadSetup setup = prompter_Driver_new((prompter_LimitSlice){limits, 2}, 30);
+    assert(setup.kind == prompter_DriverOrBadSetup_failed && setup.failed.kind == prompter_BadSetup_bad_limit);
+    assert(setup.failed.bad_limit.index == 1);
+  }
 }
 
 // ---- Ten years of one driver's record, and a route with a thousand stops
@@ -163,7 +158,7 @@ int main(void) {
   test_the_limits_are_copied();
   test_bad_numbers_are_refused();
   test_bad_activity_codes_are_refused();
-  test_a_bad_kind_of_limit_can_be_survived();
+  test_a_bad_kind_of_limit_is_refused();
   test_a_long_record();
   return 0;
 }
