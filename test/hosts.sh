@@ -15,6 +15,16 @@ awk '
   END { exit is_bad || edits < 2 }
 ' dist/c/prompter.h
 
+# An argument that breaks its type or a `require` aborts the daemon, and `must not panic` doesn't
+# cover that. So each export has to finish, or else stop only for lack of memory. The header gives
+# one reason for each, and a test of an argument comes first.
+awk '
+  /^static inline / && !/prompter_drop_/ { exports++ }
+  /^\/\/ [A-Za-z_.]+ (finishes\.|may stop: uses the heap)/ { safe++; next }
+  /^\/\/ [A-Za-z_.]+ may stop/ { print "This may abort the daemon: " $0 }
+  END { exit safe != exports }
+' dist/c/prompter.h
+
 compile() {
   cc -O2 -Wall -Wextra -Werror -iquote dist/c "hosts/c/$1.c" dist/c/libprompter.a -pthread -o "dist/$1"
 }
