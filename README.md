@@ -110,14 +110,11 @@ Where the proofs stop:
 - They're about the Stet source. C has to pass valid pointers and sizes, and a lack of memory still
   aborts the process.
 
-## What's checked at run time
-- That each limit's `counted` is in its enum. If it isn't, `prompter_Driver_new` aborts the process,
-  unless it's called inside `prompter_TRY`, as hosts/c/test_prompter.c shows.
-
 ## What's only tested
 - The reason that each refusal gives.
 - The C interface and the sample daemon, by the programs in hosts/c/.
-- That each export which edits a driver has the claim about limits and warning, by test/hosts.sh.
+- That each export which edits a driver has the claim about limits and warning, and that no export
+  aborts over a bad number or enum, by test/hosts.sh.
 
 The driving that's left, the prompt, the stop and the wake-up time are also compared with a
 minute-by-minute model, in tests/model.tests, which shares none of the library's calculations.

@@ -1,6 +1,6 @@
 // Tracks a truck driver's driving and rest limits, and says where and when to stop.
 //
-// Times are whole minutes on the daemon's clock, within max_minutes of 0. Numbers and activities
+// Times are whole minutes on the daemon's clock, within max_minutes of 0. Numbers and enums
 // come in as plain integers and are checked here, since a value that broke a parameter's type would
 // abort the daemon.
 
@@ -10,11 +10,53 @@ must not panic
 import ./src/advice { Advice, is_sound, is_timely }
 import ./src/asking_again { advice_repeats, stops_after }
 import ./src/forecast { Limits }
-import ./src/limits { Flaw, Limit, ValidLimit }
+import ./src/limits { Flaw, Split, ValidLimit }
 import ./src/prompts { Trip }
 import ./src/stops { Stop }
 import ./src/tally { is_before }
-import ./src/timeline { Activity, Length, Minute, Timeline, max_minutes }
+import ./src/timeline { Activity, Counted, Length, Minute, Timeline, max_minutes }
+
+// A cap on the minutes that are counted since the driver's last break. All lengths are in minutes.
+pub data Limit {
+  // One of Counted's values.
+  counted: Int,
+  // The driver may drive until this many minutes have been counted.
+  max: Int,
+  // An unbroken rest this long is a break, and starts the count again.
+  full_break: Int? = none,
+  // Other ways to take that break.
+  splits: List<Split> = [],
+  // With a window, a minute stops counting once it's this old, as in "70 hours in any 8 days".
+  window: Int? = none,
+}
+
+// Returns what a limit with this `counted` counts, or none if it isn't one of Counted's values.
+// The header has those values only because an export names their type.
+export fn to_counted(code: Int) -> Counted? {
+  claim if result is some(counted) { Int(counted) == code } else { not (0 <= code <= 2) }
+
+  Counted.all.get(code)
+}
+
+fn Limit.decoded(self) -> limits.Limit? {
+  limits.Limit {
+    counted: try to_counted(@counted),
+    max: @max,
+    full_break: @full_break,
+    splits: @splits,
+    window: @window,
+  }
+}
+
+spec fn Limit.is_usable(self) -> Bool { @decoded() is some(limit) and limit.flaw() is none }
+
+spec fn Limit.is_kept_as(self, kept: ValidLimit) -> Bool {
+  Int(kept.counted) == @counted
+    and kept.max == @max
+    and kept.full_break == @full_break
+    and kept.splits == @splits
+    and kept.window == @window
+}
 
 pub data BadLimit { index: Size, flaw: Flaw }
 
@@ -55,10 +97,11 @@ pub type Driver {
 export fn Driver.new(limits: [Limit], warning: Int) -> Driver fails BadSetup {
   claim succeeds
     == (limits.size > 0
-      and limits.all(limit => limit.flaw() is none)
+      and (every limit in limits { limit.is_usable() })
       and 0 <= warning <= max_minutes)
   claim if succeeds {
-    result.limits.size == limits.size and every i, limit in limits { result.limits[i] == limit }
+    result.limits.size == limits.size
+      and every i, limit in limits { limit.is_kept_as(result.limits[i]) }
   }
 
   claim if succeeds {
@@ -66,7 +109,8 @@ export fn Driver.new(limits: [Limit], warning: Int) -> Driver fails BadSetup {
   }
 
   var valid = List<ValidLimit>()
-  for index, limit in limits {
+  for index, given in limits {
+    limit = given.decoded() else fail :bad_limit(BadLimit { index, flaw: :bad_counted })
     if limit.flaw() is some(flaw) { fail :bad_limit(BadLimit { index, flaw }) }
     valid.push(limit)
   }

@@ -1,7 +1,5 @@
-import ./src/limits { Split }
-
 const stint = Limit {
-  counted: :driving,
+  counted: Int(Counted.driving),
   max: 270,
   full_break: 45,
   splits: [Split { parts: [15, 30] }],
@@ -126,7 +124,7 @@ test "forgetting what came before a full break changes no advice" {
 }
 
 test "the largest times and lengths work" {
-  longest = Limit { counted: :duty, max: max_minutes - 1, window: max_minutes }
+  longest = Limit { counted: Int(Counted.duty), max: max_minutes - 1, window: max_minutes }
   var driver = Driver.new([longest], max_minutes)
   driver.report(max_minutes, code(:resting), max_minutes)
 

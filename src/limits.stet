@@ -6,16 +6,12 @@ import ./timeline { Counted, max_minutes }
 // and the rests have to come in this order.
 pub data Split { parts: List<Int> }
 
-// A cap on the minutes that are counted since the driver's last break. All lengths are in minutes.
+// A limit whose `counted` has been decoded. prompter.stet's Limit says what each field means.
 pub data Limit {
   counted: Counted,
-  // The driver may drive until this many minutes have been counted.
   max: Int,
-  // An unbroken rest this long is a break, and starts the count again.
   full_break: Int? = none,
-  // Other ways to take that break.
   splits: List<Split> = [],
-  // With a window, a minute stops counting once it's this old, as in "70 hours in any 8 days".
   window: Int? = none,
 }
 
@@ -29,6 +25,8 @@ pub type Flaw =
   // No amount of rest is sure to give time back. A limit needs a full break or a window, and one
   // on elapsed time needs a full break.
   | never_recovers
+  // `counted` isn't one of Counted's values.
+  | bad_counted
 
 fn is_length(minutes: Int) -> Bool { 1 <= minutes <= max_minutes }
 

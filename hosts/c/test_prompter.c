@@ -90,12 +90,12 @@ static void test_bad_activity_codes_are_refused(void) {
 
 static void test_a_bad_kind_of_limit_is_refused(void) {
   prompter_Limit limits[] = {{.max = 270, .full_break = {true, 45}}, {.max = 540, .full_break = {true, 660}}};
-  const int64_t codes[] = {3, 7, 255, -1};
+  const int64_t codes[] = {3, 7, 255, 256 + prompter_Counted_duty, -1, INT64_MIN, INT64_MAX};
   for (size_t i = 0; i < sizeof codes / sizeof codes[0]; i++) {
     limits[1].counted = codes[i];
     prompter_DriverOrBadSetup setup = prompter_Driver_new((prompter_LimitSlice){limits, 2}, 30);
     assert(setup.kind == prompter_DriverOrBadSetup_failed && setup.failed.kind == prompter_BadSetup_bad_limit);
-    assert(setup.failed.bad_limit.index == 1);
+    assert(setup.failed.bad_limit.index == 1 && setup.failed.bad_limit.flaw == prompter_Flaw_bad_counted);
   }
 }
 
