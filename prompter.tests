@@ -78,6 +78,16 @@ test "a correction doesn't change which reports are in order" {
   expect driver.report(100, code(:resting), 0) succeeds
 }
 
+test "a driver whose reports are blocked by a jump of the clock isn't told to resume" {
+  var driver = on_the_road()
+  driver.report(250, code(:resting), 250)
+  driver.report(9000, code(:resting), 9000)
+
+  // The clock is put right, and the driver sets off after five minutes' rest.
+  expect driver.report(255, code(:driving), 255) fails :out_of_order
+  expect driver.advise(295, route) fails :clock_went_back
+}
+
 test "of two reports for one minute, the second holds" {
   var driver = on_the_road()
   driver.report(50, code(:resting), 50)
