@@ -209,6 +209,16 @@ pub proof fn sleeping_misses_nothing(driver: Driver, now: Minute, stops: [Stop],
   }
 }
 
+// Advice supposes that the last activity goes on, so it's only given at a minute at which the
+// record would have taken a report of another.
+pub fn advice_hears_reports(take driver: Driver, now: Int, stops: [Stop], next: Activity) -> Bool {
+  claim result
+
+  _ = driver.advise(now, stops) catch _ { return true }
+  driver.report(now, Int(next), now) catch _ { return false }
+  true
+}
+
 spec fn Driver.trip(self, now: Int, stops: [Stop]) -> Trip {
   Trip { limits: @limits, warning: @warning, timeline: @timeline, now, stops }
 }
