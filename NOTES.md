@@ -52,7 +52,8 @@ SPEC.md is a brief, and leaves these to us. Each has the answer that the library
   driver is doing from its end on, even if it ends now.
 - A report that begins before the previous report is refused, and so is a report or a correction
   that lies in the future. If the daemon's own clock jumps ahead and back, reports made in between
-  block later ones, and the handle has to be built again.
+  block later ones, and advice is refused too. That lasts until the clock catches up or the handle is
+  built again.
 - A handle's limits are fixed. To change them, make a new one and replay the history.
 - Times, lengths and travel times are refused beyond 10,000,000,000 minutes. A wake-up time or the
   end of a rest may lie beyond that.

@@ -98,6 +98,7 @@ These hold for every record, set of valid limits and route:
   sleeps, no warning falls due, the stop isn't lost, and no driver on duty runs out of time.
 - Exactly which setups, reports, corrections and routes are refused, bad activity codes included.
   No report or correction changes a driver's limits or warning.
+- Advice is only given at a minute at which a report of a new activity would be accepted.
 - Of equally far stops, or limits that bind in the same minute, the first listed is given.
 - No call panics, and `advise` always ends.
 

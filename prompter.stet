@@ -73,7 +73,7 @@ pub type Refusal =
   | out_of_order
   // A correction ends before it starts.
   | ends_before_start
-  // The record has a change that's later than now.
+  // The record has a report or a change that begins later than now.
   | clock_went_back
   // The stop at this index has a travel time that's negative, or above max_minutes.
   | bad_travel_time(Size)
@@ -172,6 +172,7 @@ export fn Driver.advise(self, now: Int, stops: [Stop]) -> Advice fails Refusal {
   claim terminates
   claim succeeds
     == ((@timeline.last_change() else -max_minutes) <= now <= max_minutes
+      and @last_report <= now
       and stops.all(stop => 0 <= stop.travel <= max_minutes))
   claim if succeeds { is_sound(result, @limits, @timeline, now, stops) }
   claim if succeeds { trip.is_due(now, result.prompt) }
@@ -182,6 +183,7 @@ export fn Driver.advise(self, now: Int, stops: [Stop]) -> Advice fails Refusal {
   claim if succeeds { is_timely(result, trip) }
 
   minute = to_minute(now)
+  if minute < @last_report { fail :clock_went_back }
   if @timeline.last_change() is some(latest) and minute < latest { fail :clock_went_back }
   if stops.find_where(stop => not stop.is_valid()) is some(index) { fail :bad_travel_time(index) }
 
