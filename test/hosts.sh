@@ -35,5 +35,21 @@ for trip in trip bad_link garbled_rest; do
   diff "hosts/c/$trip.expected" "dist/$trip.out"
 done
 
+# Prints the minutes and prompts of a trip on which the first activity is followed by the second.
+prompts_after() {
+  printf '%s\n' '0 correct resting -10080 0' '0 stops 1:100 2:250 3:400' '0 driving' \
+    "100 $1" "105 $2" '2000 wait' | dist/dispatch > dist/prompts.out
+  awk '$2 != "refused" { $2 = ""; print }' dist/prompts.out
+}
+
+# Whatever the driver was doing, a report that's refused leaves them no better off than a lost link.
+for activity in unknown driving working resting; do
+  prompts_after $activity unknown > dist/lost.out
+  for code in 4 255 259 -1 99999999999999999999; do
+    prompts_after $activity $code > dist/garbled.out
+    cmp -s dist/lost.out dist/garbled.out || { echo "Code $code after $activity isn't unknown time"; exit 1; }
+  done
+done
+
 compile test_prompter
 dist/test_prompter
