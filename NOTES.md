@@ -17,9 +17,10 @@ SPEC.md is a brief, and leaves these to us. Each has the answer that the library
 5. **Which rests pair up, when there's a choice?** A break is complete at the first rest that can
    complete it, and uses up every rest before it. Under 15 + 30, rests of 15, 30 and 30 make one
    break, at the first 30. So a correction that adds an earlier rest can leave a driver less time.
-6. **Should a garbled report end a rest?** It doesn't. A bad activity code is refused and changes
-   nothing (rule 7), so a resting driver goes on earning rest, though the truck may have been trying
-   to say that they set off. It's for the daemon to report `unknown` if it distrusts the link.
+6. **Should the library itself end a rest at a garbled report?** It doesn't. A bad activity code is
+   refused and changes nothing (rule 7), though the truck may have been trying to say that it set
+   off. The daemon has to report `unknown`, as the sample does, or the driver goes on earning rest.
+   The price is that one garbled report breaks a night's rest in two, until it's corrected.
 
 ## Rules that must always hold
 1. Every minute of my day is exactly one activity, and a report or a correction changes only the
@@ -30,7 +31,8 @@ SPEC.md is a brief, and leaves these to us. Each has the answer that the library
    I'm told so.
 5. I'm never told to resume unless I can reach a stop ahead within every limit.
 6. A daemon that sleeps until the wake-up time never gives me a prompt late.
-7. Bad data from my truck is refused, and neither changes my record nor crashes the daemon.
+7. The library refuses bad data from my truck or my company, and that call neither changes my record
+   nor crashes the daemon.
 
 ## Other rules
 - A driver may use a limit up exactly: a stop 70 minutes away is in reach with 70 minutes left.

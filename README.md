@@ -64,8 +64,8 @@ limit, such as 70 hours in any 8 days. The US sleeper-berth split can't be expre
 - `report` each change of activity, and `unknown` when a link is lost. An activity lasts until the
   next report. `correct` replaces any range of past minutes.
 - Check each call's result. One that's refused, such as a report with a bad activity code, changes
-  nothing, so log it and carry on, as the sample daemon does with hosts/c/bad_link.txt. The last
-  activity goes on, even if it's rest, so report `unknown` if you no longer trust it.
+  nothing, so log it and carry on. After a refused report the last activity goes on, even if it's
+  rest, so report `unknown` from now, as the sample daemon does with hosts/c/garbled_rest.txt.
 - Call `advise` after each of those, when travel times change, and at the last advice's `wake_at`.
 - Pass every stop ahead to beyond `driving_left`, with any safety margin in its travel time. The
   farthest stop that you pass is taken for the last place to park.

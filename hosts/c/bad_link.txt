@@ -1,4 +1,4 @@
-# A truck sends bad data all the way. None of it changes the record, or delays a prompt.
+# A truck sends bad data all the way. None of it gives the driver more time, or delays a prompt.
 0 correct resting -10080 0
 0 stops 1:100 2:250 3:310
 0 driving

@@ -8,7 +8,8 @@
 //   MINUTE wait                         only moves the clock
 //
 // An ACTIVITY may also be a number, as a truck's link would send it. If the library refuses an
-// event, the daemon says so and carries on with what it knew. A line that it can't read ends it.
+// event, the daemon says so and carries on. After a refused report, the activity is unknown.
+// A line that it can't read, or that has more than 64 stops, ends the replay.
 
 #include "prompter.h"
 
@@ -143,19 +144,27 @@ static void read_stops(Truck *truck) {
   truck->stop_count = count;
 }
 
+static void report(Truck *truck, int64_t activity) {
+  prompter_NothingOrRefusal outcome = prompter_Driver_report(&truck->driver, truck->now, activity, truck->now);
+  if (outcome.kind == prompter_NothingOrRefusal_ok) return;
+  log_refusal(truck, outcome.failed);
+
+  // The truck may have been saying that it set off, so the last activity mustn't go on.
+  outcome = prompter_Driver_report(&truck->driver, truck->now, prompter_Activity_unknown, truck->now);
+  if (outcome.kind != prompter_NothingOrRefusal_ok) quit("the library refused the daemon's clock");
+}
+
 static void apply_event(Truck *truck, const char *event) {
-  prompter_NothingOrRefusal outcome = {.kind = prompter_NothingOrRefusal_ok};
   if (!strcmp(event, "stops")) {
     read_stops(truck);
   } else if (!strcmp(event, "correct")) {
     int64_t activity = parse_activity(next_word());
     int64_t start = parse_number(next_word()), end = parse_number(next_word());
-    outcome = prompter_Driver_correct(&truck->driver, truck->now, activity, start, end);
+    prompter_NothingOrRefusal outcome = prompter_Driver_correct(&truck->driver, truck->now, activity, start, end);
+    if (outcome.kind != prompter_NothingOrRefusal_ok) log_refusal(truck, outcome.failed);
   } else if (strcmp(event, "wait")) {
-    outcome = prompter_Driver_report(&truck->driver, truck->now, parse_activity(event), truck->now);
+    report(truck, parse_activity(event));
   }
-
-  if (outcome.kind != prompter_NothingOrRefusal_ok) log_refusal(truck, outcome.failed);
 }
 
 int main(void) {
