@@ -108,6 +108,9 @@ export fn Driver.new(limits: [Limit], warning: Int) -> Driver fails BadSetup {
     result.warning == warning and every minute: Int { result.timeline.at(minute) is :unknown }
   }
 
+  // No first report is too old.
+  claim if succeeds { result.last_report == -max_minutes }
+
   var valid = List<ValidLimit>()
   for index, given in limits {
     limit = given.decoded() else fail :bad_limit(BadLimit { index, flaw: :bad_counted })

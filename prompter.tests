@@ -35,6 +35,12 @@ test "a new driver has no time until their history is filled in" {
   expect driver.advise(10, route).stop?.id == 8
 }
 
+test "a driver with no record gets advice, and their first report may be of any age" {
+  var driver = Driver.new([stint], 30)
+  expect driver.advise(each(-max_minutes, 0, max_minutes), route).prompt == :stop_now
+  expect driver.report(0, code(:resting), -max_minutes) succeeds
+}
+
 test "a correction can make a break, and unmake it" {
   var driver = on_the_road()
   driver.report(100, code(:resting), 100)

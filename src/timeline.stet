@@ -43,6 +43,7 @@ data Change { at: Minute, activity: Activity }
 // Each change lasts until the next, and the last has no end. Time before the first is unknown.
 pub type Timeline { changes: List<Change> = [] }
   claim is_tidy(@changes)
+  claim if @changes.first() is some(first) { first.activity is not :unknown }
 
 // The changes are in order, and each changes the activity, so an unbroken rest is a single change.
 spec fn is_tidy(changes: [Change]) -> Bool {
@@ -93,8 +94,9 @@ pub fn Timeline.last_change(self) -> Minute? {
     if minute >= (result else minute) { @at(minute) == @current() }
   }
 
-  // The rules measure a rest that's under way from here, so this mustn't be late either.
-  claim if @current() is not :unknown { result is some(began) and @at(began - 1) != @current() }
+  // A rest that's under way is measured from here, and advice is refused before it, so this mustn't
+  // be late either.
+  claim if result is some(began) { @at(began - 1) != @current() } else { @current() is :unknown }
 
   @changes.last()?.at
 }
