@@ -64,6 +64,7 @@ pub proof fn no_time_without_rest(
   require if limit.window is some(window) { now + drive - from <= window }
   require drive >= 1, is_within(limit, timeline, now, drive)
   claim timeline.total(:driving, from, now) + drive <= limit.max
+  claim timeline.total(limit.counted, from, now) + drive <= limit.max
 }
 
 // ---- Working it out
