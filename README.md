@@ -96,8 +96,8 @@ These hold for every record, set of valid limits and route:
   suggested stop is no longer right, and there's none only if they stay right for as long as the
   clock can run. Asking at any minute before it gives the same prompt and stop. So while the daemon
   sleeps, no warning falls due, the stop isn't lost, and no driver on duty runs out of time.
-- Exactly which setups, reports, corrections and routes are refused, bad activity codes included.
-  No report or correction changes a driver's limits or warning.
+- Exactly which setups, reports, corrections and routes are refused, bad codes included, and that
+  the reason given is true of the call. No report or correction changes a driver's limits or warning.
 - Advice is only given at a minute at which a report of a new activity would be accepted.
 - Of equally far stops, or limits that bind in the same minute, the first listed is given.
 - No call panics, and `advise` always ends.
@@ -112,7 +112,6 @@ Where the proofs stop:
   aborts the process.
 
 ## What's only tested
-- The reason that each refusal gives.
 - The C interface and the sample daemon, by the programs in hosts/c/.
 - That each export which edits a driver has the claim about limits and warning, and that no export
   aborts over a bad number or enum, by test/hosts.sh.

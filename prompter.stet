@@ -48,7 +48,10 @@ fn Limit.decoded(self) -> limits.Limit? {
   }
 }
 
-spec fn Limit.is_usable(self) -> Bool { @decoded() is some(limit) and limit.flaw() is none }
+spec fn Limit.flaw(self) -> Flaw? {
+  limit = @decoded() else return :bad_counted
+  limit.flaw()
+}
 
 spec fn Limit.is_kept_as(self, kept: ValidLimit) -> Bool {
   Int(kept.counted) == @counted
@@ -97,7 +100,7 @@ pub type Driver {
 export fn Driver.new(limits: [Limit], warning: Int) -> Driver fails BadSetup {
   claim succeeds
     == (limits.size > 0
-      and (every limit in limits { limit.is_usable() })
+      and (every limit in limits { limit.flaw() is none })
       and 0 <= warning <= max_minutes)
   claim if succeeds {
     result.limits.size == limits.size
@@ -110,6 +113,12 @@ export fn Driver.new(limits: [Limit], warning: Int) -> Driver fails BadSetup {
 
   // No first report is too old.
   claim if succeeds { result.last_report == -max_minutes }
+
+  claim if fails :no_limits { limits.is_empty() }
+  claim if fails :warning_out_of_range { not (0 <= warning <= max_minutes) }
+  claim if fails :bad_limit(bad) {
+    limits.get(bad.index) is some(limit) and limit.flaw() == bad.flaw
+  }
 
   var valid = List<ValidLimit>()
   for index, given in limits {
@@ -133,6 +142,17 @@ export fn Driver.report(edit self, now: Int, code: Int, since: Int) fails Refusa
       == if succeeds and minute >= since { code } else { Int((old @timeline).at(minute)) }
   }
 
+  claim (fails :bad_activity) == not (0 <= code <= 3)
+  claim if fails why {
+    match why {
+      :bad_activity => true
+      :time_out_of_range => not (is_on_clock(now) and is_on_clock(since))
+      :in_the_future => since > now
+      :out_of_order => since < old @last_report
+      else => false
+    }
+  }
+
   activity = to_activity(code)
   start = past_minute(since, now)
   if start < @last_report { fail :out_of_order }
@@ -150,6 +170,17 @@ export fn Driver.correct(edit self, now: Int, code: Int, start: Int, end: Int) f
   claim every minute: Int {
     Int(@timeline.at(minute))
       == if succeeds and start <= minute < end { code } else { Int((old @timeline).at(minute)) }
+  }
+
+  claim (fails :bad_activity) == not (0 <= code <= 3)
+  claim if fails why {
+    match why {
+      :bad_activity => true
+      :time_out_of_range => not (is_on_clock(now) and is_on_clock(start) and is_on_clock(end))
+      :in_the_future => end > now
+      :ends_before_start => end < start
+      else => false
+    }
   }
 
   activity = to_activity(code)
@@ -184,6 +215,14 @@ export fn Driver.advise(self, now: Int, stops: [Stop]) -> Advice fails Refusal {
   }
 
   claim if succeeds { is_timely(result, trip) }
+  claim if fails why {
+    match why {
+      :time_out_of_range => not is_on_clock(now)
+      :clock_went_back => now < @last_report or not @timeline.is_current(now)
+      :bad_travel_time(i) => stops.get(i) is some(stop) and not (0 <= stop.travel <= max_minutes)
+      else => false
+    }
+  }
 
   minute = to_minute(now)
   if minute < @last_report { fail :clock_went_back }
@@ -227,6 +266,8 @@ pub fn advice_hears_reports(take driver: Driver, now: Int, stops: [Stop], next: 
 spec fn Driver.trip(self, now: Int, stops: [Stop]) -> Trip {
   Trip { limits: @limits, warning: @warning, timeline: @timeline, now, stops }
 }
+
+spec fn is_on_clock(time: Int) -> Bool { -max_minutes <= time <= max_minutes }
 
 fn to_activity(code: Int) -> Activity fails Refusal {
   Activity.all.get(code) else fail :bad_activity

@@ -30,15 +30,28 @@ pub type Flaw =
 
 fn is_length(minutes: Int) -> Bool { 1 <= minutes <= max_minutes }
 
+spec fn Limit.has_lengths_in_range(self) -> Bool {
+  1 <= @max <= max_minutes
+    and (if @full_break is some(length) { 1 <= length <= max_minutes })
+    and (if @window is some(length) { 1 <= length <= max_minutes })
+    and every split in @splits {
+      every part in split.parts { 1 <= part <= max_minutes }
+    }
+}
+
 pub fn Limit.flaw(self) -> Flaw? {
-  claim (result is none)
-    == (1 <= @max <= max_minutes
-      and (if @full_break is some(length) { 1 <= length <= max_minutes })
-      and (if @window is some(length) { @max < length <= max_minutes })
-      and (every split in @splits {
-        split.parts.size > 0 and every part in split.parts { 1 <= part <= max_minutes }
-      })
-      and (@full_break is not none or (@window is not none and @counted is not :elapsed)))
+  spec has_empty_split = any split in @splits { split.parts.size == 0 }
+  spec has_short_window = @window is some(length) and length <= @max
+  spec recovers = @full_break is not none or (@window is not none and @counted is not :elapsed)
+
+  claim match result {
+    none => @has_lengths_in_range() and not has_empty_split and not has_short_window and recovers
+    some(:length_out_of_range) => not @has_lengths_in_range()
+    some(:split_without_parts) => has_empty_split
+    some(:window_too_short) => has_short_window
+    some(:never_recovers) => not recovers
+    some(:bad_counted) => false
+  }
 
   if not is_length(@max)
       or (@full_break is some(length) and not is_length(length))
