@@ -30,7 +30,8 @@ SPEC.md is a brief, and leaves these to us. Each has the answer that the library
 4. A stop that I'm sent to is the last one that I can reach within every limit. If there's none,
    I'm told so.
 5. I'm never told to resume unless I can reach a stop ahead within every limit.
-6. A daemon that sleeps until the wake-up time never gives me a prompt late.
+6. A daemon that sleeps until the wake-up time never gives me a prompt late, as long as my truck
+   keeps to its activity and its travel times.
 7. The library refuses bad data from my truck or my company, and that call neither changes my record
    nor crashes the daemon.
 

@@ -67,6 +67,8 @@ limit, such as 70 hours in any 8 days. The US sleeper-berth split can't be expre
   nothing, so log it and carry on. After a refused report the last activity goes on, even if it's
   rest, so report `unknown` from now, as the sample daemon does with hosts/c/garbled_rest.txt.
 - Call `advise` after each of those, when travel times change, and at the last advice's `wake_at`.
+  While the activity is driving or unknown, also call it whenever travel times fail to count down,
+  as in a jam. `wake_at` supposes that they do, and would otherwise come too late.
 - Pass every stop ahead to beyond `driving_left`, with any safety margin in its travel time. The
   farthest stop that you pass is taken for the last place to park.
 - Use one handle for each driver. Several threads may ask it for advice at once, but not during a

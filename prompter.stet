@@ -199,7 +199,8 @@ export fn Driver.activity_at(self, minute: Int) -> Activity {
 }
 
 // Returns what to tell the driver, given the stops ahead and the latest travel times to them. Call
-// it after each report or correction, when the travel times change, and at the advice's `wake_at`.
+// it after each report or correction, at the advice's `wake_at`, and whenever the travel times
+// aren't what `wake_at` supposes. That includes a jam, in which they fail to count down.
 export fn Driver.advise(self, now: Int, stops: [Stop]) -> Advice fails Refusal {
   spec trip = @trip(now, stops)
 

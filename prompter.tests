@@ -101,6 +101,12 @@ test "of two reports for one minute, the second holds" {
   expect driver.activity_at(49) == :driving and driver.activity_at(50) == :working
 }
 
+test "a truck in a jam loses its stop before the wake-up time, which only asking again shows" {
+  expect on_the_road().advise(0, route).wake_at == 170
+  expect on_the_road().advise(70, route).stop?.id == 8
+  expect on_the_road().advise(71, route).stop?.id == 7
+}
+
 test "bad times are refused, and change nothing" {
   var driver = on_the_road()
   far = each(Int.min_value(), -max_minutes - 1, max_minutes + 1, Int.max_value())
