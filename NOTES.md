@@ -8,19 +8,34 @@ SPEC.md is a brief, and leaves these to us. Each has the answer that the library
    unknown, so a new driver has no time until the daemon fills in their history or they have rested.
 2. **What does a split break give back?** All of the limit, at the end of its last part, as in the
    EU's 15 + 30 minutes. The US sleeper-berth split, which recounts from the end of the *first*
-   part, can't be expressed. Supplying it as a split would allow too much driving.
+   part, can't be expressed. Supplying it as a split is accepted, and allows too much driving: 11
+   hours after a second part, where 6 hours' driving between the parts should leave 5.
 3. **Does a duty limit forbid other work, or only driving?** Every limit is a limit on driving. A
-   working driver who has no driving left is told to stop, and the daemon can see from the binding
-   limit whether other work may go on.
+   working driver who has no driving left is told to stop. If they work on past a duty cap, there's
+   no new prompt or wake-up, and the binding limit stays the first listed that's used up. So it
+   doesn't say whether other work may go on. The alternative is to give the duty that's left too.
 4. **May a driver resume with nowhere to stop?** No. A rested driver for whom no stop ahead is in
    reach is told that, and isn't told to resume.
 5. **Which rests pair up, when there's a choice?** A break is complete at the first rest that can
    complete it, and uses up every rest before it. Under 15 + 30, rests of 15, 30 and 30 make one
-   break, at the first 30. So a correction that adds an earlier rest can leave a driver less time.
+   break, at the first 30. So a correction that adds an earlier rest can leave a driver less time,
+   and one that makes the 15 unknown can take them from no time left to the whole limit. The
+   alternative is to pair rests in whichever way ends a break latest.
 6. **Should the library itself end a rest at a garbled report?** It doesn't. A bad activity code is
    refused and changes nothing (rule 7), though the truck may have been trying to say that it set
    off. The daemon has to report `unknown`, as the sample does, or the driver goes on earning rest.
    The price is that one garbled report breaks a night's rest in two, until it's corrected.
+7. **Should a correction outrank a report that arrives after it?** It doesn't. Say that a truck
+   reports rest since 200, and 210 to 250 is corrected to driving. If that report is sent again at
+   260, the driving is erased and the driver is told to resume. The alternative is to keep corrected
+   minutes until another correction, though that would also hide driving that's reported late.
+8. **Should a correction that ends now also end the activity that it replaces?** It doesn't. If all
+   of a rest so far is corrected to driving, the driver is resting again from now, until a report.
+   The alternative is to make that time unknown.
+9. **Should a handle recover once the daemon's clock has jumped ahead and back?** It doesn't. A
+   report that began during the jump blocks reports and advice, until the clock catches up or the
+   handle is built again. The alternative is to drop whatever lies after now, but then one call
+   with too early a clock would erase real driving.
 
 ## Rules that must always hold
 1. Every minute of my day is exactly one activity, and a report or a correction changes only the
@@ -52,11 +67,9 @@ SPEC.md is a brief, and leaves these to us. Each has the answer that the library
 - The wake-up time is only for a change of prompt or suggested stop. The driving that's left and the
   binding limit may change before it.
 - Where reports and corrections overlap, the latest call holds. A correction never changes what the
-  driver is doing from its end on, even if it ends now.
+  driver is doing from its end on.
 - A report that begins before the previous report is refused, and so is a report or a correction
-  that lies in the future. If the daemon's own clock jumps ahead and back, reports made in between
-  block later ones, and advice is refused too. That lasts until the clock catches up or the handle is
-  built again.
+  that lies in the future. Advice is refused for a minute before the last report or change began.
 - A handle's limits are fixed. To change them, make a new one and replay the history.
 - Times, lengths and travel times are refused beyond 10,000,000,000 minutes. A wake-up time or the
   end of a rest may lie beyond that.

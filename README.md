@@ -59,10 +59,14 @@ The count starts again after a `full_break` or any of its `splits`, and a `windo
 limit, such as 70 hours in any 8 days. The US sleeper-berth split can't be expressed (see NOTES.md).
 
 **The daemon's part:**
-- Fill in a new driver's history, back to their last full break under each limit and through the
-  longest window. Unknown time counts as driving, so until then they may have no time left.
+- Fill in a new driver's history, oldest first, from the start of their last full break under each
+  limit and through the longest window. Unknown time counts as driving, so until then they may have
+  no time left. A limit that has splits and no full break needs all of their history.
 - `report` each change of activity, and `unknown` when a link is lost. An activity lasts until the
-  next report. `correct` replaces any range of past minutes.
+  next report. `correct` replaces any range of past minutes, so if the current activity is wrong
+  too, report the right one.
+- A report replaces every minute from its `since` on, even corrected ones. So drop a report that
+  the truck sends twice, and after a late one, repeat any correction that it overlaps.
 - Check each call's result. One that's refused, such as a report with a bad activity code, changes
   nothing, so log it and carry on. After a refused report the last activity goes on, even if it's
   rest, so report `unknown` from now, as the sample daemon does with hosts/c/garbled_rest.txt.

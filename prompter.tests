@@ -84,6 +84,35 @@ test "a correction doesn't change which reports are in order" {
   expect driver.report(100, code(:resting), 0) succeeds
 }
 
+test "a report that's sent again replaces a correction that it overlaps" {
+  var driver = on_the_road()
+  driver.report(200, code(:resting), 200)
+  driver.correct(260, code(:driving), 210, 250)
+  expect driver.advise(260, route).prompt == :keep_resting(295)
+
+  driver.report(260, code(:resting), 200)
+  expect driver.advise(260, route).prompt == :resume
+}
+
+test "a correction that ends now leaves the current activity going on" {
+  var driver = on_the_road()
+  driver.report(200, code(:resting), 200)
+  driver.correct(260, code(:driving), 200, 260)
+  expect driver.advise(260, route).prompt == :keep_resting(305)
+}
+
+test "working past a duty cap changes no advice once an earlier limit is used up" {
+  duty = Limit { counted: Int(Counted.duty), max: 600, full_break: 660 }
+  var driver = Driver.new([stint, duty], 30)
+  driver.report(0, code(:resting), -660)
+  driver.report(0, code(:driving), 0)
+  driver.report(270, code(:working), 270)
+
+  advice = driver.advise(270, route)
+  expect advice.prompt == :stop_now and advice.binding_limit == 0 and advice.wake_at is none
+  expect driver.advise(900, route) == advice
+}
+
 test "a driver whose reports are blocked by a jump of the clock isn't told to resume" {
   var driver = on_the_road()
   driver.report(250, code(:resting), 250)
