@@ -34,8 +34,6 @@ proof fn same_prompt_is_due(trip: Trip, later: Int, driven: Size, prompt: Prompt
   require driven == trip.driven_by(later), every stop in trip.stops { stop.travel >= 0 }
   require trip.is_due(later, prompt)
   claim moved_on(trip, later, driven).is_due(later, prompt)
-
-  prove stops_after(trip.stops, 0) == trip.stops
 }
 
 proof fn tie_keeps_its_order(stops: [Stop], driven: Size, chosen: Stop) {
