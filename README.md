@@ -101,9 +101,9 @@ These hold for every record, set of valid limits and route:
 - For every activity and prompt, the wake-up time is the first minute at which the prompt or the
   suggested stop is no longer right, and there's none only if they stay right for as long as the
   clock can run. Asking at any minute before it gives the same prompt and stop. So while the daemon
-  sleeps, no warning falls due, the stop isn't lost, and no driver on duty runs out of time.
+  sleeps, no warning falls due, the stop isn't lost, and no driver on duty runs out of driving.
 - Exactly which setups, reports, corrections and routes are refused, bad codes included, and that
-  the reason given is true of the call. No report or correction changes a driver's limits or warning.
+  the reason given is true. No report or correction changes a driver's limits or warning.
 - Advice is only given at a minute at which a report of a new activity would be accepted.
 - Of equally far stops, or limits that bind in the same minute, the first listed is given.
 - No call panics, and `advise` always ends.
@@ -114,6 +114,7 @@ Where the proofs stop:
   either is no longer so, the daemon has to ask again.
 - They show that the code follows the rules as src/breaks.stet, src/tally.stet and src/prompts.stet
   state them, and not that those are the rules that a company or the law intends.
+- They only limit driving. Other work may go past a duty cap with no new prompt (see NOTES.md).
 - They're about the Stet source. C has to pass valid pointers and sizes, and a lack of memory still
   aborts the process.
 
