@@ -58,6 +58,7 @@ pub fn find_breaks(limit: ValidLimit, rests: [Rest]) -> Breaks {
   }
 
   claim if result.rest_needed is some(needed) { 1 <= needed <= max_minutes }
+  claim if limit.full_break is not none { result.rest_needed is not none }
 
   // For each split, how many of its parts have been taken since the last break.
   var taken = List.filled(limit.splits.size, 0)
