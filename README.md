@@ -78,7 +78,7 @@ limit, such as 70 hours in any 8 days. The US sleeper-berth split can't be expre
 - Use one handle for each driver. Several threads may ask it for advice at once, but not during a
   report or a correction.
 - To forget old history, correct it to `unknown`, keeping as much as a new driver needs. Advice takes
-  about 20 µs on two weeks of busy days with 1,000 stops, and under 1 ms on ten years.
+  20 to 40 µs on two weeks of busy days with 1,000 stops, and about 1 ms on ten years.
 
 ## What's proved
 These hold for every record, set of valid limits and route:
