@@ -84,16 +84,6 @@ test "a correction doesn't change which reports are in order" {
   expect driver.report(100, code(:resting), 0) succeeds
 }
 
-test "a report that's sent again replaces a correction that it overlaps" {
-  var driver = on_the_road()
-  driver.report(200, code(:resting), 200)
-  driver.correct(260, code(:driving), 210, 250)
-  expect driver.advise(260, route).prompt == :keep_resting(295)
-
-  driver.report(260, code(:resting), 200)
-  expect driver.advise(260, route).prompt == :resume
-}
-
 test "a correction that ends now leaves the current activity going on" {
   var driver = on_the_road()
   driver.report(200, code(:resting), 200)
@@ -181,4 +171,75 @@ test "the largest times and lengths work" {
 
   advice = driver.advise(max_minutes, [Stop { id: 1, travel: max_minutes - 1 }])
   expect advice.prompt == :keep_resting(max_minutes + 1)
+}
+
+// ---- Reports that overlap a correction
+
+// Returns the prompt and the driving that's left at minute 260.
+fn told(driver: Driver) -> (prompts.Prompt, Int) {
+  advice = driver.advise(260, [Stop { id: 1, travel: 0 }, Stop { id: 2, travel: 100 }])
+  (advice.prompt, advice.driving_left)
+}
+
+// The truck reported rest at 200, and the office has corrected the minutes from `start` up to 250.
+fn corrected_rest(activity: Activity, start: Int) -> Driver {
+  var driver = on_the_road()
+  driver.report(200, code(:resting), 200)
+  driver.correct(255, code(activity), start, 250)
+  driver
+}
+
+fn Driver.was(self, activity: Activity, start: Int, end: Int) -> Bool {
+  every minute in start..end { @activity_at(minute) == activity }
+}
+
+test "rest that's reported again doesn't erase corrected driving" {
+  var driver = corrected_rest(:driving, 210)
+  driver.report(260, code(:resting), 200)
+  expect told(driver) == (:keep_resting(295), 30)
+}
+
+test "driving that's reported again doesn't erase a corrected break" {
+  var driver = on_the_road()
+  driver.correct(150, code(:resting), 100, 145)
+  driver.report(260, code(:driving), 0)
+  expect told(driver) == (:carry_on, 155)
+}
+
+test "rest that's reported late goes around a correction, even one that changed nothing" {
+  (activity, left) = each((Activity.driving, 30), (Activity.working, 70))
+  var driver = on_the_road()
+  driver.correct(255, code(activity), 210, 250)
+  driver.report(260, code(:resting), 200)
+  expect driver.was(:resting, 200, 210) and driver.was(activity, 210, 250)
+  expect driver.was(:resting, 250, 261)
+  expect told(driver) == (:keep_resting(295), left)
+}
+
+test "time that's corrected to unknown only becomes rest by another correction" {
+  var driver = corrected_rest(:unknown, 210)
+  driver.report(260, code(:resting), 205)
+  expect driver.was(:unknown, 210, 250)
+  expect told(driver) == (:keep_resting(295), 30)
+
+  driver.correct(260, code(:resting), 210, 250)
+  expect told(driver) == (:resume, 270)
+}
+
+test "driving that's reported late replaces corrected rest, and no report takes it back" {
+  var driver = corrected_rest(:resting, 200)
+  driver.report(260, code(:driving), 230)
+  expect driver.was(:resting, 200, 230) and driver.was(:driving, 230, 261)
+  expect told(driver) == (:stop_soon, 40)
+
+  driver.report(260, code(:resting), 230)
+  expect driver.was(:driving, 230, 250) and driver.was(:resting, 250, 261)
+  expect told(driver) == (:keep_resting(280), 50)
+}
+
+test "a lost link that's reported late doesn't erase corrected rest" {
+  var driver = corrected_rest(:resting, 200)
+  driver.report(260, code(:unknown), 220)
+  expect driver.was(:resting, 200, 250) and driver.was(:unknown, 250, 261)
+  expect told(driver) == (:carry_on, 260)
 }
