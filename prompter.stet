@@ -7,6 +7,8 @@
 // A panic would abort the daemon.
 must not panic
 
+part src/many_calls
+
 import ./src/advice { Advice, is_sound, is_timely }
 import ./src/asking_again { advice_repeats, stops_after }
 import ./src/forecast { Limits }

@@ -1,3 +1,5 @@
+import /tests/model { Early, Record }
+
 const stint = Limit {
   counted: Int(Counted.driving),
   max: 270,
@@ -242,4 +244,30 @@ test "a lost link that's reported late doesn't erase corrected rest" {
   driver.report(260, code(:unknown), 220)
   expect driver.was(:resting, 200, 250) and driver.was(:unknown, 250, 261)
   expect told(driver) == (:carry_on, 260)
+}
+
+// A report begins this many minutes after the last, so that few are refused and many are repeats.
+type Offset = Int where -1 <= it <= 2
+type Step = report(Activity, Offset) | correct(Activity, Early, Early)
+
+test "reports and corrections agree with a list of minutes" (steps: List<Step>) {
+  var driver = Driver.new([stint], 30), record = Record {}
+  for step in steps {
+    match step {
+      :report(activity, offset) => {
+        since = Early.of((record.last_report?.1 else 0) + offset) else continue
+        if record.report(activity, since) {
+          driver.report(20, code(activity), since)
+        } else {
+          expect driver.report(20, code(activity), since) fails :out_of_order
+        }
+      }
+      :correct(activity, a, b) => {
+        record.correct(activity, min(a, b), max(a, b))
+        driver.correct(20, code(activity), min(a, b), max(a, b))
+      }
+    }
+
+    for minute, entry in record.minutes { expect driver.activity_at(minute) == entry.activity }
+  }
 }

@@ -63,6 +63,38 @@ pub fn Route.stops(self) -> List<Stop> {
   List.filled_by(@travels.size, id => Stop { id, travel: @travels[id] })
 }
 
+// ---- The record
+
+// Reports and corrections name only these minutes, so the last stands for all later ones.
+pub type Early = Int where 0 <= it <= 11
+
+pub data Entry { activity: Activity = :unknown, is_corrected: Bool = false }
+
+pub data Record {
+  minutes: List<Entry> = List.filled(12, Entry {}),
+  last_report: (Activity, Early)? = none,
+}
+
+// Returns whether the report is accepted.
+pub fn Record.report(edit self, activity: Activity, since: Early) -> Bool {
+  if @last_report is some((_, latest)) and since < latest { return false }
+  if @last_report == (activity, since) { return true }
+
+  for edit entry in @minutes[since..] {
+    is_rest_to_work = entry.activity is :resting and activity is :working
+    if not entry.is_corrected or is_rest_to_work or activity is :driving {
+      entry.activity = activity
+    }
+  }
+
+  @last_report = (activity, since)
+  true
+}
+
+pub fn Record.correct(edit self, activity: Activity, start: Early, end: Early) {
+  for minute in start..end { @minutes[minute] = Entry { activity, is_corrected: true } }
+}
+
 // ---- The rules
 
 // Every small limit has settled after this many minutes of one activity.

@@ -1,0 +1,84 @@
+// Rules that hold over any series of reports and corrections. Each function makes the daemon's
+// calls, and is proved to return true.
+
+part of prompter
+
+pub data ReportCall { now: Int, code: Int, since: Int }
+pub data CorrectCall { now: Int, code: Int, start: Int, end: Int }
+pub type Call = report(ReportCall) | correct(CorrectCall)
+
+// Makes the call, and returns whether it was accepted.
+fn Driver.send(edit self, call: Call) -> Bool {
+  match call {
+    :report(sent) => @report(sent.now, sent.code, sent.since) catch _ { return false }
+    :correct(sent) => @correct(sent.now, sent.code, sent.start, sent.end) catch _ { return false }
+  }
+
+  true
+}
+
+// A report that's sent twice in a row changes nothing the second time, whatever was corrected in
+// between.
+pub fn repeat_changes_nothing(
+  take driver: Driver,
+  report: ReportCall,
+  between: [CorrectCall],
+  resent_at: Int,
+) -> Bool {
+  claim result
+
+  if not driver.send(:report(report)) { return true }
+  for correction in between { _ = driver.send(:correct(correction)) }
+
+  before = driver
+  _ = driver.send(:report(ReportCall { ..report, now: resent_at }))
+  driver == before
+}
+
+// Once a minute has been corrected, no report turns it into rest or takes driving out of it.
+pub fn reports_respect_a_correction(
+  take driver: Driver,
+  correction: CorrectCall,
+  minute: Int,
+  later: [Call],
+) -> Bool {
+  claim result
+
+  if not (correction.start <= minute < correction.end) { return true }
+  if not driver.send(:correct(correction)) { return true }
+
+  for call in later {
+    before = driver.activity_at(minute)
+    _ = driver.send(call)
+    after = driver.activity_at(minute)
+    if call is :report(_) and after != before and (after is :resting or before is :driving) {
+      return false
+    }
+  }
+
+  true
+}
+
+// Driving that's reported for the first time goes in the record, whatever came before it.
+pub fn new_driving_counts(
+  limits: [Limit],
+  warning: Int,
+  earlier: [Call],
+  now: Int,
+  since: Int,
+  minute: Int,
+) -> Bool {
+  claim result
+
+  code = Int(Activity.driving)
+  var driver = Driver.new(limits, warning) catch _ { return true }
+  for call in earlier {
+    is_accepted = driver.send(call)
+    if is_accepted and call is :report(sent) and sent.code == code and sent.since == since {
+      return true
+    }
+  }
+
+  if not driver.send(:report(ReportCall { now, code, since })) { return true }
+  minute < since or driver.activity_at(minute) is :driving
+}
