@@ -25,10 +25,6 @@ SPEC.md is a brief, and leaves these to us. Each has the answer that the library
    refused and changes nothing (rule 7), though the truck may have been trying to say that it set
    off. The daemon has to report `unknown`, as the sample does, or the driver goes on earning rest.
    The price is that one garbled report breaks a night's rest in two, until it's corrected.
-7. **Should a correction outrank a report that arrives after it?** It doesn't. Say that a truck
-   reports rest since 200, and 210 to 250 is corrected to driving. If that report is sent again at
-   260, the driving is erased and the driver is told to resume. The alternative is to keep corrected
-   minutes until another correction, though that would also hide driving that's reported late.
 8. **Should a correction that ends now also end the activity that it replaces?** It doesn't. If all
    of a rest so far is corrected to driving, the driver is resting again from now, until a report.
    The alternative is to make that time unknown.
@@ -49,6 +45,10 @@ SPEC.md is a brief, and leaves these to us. Each has the answer that the library
    keeps to its activity and its travel times.
 7. The library refuses bad data from my truck or my company, and that call neither changes my record
    nor crashes the daemon.
+8. A report that my truck sends twice in a row changes nothing the second time, whatever was
+   corrected in between.
+9. No report turns a corrected minute into rest, or takes away driving that a correction put in.
+10. Driving that my truck reports for the first time always counts, once the report is accepted.
 
 ## Other rules
 - A driver may use a limit up exactly: a stop 70 minutes away is in reach with 70 minutes left.
@@ -66,8 +66,9 @@ SPEC.md is a brief, and leaves these to us. Each has the answer that the library
 - A driver whose activity is unknown is prompted as if driving.
 - The wake-up time is only for a change of prompt or suggested stop. The driving that's left and the
   binding limit may change before it.
-- Where reports and corrections overlap, the latest call holds. A correction never changes what the
-  driver is doing from its end on.
+- In a minute that no correction has named, the latest report holds, even over reported driving.
+- A refused report isn't remembered, so sending it again isn't a repeat, and it may be accepted then.
+- A correction never changes what the driver is doing from its end on.
 - A report that begins before the previous report is refused, and so is a report or a correction
   that lies in the future. Advice is refused for a minute before the last report or change began.
 - A handle's limits are fixed. To change them, make a new one and replay the history.

@@ -58,15 +58,24 @@ int main(void) {
 The count starts again after a `full_break` or any of its `splits`, and a `window` makes it a rolling
 limit, such as 70 hours in any 8 days. The US sleeper-berth split can't be expressed (see NOTES.md).
 
+**Resent and late reports.** The daemon passes them on, and needs no copy of the corrections.
+- A report with the same activity and `since` as the last accepted one is a repeat. It's checked
+  like any other, and changes nothing.
+- Every minute that an accepted correction names is a corrected minute, even if its activity stayed
+  the same. A correction replaces any past minute, corrected or not.
+- Any other report sets the current activity and the minutes from its `since` on, but it changes a
+  corrected minute only from rest to work, or from anything to driving. That's still a corrected
+  minute afterwards, and the report is accepted either way.
+
 **The daemon's part:**
 - Fill in a new driver's history, oldest first, from the start of their last full break under each
   limit and through the longest window. Unknown time counts as driving, so until then they may have
   no time left. A limit that has splits and no full break needs all of their history.
+- Replay reports and corrections in the order in which they came. A report takes time for each
+  corrected spell after its `since`, so sending years of corrections ahead of the reports is slow.
 - `report` each change of activity, and `unknown` when a link is lost. An activity lasts until the
   next report. `correct` replaces any range of past minutes, so if the current activity is wrong
   too, report the right one.
-- A report replaces every minute from its `since` on, even corrected ones. So drop a report that
-  the truck sends twice, and after a late one, repeat any correction that it overlaps.
 - Check each call's result. One that's refused, such as a report with a bad activity code, changes
   nothing, so log it and carry on. After a refused report the last activity goes on, even if it's
   rest, so report `unknown` from now, as the sample daemon does with hosts/c/garbled_rest.txt.
@@ -84,6 +93,10 @@ limit, such as 70 hours in any 8 days. The US sleeper-berth split can't be expre
 These hold for every record, set of valid limits and route:
 - Each minute has one activity. A report or a correction changes just the minutes that it names, and
   one that's refused changes nothing.
+- Exactly which minutes a report changes, by the rule above for resent and late reports. Over any
+  series of calls, no report turns a corrected minute into rest or takes driving out of it.
+- Sending the last accepted report again changes nothing, whatever was corrected in between.
+- When driving since some minute is first accepted, every minute from then on becomes driving.
 - A rest is an unbroken run of minutes that are all known to be rest. Every limit counts unknown
   minutes, so nobody is allowed past a cap without some known rest, unless its window has moved on.
 - A split break counts exactly when each part has a rest of its own that's long enough, in order. No
@@ -120,8 +133,9 @@ Where the proofs stop:
 
 ## What's only tested
 - The C interface and the sample daemon, by the programs in hosts/c/.
+- That a handle whose old history is corrected to `unknown` doesn't grow, by prompter.tests.
 - That each export which edits a driver has the claim about limits and warning, and that no export
   aborts over a bad number or enum, by test/hosts.sh.
 
-The driving that's left, the prompt, the stop and the wake-up time are also compared with a
-minute-by-minute model, in tests/model.tests, which shares none of the library's calculations.
+The record, the driving that's left, the prompt, the stop and the wake-up time are also compared with
+a minute-by-minute model, in tests/model.tests, which shares none of the library's calculations.

@@ -13,10 +13,11 @@ import ./src/advice { Advice, is_sound, is_timely }
 import ./src/asking_again { advice_repeats, stops_after }
 import ./src/forecast { Limits }
 import ./src/limits { Flaw, Split, ValidLimit }
+import ./src/minute_set { MinuteSet }
 import ./src/prompts { Trip }
 import ./src/stops { Stop }
 import ./src/tally { is_before }
-import ./src/timeline { Activity, Counted, Length, Minute, Timeline, max_minutes }
+import ./src/timeline { Activity, Counted, Length, Minute, Spell, Timeline, max_minutes }
 
 // A cap on the minutes that are counted since the driver's last break. All lengths are in minutes.
 pub data Limit {
@@ -85,12 +86,18 @@ pub type Refusal =
   // The activity code isn't one of Activity's. This is given whatever else is wrong with the call.
   | bad_activity
 
+data Report { activity: Activity, since: Minute }
+
 // One driver's record, and the limits that they drive under.
 pub type Driver {
   limits: Limits,
   warning: Length,
   timeline: Timeline = Timeline.new(),
-  last_report: Minute = -max_minutes,
+  // At first, all time is as if it had been reported unknown.
+  last_report: Report = Report { activity: :unknown, since: -max_minutes },
+  // The minutes that corrections have named. A report drops those before its `since`, which no
+  // later report can reach, so that they don't pile up.
+  corrected: MinuteSet = MinuteSet.new(),
 }
 
 // Each export that edits a Driver claims that it leaves the limits and the warning alone, and
@@ -114,7 +121,11 @@ export fn Driver.new(limits: [Limit], warning: Int) -> Driver fails BadSetup {
   }
 
   // No first report is too old.
-  claim if succeeds { result.last_report == -max_minutes }
+  claim if succeeds {
+    result.last_report == Report { activity: :unknown, since: -max_minutes }
+  }
+
+  claim if succeeds { result.corrected.spans.is_empty() }
 
   claim if fails :no_limits { limits.is_empty() }
   claim if fails :warning_out_of_range { not (0 <= warning <= max_minutes) }
@@ -135,13 +146,32 @@ export fn Driver.new(limits: [Limit], warning: Int) -> Driver fails BadSetup {
 
 // Records that the driver has been at this activity from minute `since`, and is until the next
 // report. `code` is one of Activity's values. Report `unknown` when the link to the truck is lost.
+//
+// A repeat of the last accepted report changes nothing. Any other report changes a minute that has
+// been corrected only from rest to work, or from anything to driving.
 export fn Driver.report(edit self, now: Int, code: Int, since: Int) fails Refusal {
-  claim succeeds == (0 <= code <= 3 and old @last_report <= since <= now <= max_minutes)
-  claim if fails { self == old self } else { @last_report == since }
+  spec is_repeat = Int(old @last_report.activity) == code and old @last_report.since == since
+
+  claim succeeds == (0 <= code <= 3 and old @last_report.since <= since <= now <= max_minutes)
+  claim if fails or is_repeat { self == old self }
+  claim if succeeds {
+    Int(@last_report.activity) == code and @last_report.since == since
+  }
+
   claim @limits == old @limits and @warning == old @warning
+  claim if succeeds and not is_repeat {
+    every minute: Int {
+      @timeline.at(minute)
+        == if minute >= since and (old self).gives_way(minute, @last_report.activity) {
+          @last_report.activity
+        } else {
+          (old @timeline).at(minute)
+        }
+    }
+  }
+
   claim every minute: Int {
-    Int(@timeline.at(minute))
-      == if succeeds and minute >= since { code } else { Int((old @timeline).at(minute)) }
+    if minute >= @last_report.since { @corrected.has(minute) == (old @corrected).has(minute) }
   }
 
   claim (fails :bad_activity) == not (0 <= code <= 3)
@@ -150,21 +180,55 @@ export fn Driver.report(edit self, now: Int, code: Int, since: Int) fails Refusa
       :bad_activity => true
       :time_out_of_range => not (is_on_clock(now) and is_on_clock(since))
       :in_the_future => since > now
-      :out_of_order => since < old @last_report
+      :out_of_order => since < old @last_report.since
       else => false
     }
   }
 
   activity = to_activity(code)
   start = past_minute(since, now)
-  if start < @last_report { fail :out_of_order }
+  if start < @last_report.since { fail :out_of_order }
 
+  report = Report { activity, since: start }
+  if report == @last_report { return }
+
+  @corrected.remove_before(start)
+  spells = @corrected.spans.flat_map(span => @timeline.spells(span.start, span.end))
+
+  // The report replaces every minute, and then the corrected spells that stand are put back.
   @timeline.set_from(start, activity)
-  @last_report = start
+  for i, spell in spells {
+    invariant every minute: Int {
+      was = (old @timeline).at(minute)
+      is_back = not overrules(activity, was)
+        and any done in spells[..i] { done.start <= minute < done.end }
+      @timeline.at(minute) == if minute < start or is_back { was } else { activity }
+    }
+
+    if not overrules(activity, spell.activity) {
+      @timeline.set_between(spell.start, spell.end, spell.activity)
+    }
+  }
+
+  @last_report = report
+}
+
+// Whether a reported activity replaces the one in a corrected minute.
+table overrules(reported: Activity, corrected: Activity) -> Bool {
+  :driving | _        => true
+  :working | :resting => true
+  _        | _        => false
+}
+
+// Whether a new report of this activity, if it reaches this minute, replaces it.
+spec fn Driver.gives_way(self, minute: Int, reported: Activity) -> Bool {
+  not @corrected.has(minute)
+    or reported is :driving
+    or (reported is :working and @timeline.at(minute) is :resting)
 }
 
 // Replaces the activity in the minutes from `start` up to, but not including, `end`. `code` is one
-// of Activity's values.
+// of Activity's values. From then on they're all corrected minutes, even those that didn't change.
 export fn Driver.correct(edit self, now: Int, code: Int, start: Int, end: Int) fails Refusal {
   claim succeeds == (0 <= code <= 3 and -max_minutes <= start <= end <= now <= max_minutes)
   claim if fails { self == old self } else { @last_report == old @last_report }
@@ -172,6 +236,10 @@ export fn Driver.correct(edit self, now: Int, code: Int, start: Int, end: Int) f
   claim every minute: Int {
     Int(@timeline.at(minute))
       == if succeeds and start <= minute < end { code } else { Int((old @timeline).at(minute)) }
+  }
+
+  claim every minute: Int {
+    @corrected.has(minute) == ((succeeds and start <= minute < end) or (old @corrected).has(minute))
   }
 
   claim (fails :bad_activity) == not (0 <= code <= 3)
@@ -191,6 +259,7 @@ export fn Driver.correct(edit self, now: Int, code: Int, start: Int, end: Int) f
   if until < from { fail :ends_before_start }
 
   @timeline.set_between(from, until, activity)
+  @corrected.add(from, until)
 }
 
 // Returns what the record says that the driver did in this minute.
@@ -209,7 +278,7 @@ export fn Driver.advise(self, now: Int, stops: [Stop]) -> Advice fails Refusal {
   claim terminates
   claim succeeds
     == ((@timeline.last_change() else -max_minutes) <= now <= max_minutes
-      and @last_report <= now
+      and @last_report.since <= now
       and stops.all(stop => 0 <= stop.travel <= max_minutes))
   claim if succeeds { is_sound(result, @limits, @timeline, now, stops) }
   claim if succeeds { trip.is_due(now, result.prompt) }
@@ -221,14 +290,14 @@ export fn Driver.advise(self, now: Int, stops: [Stop]) -> Advice fails Refusal {
   claim if fails why {
     match why {
       :time_out_of_range => not is_on_clock(now)
-      :clock_went_back => now < @last_report or not @timeline.is_current(now)
+      :clock_went_back => now < @last_report.since or not @timeline.is_current(now)
       :bad_travel_time(i) => stops.get(i) is some(stop) and not (0 <= stop.travel <= max_minutes)
       else => false
     }
   }
 
   minute = to_minute(now)
-  if minute < @last_report { fail :clock_went_back }
+  if minute < @last_report.since { fail :clock_went_back }
   if @timeline.last_change() is some(latest) and minute < latest { fail :clock_went_back }
   if stops.find_where(stop => not stop.is_valid()) is some(index) { fail :bad_travel_time(index) }
 

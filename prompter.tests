@@ -246,6 +246,44 @@ test "a lost link that's reported late doesn't erase corrected rest" {
   expect told(driver) == (:carry_on, 260)
 }
 
+test "a repeat is refused for the same reasons as any report" {
+  var driver = corrected_rest(:driving, 210)
+  expect driver.report(199, code(:resting), 200) fails :in_the_future
+  expect driver.report(max_minutes + 1, code(:resting), 200) fails :time_out_of_range
+  expect driver.report(260, code(:driving), 0) fails :out_of_order
+  expect driver == corrected_rest(:driving, 210)
+}
+
+test "a handle that's trimmed each day doesn't grow" {
+  is_trimmed_from_the_start = each(true, false)
+  var driver = Driver.new([stint], 30)
+  for day in 0..1000 {
+    dawn = day * 1440
+    driver.report(dawn, code(:driving), dawn)
+    driver.correct(dawn + 200, code(:resting), dawn + 100, dawn + 145)
+    driver.report(dawn + 400, code(:unknown), dawn + 400)
+
+    // The nights are unknown already, so it's enough to name yesterday's shift.
+    start = if is_trimmed_from_the_start { -max_minutes } else { dawn - 1440 }
+    driver.correct(dawn + 400, code(:unknown), start, dawn - 1440 + 400)
+
+    var today = Timeline.new()
+    today.set_between(dawn, dawn + 400, :driving)
+    today.set_between(dawn + 100, dawn + 145, :resting)
+    expect driver.timeline == today and driver.corrected.spans.size == 1
+  }
+}
+
+test "a trimmed handle doesn't grow when its truck reports nothing new" {
+  var driver = on_the_road()
+  for day in 0..1000 {
+    dawn = day * 1440
+    driver.correct(dawn + 200, code(:resting), dawn + 100, dawn + 145)
+    driver.correct(dawn + 200, code(:unknown), dawn - 1440, dawn)
+    expect driver.corrected.spans.size == 2
+  }
+}
+
 // A report begins this many minutes after the last, so that few are refused and many are repeats.
 type Offset = Int where -1 <= it <= 2
 type Step = report(Activity, Offset) | correct(Activity, Early, Early)

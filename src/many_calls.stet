@@ -48,6 +48,8 @@ pub fn reports_respect_a_correction(
   if not driver.send(:correct(correction)) { return true }
 
   for call in later {
+    invariant minute < driver.last_report.since or driver.corrected.has(minute)
+
     before = driver.activity_at(minute)
     _ = driver.send(call)
     after = driver.activity_at(minute)

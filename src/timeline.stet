@@ -38,6 +38,9 @@ pub data Rest { start: Minute, end: Minute }
 
 pub fn Rest.length(self) -> Int { @end - @start }
 
+// One activity, from `start` up to `end`.
+pub data Spell { activity: Activity, start: Minute, end: Minute }
+
 data Change { at: Minute, activity: Activity }
 
 // Each change lasts until the next, and the last has no end. Time before the first is unknown.
@@ -150,6 +153,32 @@ pub fn Timeline.set_between(edit self, start: Minute, end: Minute, activity: Act
 
     @set_from(change.at, change.activity)
   }
+}
+
+// Returns the spells that make up the minutes from `start` up to `end`, oldest first.
+pub fn Timeline.spells(self, start: Minute, end: Minute) -> List<Spell> {
+  claim every spell in result { start <= spell.start < spell.end <= end }
+  claim every spell in result {
+    every minute in spell.start..spell.end { @at(minute) == spell.activity }
+  }
+
+  claim every minute in start..end {
+    any spell in result { spell.start <= minute < spell.end }
+  }
+
+  var spells = List<Spell>(), from = start
+  while from < end {
+    decreases end - from
+
+    next = @changes.partition_point(change => change.at <= from)
+    activity = @changes.get(next - 1)?.activity else :unknown
+    until = min(@changes.get(next)?.at else end, end)
+    proof ignores_later(@changes, next, until)
+    spells.push(Spell { activity, start: from, end: until })
+    from = until
+  }
+
+  spells
 }
 
 // Returns how many of the minutes from `start` up to `end` are counted. It works back from the
