@@ -30,7 +30,7 @@ compile() {
 }
 
 compile dispatch
-for trip in trip bad_link garbled_rest; do
+for trip in trip bad_link garbled_rest late_report; do
   dist/dispatch < "hosts/c/$trip.txt" > "dist/$trip.out"
   diff "hosts/c/$trip.expected" "dist/$trip.out"
 done
