@@ -51,5 +51,19 @@ for activity in unknown driving working resting; do
   done
 done
 
+# No word is ever dropped. One more after any whole event ends the replay, with no prompt for it.
+for event in 'unknown 5' 'driving 5' 'working 5' 'resting 5' '3 5' '7 5' 'correct resting 0 5' \
+  'stops' 'stops 1:100' 'wait'; do
+  echo "10 $event" | dist/dispatch > dist/line.out
+  for extra in 5 driving '#'; do
+    status=0
+    echo "10 $event $extra" | dist/dispatch > dist/line.out 2> dist/line.err || status=$?
+    if [ $status != 1 ] || [ -s dist/line.out ] || ! grep -q '^dispatch: ' dist/line.err; then
+      echo "The daemon read the line: 10 $event $extra"
+      exit 1
+    fi
+  done
+done
+
 compile test_prompter
 dist/test_prompter
