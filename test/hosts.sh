@@ -45,9 +45,10 @@ prompts_after() {
 # Whatever the driver was doing, a report that's refused leaves them no better off than a lost link.
 for activity in unknown driving working resting; do
   prompts_after $activity unknown > dist/lost.out
-  for code in 4 255 259 -1 99999999999999999999; do
-    prompts_after $activity $code > dist/garbled.out
-    cmp -s dist/lost.out dist/garbled.out || { echo "Code $code after $activity isn't unknown time"; exit 1; }
+  for report in 4 255 259 -1 99999999999999999999 '7 102' 'resting 99' 'resting 106' \
+    'resting 99999999999999999999'; do
+    prompts_after $activity "$report" > dist/garbled.out
+    cmp -s dist/lost.out dist/garbled.out || { echo "Report $report after $activity isn't unknown time"; exit 1; }
   done
 done
 

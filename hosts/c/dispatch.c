@@ -2,14 +2,14 @@
 // after each event and at each wake-up time, and prints what the driver would be told.
 //
 // Each line of the trip is a minute and then an event. A line that begins with # is a comment.
-//   MINUTE ACTIVITY                     driving, working, resting or unknown, from this minute on
+//   MINUTE ACTIVITY [SINCE]             driving, working, resting or unknown, from SINCE or MINUTE on
 //   MINUTE correct ACTIVITY START END
 //   MINUTE stops ID:TRAVEL ...          replaces the stops ahead
 //   MINUTE wait                         only moves the clock
 //
 // An ACTIVITY may also be a number, as a truck's link would send it. If the library refuses an
 // event, the daemon says so and carries on. After a refused report, the activity is unknown.
-// A line that it can't read, or that has more than 64 stops, ends the replay.
+// A line that it can't read, or that has an extra word or more than 64 stops, ends the replay.
 
 #include "prompter.h"
 
@@ -50,6 +50,7 @@ static void quit(const char *why) {
 }
 
 // Stands in for the clock and for routing: a truck that may be moving gets nearer to each stop.
+// A late report or a correction doesn't move the truck, so a trip has to give new stops after one.
 static void move_clock(Truck *truck, int64_t minute) {
   prompter_Activity activity = prompter_Driver_activity_at(&truck->driver, truck->now);
   if (activity == prompter_Activity_driving || activity == prompter_Activity_unknown) {
@@ -91,6 +92,10 @@ static void prompt_driver(Truck *truck, const char *cause) {
 // ---- Events
 
 static const char *next_word(void) { return strtok(NULL, " :\r\n"); }
+
+static void expect_end_of_line(void) {
+  if (next_word()) quit("a line has an extra word");
+}
 
 static int64_t parse_number(const char *word) {
   if (!word) quit("a number is missing");
@@ -144,8 +149,8 @@ static void read_stops(Truck *truck) {
   truck->stop_count = count;
 }
 
-static void report(Truck *truck, int64_t activity) {
-  prompter_NothingOrRefusal outcome = prompter_Driver_report(&truck->driver, truck->now, activity, truck->now);
+static void report(Truck *truck, int64_t activity, int64_t since) {
+  prompter_NothingOrRefusal outcome = prompter_Driver_report(&truck->driver, truck->now, activity, since);
   if (outcome.kind == prompter_NothingOrRefusal_ok) return;
   log_refusal(truck, outcome.failed);
 
@@ -160,10 +165,17 @@ static void apply_event(Truck *truck, const char *event) {
   } else if (!strcmp(event, "correct")) {
     int64_t activity = parse_activity(next_word());
     int64_t start = parse_number(next_word()), end = parse_number(next_word());
+    expect_end_of_line();
     prompter_NothingOrRefusal outcome = prompter_Driver_correct(&truck->driver, truck->now, activity, start, end);
     if (outcome.kind != prompter_NothingOrRefusal_ok) log_refusal(truck, outcome.failed);
-  } else if (strcmp(event, "wait")) {
-    report(truck, parse_activity(event));
+  } else if (!strcmp(event, "wait")) {
+    expect_end_of_line();
+  } else {
+    int64_t activity = parse_activity(event);
+    const char *word = next_word();
+    int64_t since = word ? parse_number(word) : truck->now;
+    expect_end_of_line();
+    report(truck, activity, since);
   }
 }
 
