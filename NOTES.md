@@ -1,37 +1,11 @@
 # Notes
 
 ## Open questions
-SPEC.md is a brief, and leaves these to us. Each has the answer that the library gives today.
-
-1. **Is unknown time driving?** SPEC.md only says that it isn't rest. The driver may have been
-   driving, so it counts against every limit, as driving does. All time before the first report is
-   unknown, so a new driver has no time until the daemon fills in their history or they have rested.
-2. **What does a split break give back?** All of the limit, at the end of its last part, as in the
-   EU's 15 + 30 minutes. The US sleeper-berth split, which recounts from the end of the *first*
-   part, can't be expressed. Supplying it as a split is accepted, and allows too much driving: 11
-   hours after a second part, where 6 hours' driving between the parts should leave 5.
-3. **Does a duty limit forbid other work, or only driving?** Every limit is a limit on driving. A
-   working driver who has no driving left is told to stop. If they work on past a duty cap, there's
-   no new prompt or wake-up, and the binding limit stays the first listed that's used up. So it
-   doesn't say whether other work may go on. The alternative is to give the duty that's left too.
-4. **May a driver resume with nowhere to stop?** No. A rested driver for whom no stop ahead is in
-   reach is told that, and isn't told to resume.
-5. **Which rests pair up, when there's a choice?** A break is complete at the first rest that can
-   complete it, and uses up every rest before it. Under 15 + 30, rests of 15, 30 and 30 make one
-   break, at the first 30. So a correction that adds an earlier rest can leave a driver less time,
-   and one that makes the 15 unknown can take them from no time left to the whole limit. The
-   alternative is to pair rests in whichever way ends a break latest.
-6. **Should the library itself end a rest at a garbled report?** It doesn't. A bad activity code is
-   refused and changes nothing (rule 7), though the truck may have been trying to say that it set
-   off. The daemon has to report `unknown`, as the sample does, or the driver goes on earning rest.
-   The price is that one garbled report breaks a night's rest in two, until it's corrected.
-8. **Should a correction that ends now also end the activity that it replaces?** It doesn't. If all
-   of a rest so far is corrected to driving, the driver is resting again from now, until a report.
-   The alternative is to make that time unknown.
-9. **Should a handle recover once the daemon's clock has jumped ahead and back?** It doesn't. A
-   report that began during the jump blocks reports and advice, until the clock catches up or the
-   handle is built again. The alternative is to drop whatever lies after now, but then one call
-   with too early a clock would erase real driving.
+1. **Should the daemon use the `since` of a report that's refused?** The sample doesn't. It reports
+   `unknown` from now, whatever the reason. So a resend of a report from before the last one, which
+   is refused as out of order, breaks a rest in two. And if a report with a garbled activity comes
+   late, a rest stays rest between its `since` and now. The alternative is to ignore the first, and
+   to make the time unknown from the `since` of the second, though that number may be garbled too.
 
 ## Rules that must always hold
 1. Every minute of my day is exactly one activity, and a report or a correction changes only the
@@ -51,6 +25,16 @@ SPEC.md is a brief, and leaves these to us. Each has the answer that the library
 10. Driving that my truck reports for the first time always counts, once the report is accepted.
 
 ## Other rules
+- Unknown time counts against every limit, as driving does. All time before the first report is
+  unknown, so a new driver has no time until the daemon fills in their history or they have rested.
+- Every limit is a limit on driving. A working driver who has no driving left is told to stop. If
+  they work on past a duty cap, there's no new prompt or wake-up, and the binding limit stays the
+  first listed that's used up. So it doesn't say whether other work may go on.
+- A split break gives back all of its limit, at the end of its last part.
+- A break is complete at the first rest that can complete it, and uses up every rest before it.
+  Under 15 + 30, rests of 15, 30 and 30 make one break, at the first 30. So a correction that adds
+  an earlier rest can leave a driver less time, and one that makes the 15 unknown can give them more.
+- A rested driver for whom no stop ahead is in reach is told that, and isn't told to resume.
 - A driver may use a limit up exactly: a stop 70 minutes away is in reach with 70 minutes left.
 - A stop that's 0 minutes away is always in reach, even for a driver who is over a limit.
 - Of stops that are equally far, or limits that bind in the same minute, the first listed is given.
@@ -68,9 +52,14 @@ SPEC.md is a brief, and leaves these to us. Each has the answer that the library
   binding limit may change before it.
 - In a minute that no correction has named, the latest report holds, even over reported driving.
 - A refused report isn't remembered, so sending it again isn't a repeat, and it may be accepted then.
-- A correction never changes what the driver is doing from its end on.
+- The library doesn't end a rest at a garbled report. The daemon has to report `unknown`, as the
+  sample does, and that breaks the rest in two until it's corrected.
+- A correction never changes what the driver is doing from its end on, even if it ends now. If all
+  of a rest so far is corrected to driving, the driver is resting again from now, until a report.
 - A report that begins before the previous report is refused, and so is a report or a correction
   that lies in the future. Advice is refused for a minute before the last report or change began.
+- A report that began while the daemon's clock had jumped ahead blocks reports and advice, until the
+  clock catches up or the handle is built again.
 - A handle's limits are fixed. To change them, make a new one and replay the history.
 - Times, lengths and travel times are refused beyond 10,000,000,000 minutes. A wake-up time or the
   end of a rest may lie beyond that.

@@ -56,7 +56,11 @@ int main(void) {
 
 **Limits.** Each caps the minutes of driving, of duty (driving and other work) or of elapsed time.
 The count starts again after a `full_break` or any of its `splits`, and a `window` makes it a rolling
-limit, such as 70 hours in any 8 days. The US sleeper-berth split can't be expressed (see NOTES.md).
+limit, such as 70 hours in any 8 days.
+
+**Don't supply the US sleeper-berth split as a split: it's accepted, and allows too much driving.**
+That rule recounts from the end of the first part, but a split here gives back the whole limit. After
+6 hours' driving between the parts, a driver would be given 11 hours where they should have 5.
 
 **Resent and late reports.** The daemon passes them on, and needs no copy of the corrections.
 - A report with the same activity and `since` as the last accepted one is a repeat. It's checked
