@@ -71,17 +71,16 @@ pub fn find_breaks(limit: ValidLimit, rests: [Rest]) -> Breaks {
         none
       }
 
+    // `taken` is how far the rests since the last break have got through each split.
     invariant is_progress(limit, taken, rests[used_up(limit, rests[..i])..i])
 
     spec earlier = rests[used_up(limit, rests[..i])..i]
-    spec before = taken
     proof needed_completes(limit, taken, earlier)
     if rest_needed(limit, taken) is some(needed) and rest.length() >= needed {
       last_end = rest.end
       taken.fill(0)
     } else {
       take_parts(limit, edit taken, rest.length())
-      proof progress_goes_on(limit, before, taken, earlier, rest)
     }
   }
 
@@ -149,20 +148,4 @@ proof fn needed_completes(limit: ValidLimit, taken: [Int], rests: [Rest]) {
   claim every length: Int {
     completes_break(limit, rests, length) == is_enough(limit, taken, taken.size, length)
   }
-}
-
-proof fn progress_goes_on(
-  limit: ValidLimit,
-  before: [Int],
-  after: [Int],
-  rests: [Rest],
-  rest: Rest,
-) {
-  require is_progress(limit, before, rests), after.size == before.size
-  require not is_enough(limit, before, before.size, rest.end - rest.start)
-  require every i, split in limit.splits {
-    after[i] == before[i] + if rest.end - rest.start >= split.parts[before[i]] { 1 } else { 0 }
-  }
-
-  claim is_progress(limit, after, rests + [rest])
 }

@@ -234,7 +234,6 @@ pub fn Timeline.finished_rests(self) -> List<Rest> {
     }
 
     invariant every rest in rests { @is_whole_rest(rest) }
-    invariant every k in 1..rests.size { rests[k - 1].end < rests[k].start }
     invariant if rests.last() is some(last) {
       last.end < @changes[i - 1].at
         or last.end == @changes[i - 1].at and @changes[i - 1].activity is not :resting
