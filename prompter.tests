@@ -254,6 +254,13 @@ test "a repeat is refused for the same reasons as any report" {
   expect driver == corrected_rest(:driving, 210)
 }
 
+test "advice is refused while the clock is behind a change that a report has left standing" {
+  var driver = corrected_rest(:driving, 210)
+  driver.report(260, code(:resting), each(200, 205))
+  expect driver.advise(249, route) fails :clock_went_back
+  expect driver.advise(250, route) succeeds
+}
+
 test "a handle that's trimmed each day doesn't grow" {
   is_trimmed_from_the_start = each(true, false)
   var driver = Driver.new([stint], 30)
