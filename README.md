@@ -123,7 +123,7 @@ These hold for every record, set of valid limits and route:
   the reason given is true. No report or correction changes a driver's limits or warning.
 - Advice is only given at a minute at which a report of a new activity would be accepted.
 - Of equally far stops, or limits that bind in the same minute, the first listed is given.
-- No call panics, and `advise` always ends.
+- No call panics, and `report` and `advise` always end.
 
 Where the proofs stop:
 - What they say of later minutes supposes that the driver keeps to their activity. Travel times

@@ -152,6 +152,7 @@ export fn Driver.new(limits: [Limit], warning: Int) -> Driver fails BadSetup {
 export fn Driver.report(edit self, now: Int, code: Int, since: Int) fails Refusal {
   spec is_repeat = Int(old @last_report.activity) == code and old @last_report.since == since
 
+  claim terminates
   claim succeeds == (0 <= code <= 3 and old @last_report.since <= since <= now <= max_minutes)
   claim if fails or is_repeat { self == old self }
   claim if succeeds {
