@@ -1,11 +1,7 @@
 # Notes
 
 ## Open questions
-1. **Should the daemon use the `since` of a report that's refused?** The sample doesn't. It reports
-   `unknown` from now, whatever the reason. So a resend of a report from before the last one, which
-   is refused as out of order, breaks a rest in two. And if a report with a garbled activity comes
-   late, a rest stays rest between its `since` and now. The alternative is to ignore the first, and
-   to make the time unknown from the `since` of the second, though that number may be garbled too.
+None.
 
 ## Rules that must always hold
 1. Every minute of my day is exactly one activity, and a report or a correction changes only the
@@ -23,13 +19,38 @@
    corrected in between.
 9. No report turns a corrected minute into rest, or takes away driving that a correction put in.
 10. Driving that my truck reports for the first time always counts, once the report is accepted.
+11. Under a pairing, my driving counts until a full break, or both rests of a pair, have come after
+    it.
+12. My rests pair only when they meet all three lengths, and unknown time is never part of a pair or
+    a break.
+13. Under limits that have no pairing and don't let work count, I get the advice that I would if my
+    berth time were rest.
 
 ## Other rules
+- The berth is rest under every rule here and in README.md, and adjoining berth and rest minutes are
+  one unbroken rest. The record tells them apart, so a report of one doesn't repeat a report of the
+  other, and going from one to the other is a change.
+- Under a pairing, a berth rest is one that holds at least the berth length of unbroken berth minutes.
+- Two rests pair if both come after the limit's last break, each is at least the least length,
+  together they reach the total, and at least one is a berth rest. Either may come first, and other
+  rests may lie between. A full break is in no pair. A rest under way is judged by its minutes so far.
+- A rest may be in several pairs. The limit counts from the end of the latest rest that pairs with a
+  later one or, with no pair, from its last break.
+- A limit on elapsed time that has a pairing leaves out one whole rest since its count began: the
+  longest that is a berth rest, or pairs with the rest that it counts from.
+- If a limit lets work count, any unbroken run of work, rest and berth is one rest, for that limit's
+  full break and splits alone.
+- The end of a rest and the wake-up time suppose that a driver in the berth stays there, and that one
+  outside it stays outside.
+- A setup is refused if a pairing has a length out of range or a least above its berth length, if a
+  limit with a pairing has no full break, has splits or a window, or lets work count, or if a limit
+  on duty or elapsed time lets work count.
 - Unknown time counts against every limit, as driving does. All time before the first report is
   unknown, so a new driver has no time until the daemon fills in their history or they have rested.
-- Every limit is a limit on driving. A working driver who has no driving left is told to stop. If
-  they work on past a duty cap, there's no new prompt or wake-up, and the binding limit stays the
-  first listed that's used up. So it doesn't say whether other work may go on.
+- Every limit is a limit on driving. A working driver who has no driving left is told to stop, even
+  while their work counts toward a break, until that gives some back. If they work on past a duty
+  cap, there's no new prompt or wake-up, and the binding limit stays the first listed that's used
+  up. So it doesn't say whether other work may go on.
 - A split break gives back all of its limit, at the end of its last part.
 - A break is complete at the first rest that can complete it, and uses up every rest before it.
   Under 15 + 30, rests of 15, 30 and 30 make one break, at the first 30. So a correction that adds
@@ -40,7 +61,8 @@
 - Of stops that are equally far, or limits that bind in the same minute, the first listed is given.
 - One unbroken rest is at most one part of a split, however long it is. One minute of anything else,
   or of unknown time, breaks a rest in two.
-- A limit on elapsed time counts short rests too, including the earlier parts of a split.
+- A limit on elapsed time counts short rests too, including the earlier parts of a split, apart from
+  the one that a pairing leaves out.
 - A resting driver keeps resting until they can reach a stop that's beyond the warning time, so that
   they aren't stopped again as they set off. If no rest would allow that, they wait for the farthest
   stop that rest can bring in reach or, with none, until they have any driving left.
@@ -54,6 +76,7 @@
 - A refused report isn't remembered, so sending it again isn't a repeat, and it may be accepted then.
 - The library doesn't end a rest at a garbled report. The daemon has to report `unknown`, as the
   sample does, and that breaks the rest in two until it's corrected.
+- The sample only logs a report that's refused as out of order, so the last activity goes on.
 - A correction never changes what the driver is doing from its end on, even if it ends now. If all
   of a rest so far is corrected to driving, the driver is resting again from now, until a report.
 - A report that begins before the previous report is refused, and so is a report or a correction
