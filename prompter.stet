@@ -148,12 +148,12 @@ export fn Driver.new(limits: [Limit], warning: Int) -> Driver fails BadSetup {
 // report. `code` is one of Activity's values. Report `unknown` when the link to the truck is lost.
 //
 // A repeat of the last accepted report changes nothing. Any other report changes a minute that has
-// been corrected only from rest to work, or from anything to driving.
+// been corrected only from rest or berth to work, or from anything to driving.
 export fn Driver.report(edit self, now: Int, code: Int, since: Int) fails Refusal {
   spec is_repeat = Int(old @last_report.activity) == code and old @last_report.since == since
 
   claim terminates
-  claim succeeds == (0 <= code <= 3 and old @last_report.since <= since <= now <= max_minutes)
+  claim succeeds == (0 <= code <= 4 and old @last_report.since <= since <= now <= max_minutes)
   claim if fails or is_repeat { self == old self }
   claim if succeeds {
     Int(@last_report.activity) == code and @last_report.since == since
@@ -175,7 +175,7 @@ export fn Driver.report(edit self, now: Int, code: Int, since: Int) fails Refusa
     if minute >= @last_report.since { @corrected.has(minute) == (old @corrected).has(minute) }
   }
 
-  claim (fails :bad_activity) == not (0 <= code <= 3)
+  claim (fails :bad_activity) == not (0 <= code <= 4)
   claim if fails why {
     match why {
       :bad_activity => true
@@ -216,22 +216,22 @@ export fn Driver.report(edit self, now: Int, code: Int, since: Int) fails Refusa
 
 // Whether a reported activity replaces the one in a corrected minute.
 table overrules(reported: Activity, corrected: Activity) -> Bool {
-  :driving | _        => true
-  :working | :resting => true
-  _        | _        => false
+  :driving | _                  => true
+  :working | :resting or :berth => true
+  _        | _                  => false
 }
 
 // Whether a new report of this activity, if it reaches this minute, replaces it.
 spec fn Driver.gives_way(self, minute: Int, reported: Activity) -> Bool {
   not @corrected.has(minute)
     or reported is :driving
-    or (reported is :working and @timeline.at(minute) is :resting)
+    or (reported is :working and @timeline.at(minute).is_rest())
 }
 
 // Replaces the activity in the minutes from `start` up to, but not including, `end`. `code` is one
 // of Activity's values. From then on they're all corrected minutes, even those that didn't change.
 export fn Driver.correct(edit self, now: Int, code: Int, start: Int, end: Int) fails Refusal {
-  claim succeeds == (0 <= code <= 3 and -max_minutes <= start <= end <= now <= max_minutes)
+  claim succeeds == (0 <= code <= 4 and -max_minutes <= start <= end <= now <= max_minutes)
   claim if fails { self == old self } else { @last_report == old @last_report }
   claim @limits == old @limits and @warning == old @warning
   claim every minute: Int {
@@ -243,7 +243,7 @@ export fn Driver.correct(edit self, now: Int, code: Int, start: Int, end: Int) f
     @corrected.has(minute) == ((succeeds and start <= minute < end) or (old @corrected).has(minute))
   }
 
-  claim (fails :bad_activity) == not (0 <= code <= 3)
+  claim (fails :bad_activity) == not (0 <= code <= 4)
   claim if fails why {
     match why {
       :bad_activity => true

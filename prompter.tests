@@ -144,7 +144,7 @@ test "bad times are refused, and change nothing" {
 
 test "a bad activity code is refused, and changes nothing" {
   var driver = on_the_road()
-  bad = each(Int.min_value(), -1, 4, 7, 256 + code(:resting), Int.max_value())
+  bad = each(Int.min_value(), -1, 5, 7, 256 + code(:resting), Int.max_value())
   expect driver.report(100, bad, 100) fails :bad_activity
   expect driver.correct(100, bad, 0, 100) fails :bad_activity
   expect driver.report(100, bad, 101) fails :bad_activity
@@ -244,6 +244,25 @@ test "a lost link that's reported late doesn't erase corrected rest" {
   driver.report(260, code(:unknown), 220)
   expect driver.was(:resting, 200, 250) and driver.was(:unknown, 250, 261)
   expect told(driver) == (:carry_on, 260)
+}
+
+test "a report of the berth doesn't repeat a report of rest, or the other way round" {
+  (first, second) = each((Activity.resting, Activity.berth), (Activity.berth, Activity.resting))
+  var driver = on_the_road()
+  driver.report(200, code(first), 200)
+  driver.report(260, code(second), 200)
+  expect driver.was(second, 200, 261)
+}
+
+test "only work and driving replace corrected berth, and the berth replaces nothing corrected" {
+  other = each(Activity.all)
+  var driver = corrected_rest(:berth, 210)
+  driver.report(260, code(other), 205)
+  expect driver.was(if other is :working | :driving { other } else { :berth }, 210, 250)
+
+  driver = corrected_rest(other, 210)
+  driver.report(260, code(:berth), 205)
+  expect driver.was(other, 210, 250) and driver.was(:berth, 250, 261)
 }
 
 test "a repeat is refused for the same reasons as any report" {

@@ -15,8 +15,8 @@ pub data Advice {
   // The minutes of driving until it does.
   driving_left: Int,
   // The first minute at which the prompt or the suggested stop will change, or none if they never
-  // will. It supposes that the driver carries on as they are, and that travel times count down
-  // while they drive and otherwise stay the same.
+  // will. It supposes that the driver carries on as they are, in the berth or out of it, and that
+  // travel times count down while they drive and otherwise stay the same.
   wake_at: Int?,
 }
 
@@ -56,7 +56,7 @@ pub spec fn is_sound(
 // These are the harms to rule out whatever the rules for prompts say, so they don't use `is_due`.
 pub spec fn is_timely(advice: Advice, trip: Trip) -> Bool {
   now = trip.now
-  is_resting = trip.timeline.at(now) is :resting
+  is_resting = trip.timeline.at(now).is_rest()
   if advice.wakes_by(now) or not is_safe_to_sleep(advice, trip) { return false }
   if not is_resting and advice.driving_left == 0 { return advice.prompt is :stop_now }
 
@@ -74,7 +74,7 @@ spec fn Advice.wakes_by(self, minute: Int) -> Bool { @wake_at is some(wake) and 
 // While the daemon sleeps, the suggested stop is neither passed nor lost, and a driver who isn't
 // resting doesn't run out of time.
 spec fn is_safe_to_sleep(advice: Advice, trip: Trip) -> Bool {
-  is_using_time = trip.timeline.at(trip.now) is not :resting and advice.driving_left > 0
+  is_using_time = not trip.timeline.at(trip.now).is_rest() and advice.driving_left > 0
   every minute: Time {
     if trip.now <= minute and not advice.wakes_by(minute) {
       (if advice.stop is some(stop) { trip.reaches(minute, stop) })
@@ -155,7 +155,7 @@ pub fn advise(
   (prompt, wake_at) = match timeline.current() {
     :driving | :unknown => (situation.while_driving(), situation.wake_while_driving())
     :working => (situation.while_working(), situation.wake_while_working())
-    :resting => (situation.while_resting(), situation.wake_while_resting())
+    :resting | :berth => (situation.while_resting(), situation.wake_while_resting())
   }
 
   Advice { prompt, stop, binding_limit: binding.limit, driving_left, wake_at }
@@ -208,7 +208,7 @@ fn Situation.warning_to_set_off(self) -> Int? {
 }
 
 fn Situation.while_resting(self) -> Prompt {
-  proved require @forecast.timeline.current() is :resting
+  proved require @forecast.timeline.current().is_rest()
   claim @trip().is_due(@forecast.now, result)
 
   drive = @worthwhile_drive()
@@ -259,7 +259,7 @@ fn Situation.wake_while_working(self) -> Int? {
 }
 
 fn Situation.wake_while_resting(self) -> Int? {
-  proved require @forecast.timeline.current() is :resting
+  proved require @forecast.timeline.current().is_rest()
   claim @trip().stands_until(result, @while_resting(), @stop)
 
   earlier(@forecast.next_change(@worthwhile_drive()), @next_stop_change())

@@ -89,7 +89,7 @@ test "a driver is told to keep resting until the very minute that's given" (
 ) {
   var timeline = history.timeline()
   now = history.minutes().size
-  timeline.set_from(now, :resting)
+  timeline.set_from(now, each(:resting, :berth))
 
   :keep_resting(until) =
     advise(company.limits(), warning, timeline, now, route.stops()).prompt else return
@@ -190,4 +190,20 @@ test "they agree with the model while one limit gives time back and another runs
       compare_with_model(limits, warning, history, activity, route)
     }
   }
+}
+
+test "under limits with neither option, berth time gets the advice that rest does" (
+  company: Company,
+  history: History,
+  route: Route,
+  warning: Nearby,
+) {
+  var as_rest = Timeline.new()
+  for minute, activity in history.minutes() {
+    as_rest.set_from(minute, if activity is :berth { :resting } else { activity })
+  }
+
+  now = history.minutes().size
+  expect advise(company.limits(), warning, history.timeline(), now, route.stops())
+    == advise(company.limits(), warning, as_rest, now, route.stops())
 }

@@ -87,7 +87,7 @@ pub fn Forecast.next_change(self, drive: Length) -> Time? {
   }
 
   claim if result is none
-      and @timeline.current() is :resting
+      and @timeline.current().is_rest()
       and @limits.all(limit => drive <= limit.max) {
     can_drive(@limits, @timeline, @now, drive)
   }
@@ -120,7 +120,7 @@ fn Forecast.next_change_in_any_limit(self, start: Time, drive: Length) -> Time? 
   }
 
   claim if result is none
-      and @timeline.current() is :resting
+      and @timeline.current().is_rest()
       and @limits.all(limit => drive <= limit.max) {
     can_drive(@limits, @timeline, start, drive)
   }

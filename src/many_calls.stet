@@ -53,7 +53,7 @@ pub fn reports_respect_a_correction(
     before = driver.activity_at(minute)
     _ = driver.send(call)
     after = driver.activity_at(minute)
-    if call is :report(_) and after != before and (after is :resting or before is :driving) {
+    if call is :report(_) and after != before and (after.is_rest() or before is :driving) {
       return false
     }
   }

@@ -67,7 +67,7 @@ pub spec fn Trip.is_rested(self, minute: Int) -> Bool {
 
 // Whether this is the prompt for that minute, if the driver carries on as they are until then.
 pub spec fn Trip.is_due(self, minute: Int, prompt: Prompt) -> Bool {
-  if @timeline.current() is :resting { return @is_due_at_rest(minute, prompt) }
+  if @timeline.current().is_rest() { return @is_due_at_rest(minute, prompt) }
   if not @allows(minute, 1) { return prompt is :stop_now }
   if not (any stop in @stops { @reaches(minute, stop) }) { return prompt is :no_stop_in_reach }
 

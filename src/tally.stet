@@ -21,9 +21,7 @@ spec fn last_break_end(limit: ValidLimit, timeline: Timeline, start: Int) -> Int
 
   rests = timeline.finished_rests()
   used = used_up(limit, rests)
-  if timeline.current() is :resting
-      and timeline.last_change() is some(began)
-      and completes_break(limit, rests[used..], start - began) {
+  if timeline.rest_began() is some(began) and completes_break(limit, rests[used..], start - began) {
     return start
   }
 
@@ -60,7 +58,7 @@ pub proof fn no_time_without_rest(
   drive: Length,
 ) {
   require from <= now, (timeline.last_change() else now) <= now
-  require every minute in from..now { timeline.at(minute) is not :resting }
+  require every minute in from..now { not timeline.at(minute).is_rest() }
   require if limit.window is some(window) { now + drive - from <= window }
   require drive >= 1, is_within(limit, timeline, now, drive)
   claim timeline.total(:driving, from, now) + drive <= limit.max
@@ -81,7 +79,7 @@ pub type Tally {
     last_break_end(@limit, @timeline, start)
       == if @next_break is some(complete) and complete <= start { start } else { @last_break }
   }
-  claim if @timeline.current() is :resting and @limit.full_break is not none {
+  claim if @timeline.current().is_rest() and @limit.full_break is not none {
     @next_break is not none
   }
 
@@ -90,9 +88,7 @@ pub fn Tally.new(limit: ValidLimit, timeline: Timeline) -> Tally {
 
   breaks = find_breaks(limit, timeline.finished_rests())
   var next_break: Time? = none
-  if timeline.current() is :resting
-      and timeline.last_change() is some(began)
-      and breaks.rest_needed is some(needed) {
+  if timeline.rest_began() is some(began) and breaks.rest_needed is some(needed) {
     next_break = began + needed
   }
 
@@ -147,7 +143,7 @@ pub fn Tally.next_change(self, start: Time, drive: Length) -> Time? {
   }
 
   // Enough rest brings back any drive that fits the cap.
-  claim if result is none and @timeline.current() is :resting and drive <= @limit.max {
+  claim if result is none and @timeline.current().is_rest() and drive <= @limit.max {
     is_within(@limit, @timeline, start, drive)
   }
 

@@ -12,8 +12,9 @@ pub type Length = Int where 0 <= it <= max_minutes
 // A minute that's up to a Length before or after one on the clock.
 pub type Time = Int where -2 * max_minutes <= it <= 2 * max_minutes
 
-// What a driver is doing. `working` is any duty other than driving.
-pub type Activity = unknown | driving | working | resting
+// What a driver is doing. `working` is any duty other than driving. `berth` is rest in the sleeper
+// berth, and `resting` is rest outside it.
+pub type Activity = unknown | driving | working | resting | berth
 
 // The minutes that a limit counts: just driving, driving and other work, or all of them.
 pub type Counted = driving | duty | elapsed
@@ -22,7 +23,7 @@ pub type Counted = driving | duty | elapsed
 pub table counts(counted: Counted, activity: Activity) -> Bool {
   _                 | :driving or :unknown => true
   :duty or :elapsed | :working             => true
-  :elapsed          | :resting             => true
+  :elapsed          | :resting or :berth   => true
   _                 | _                    => false
 }
 
@@ -31,9 +32,14 @@ claim every counted: Counted {
     and counts(counted, :unknown)
     and counts(counted, :working) == (counted is not :driving)
     and counts(counted, :resting) == (counted is :elapsed)
+    and counts(counted, :berth) == (counted is :elapsed)
 }
 
-// An unbroken rest, from `start` up to `end`.
+pub fn Activity.is_rest(self) -> Bool { self is :resting | :berth }
+
+claim every activity: Activity { activity.is_rest() == not counts(:duty, activity) }
+
+// An unbroken rest, in the berth or out of it, from `start` up to `end`.
 pub data Rest { start: Minute, end: Minute }
 
 pub fn Rest.length(self) -> Int { @end - @start }
@@ -48,7 +54,7 @@ pub type Timeline { changes: List<Change> = [] }
   claim is_tidy(@changes)
   claim if @changes.first() is some(first) { first.activity is not :unknown }
 
-// The changes are in order, and each changes the activity, so an unbroken rest is a single change.
+// The changes are in order, and each changes the activity.
 spec fn is_tidy(changes: [Change]) -> Bool {
   (every i in 0..changes.size {
     every j in 0..i { changes[j].at < changes[i].at }
@@ -97,8 +103,7 @@ pub fn Timeline.last_change(self) -> Minute? {
     if minute >= (result else minute) { @at(minute) == @current() }
   }
 
-  // A rest that's under way is measured from here, and advice is refused before it, so this mustn't
-  // be late either.
+  // Advice is refused before it, so this mustn't be late either.
   claim if result is some(began) { @at(began - 1) != @current() } else { @current() is :unknown }
 
   @changes.last()?.at
@@ -207,12 +212,16 @@ pub fn Timeline.count(self, counted: Counted, start: Time, end: Time) -> Int {
   total + max(until - start, 0)
 }
 
+// Every minute from `start` up to `end` is known to be rest, and the one before them isn't.
+pub spec fn Timeline.rests_from(self, start: Int, end: Int) -> Bool {
+  start < end
+    and (every minute in start..end { @at(minute).is_rest() })
+    and not @at(start - 1).is_rest()
+}
+
 // Every minute of it is known to be rest, and the minutes on either side aren't.
 pub spec fn Timeline.is_whole_rest(self, rest: Rest) -> Bool {
-  rest.start < rest.end
-    and (every minute in rest.start..rest.end { @at(minute) is :resting })
-    and @at(rest.start - 1) is not :resting
-    and @at(rest.end) is not :resting
+  @rests_from(rest.start, rest.end) and not @at(rest.end).is_rest()
 }
 
 // Returns the rests that are over, oldest first.
@@ -225,32 +234,34 @@ pub fn Timeline.finished_rests(self) -> List<Rest> {
   claim every rest in result { @is_whole_rest(rest) }
   claim every i in 1..result.size { result[i - 1].end < result[i].start }
 
-  var rests = List<Rest>()
-  for i in 1..@changes.size {
-    invariant every k in 1..i {
-      if @changes[k - 1].activity is :resting {
-        rests.has(Rest { start: @changes[k - 1].at, end: @changes[k].at })
-      }
+  var rests = List<Rest>(), began: Minute? = none
+  for change in @changes {
+    if change.activity.is_rest() {
+      began = began else change.at
+    } else if began.take() is some(start) {
+      rests.push(Rest { start, end: change.at })
     }
-
-    invariant every rest in rests { @is_whole_rest(rest) }
-    invariant if rests.last() is some(last) {
-      last.end < @changes[i - 1].at
-        or last.end == @changes[i - 1].at and @changes[i - 1].activity is not :resting
-    }
-
-    if @changes[i - 1].activity is :resting {
-      rests.push(Rest { start: @changes[i - 1].at, end: @changes[i].at })
-    }
-  }
-
-  prove every rest: Rest {
-    if @is_whole_rest(rest) { rests.has(rest) }
-  } by {
-    rest_is_one_change(self, rest)
   }
 
   rests
+}
+
+// Returns when the rest that's under way began, or none if the driver isn't resting.
+pub fn Timeline.rest_began(self) -> Minute? {
+  claim (result is not none) == @current().is_rest()
+  claim if result is some(began) {
+    not @at(began - 1).is_rest() and every minute: Int {
+      if minute >= began { @at(minute).is_rest() }
+    }
+  }
+
+  var began: Minute? = none
+  for change in reverse @changes {
+    if not change.activity.is_rest() { break }
+    began = change.at
+  }
+
+  began
 }
 
 // ---- Lemmas
@@ -312,32 +323,4 @@ pub proof fn total_of_current(timeline: Timeline, counted: Counted, start: Int, 
   require timeline.is_current(start), start <= end
   claim timeline.total(counted, start, end)
     == if counts(counted, timeline.current()) { end - start } else { 0 }
-}
-
-// The activity only changes at a change.
-proof fn change_at(changes: [Change], minute: Int) {
-  require activity_in(changes, minute - 1) != activity_in(changes, minute)
-  claim any change in changes { change.at == minute }
-
-  if changes.last() is some(last) and last.at > minute {
-    change_at(changes[..changes.size - 1], minute)
-  }
-}
-
-proof fn rest_is_one_change(timeline: Timeline, rest: Rest) {
-  spec changes = timeline.changes
-
-  require timeline.is_whole_rest(rest)
-
-  claim any i in 1..changes.size {
-    changes[i - 1].activity is :resting
-      and changes[i - 1].at == rest.start
-      and changes[i].at == rest.end
-  }
-
-  change_at(changes, rest.start)
-  if changes.find_where(change => change.at == rest.start) is some(i) {
-    spell_of(changes, i)
-    prove timeline.at(changes[i + 1].at) is not :resting
-  }
 }

@@ -36,6 +36,18 @@ test "a repeated report doesn't break a rest, and one unknown minute does" {
   expect timeline.finished_rests() == [Rest { start: 100, end: 110 }, Rest { start: 111, end: 145 }]
 }
 
+test "adjoining berth and rest are one rest, which the record tells apart" {
+  var timeline = morning()
+  timeline.set_from(110, :berth)
+  timeline.set_from(130, :resting)
+  expect timeline.rest_began() == 100 and timeline.finished_rests() == []
+  expect [109, 110, 130].map(minute => timeline.activity_at(minute)) == [:resting, :berth, :resting]
+
+  timeline.set_from(145, :driving)
+  expect timeline.rest_began() is none
+  expect timeline.finished_rests() == [Rest { start: 100, end: 145 }]
+}
+
 type Early = Int where 0 <= it < 16
 type Edit = from(Early, Activity) | between(Early, Early, Activity)
 
@@ -58,6 +70,6 @@ test "a timeline agrees with a list of minutes" (edits: List<Edit>, start: Early
 
   range = minutes[start..max(start, end)]
   expect timeline.count(:driving, start, end) == range.count(it => it is :driving | :unknown)
-  expect timeline.count(:duty, start, end) == range.count(it => it is not :resting)
+  expect timeline.count(:duty, start, end) == range.count(it => it is not :resting | :berth)
   expect timeline.count(:elapsed, start, end) == range.size
 }

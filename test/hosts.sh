@@ -43,9 +43,9 @@ prompts_after() {
 }
 
 # Whatever the driver was doing, a report that's refused leaves them no better off than a lost link.
-for activity in unknown driving working resting; do
+for activity in unknown driving working resting berth; do
   prompts_after $activity unknown > dist/lost.out
-  for report in 4 255 259 -1 99999999999999999999 '7 102' 'resting 99' 'resting 106' \
+  for report in 5 255 259 -1 99999999999999999999 '7 102' 'resting 99' 'resting 106' \
     'resting 99999999999999999999'; do
     prompts_after $activity "$report" > dist/garbled.out
     cmp -s dist/lost.out dist/garbled.out || { echo "Report $report after $activity isn't unknown time"; exit 1; }
@@ -53,7 +53,7 @@ for activity in unknown driving working resting; do
 done
 
 # No word is ever dropped. One more after any whole event ends the replay, with no prompt for it.
-for event in 'unknown 5' 'driving 5' 'working 5' 'resting 5' '3 5' '7 5' 'correct resting 0 5' \
+for event in 'unknown 5' 'driving 5' 'working 5' 'resting 5' 'berth 5' '3 5' '7 5' 'correct resting 0 5' \
   'stops' 'stops 1:100' 'wait'; do
   echo "10 $event" | dist/dispatch > dist/line.out
   for extra in 5 driving '#'; do

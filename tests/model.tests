@@ -81,7 +81,7 @@ pub fn Record.report(edit self, activity: Activity, since: Early) -> Bool {
   if @last_report == (activity, since) { return true }
 
   for edit entry in @minutes[since..] {
-    is_rest_to_work = entry.activity is :resting and activity is :working
+    is_rest_to_work = entry.activity is :resting | :berth and activity is :working
     if not entry.is_corrected or is_rest_to_work or activity is :driving {
       entry.activity = activity
     }
@@ -120,9 +120,9 @@ fn has_parts(parts: [Int], rests: [Int]) -> Bool {
 fn last_break_end(limit: Limit, minutes: [Activity]) -> Int? {
   var end: Int? = none, rests = List<Int>(), length = 0
   for minute, activity in minutes {
-    if activity is not :resting { continue }
+    if activity is not :resting | :berth { continue }
     length += 1
-    if minutes.get(minute + 1) == :resting { continue }
+    if minutes.get(minute + 1) is some(:resting | :berth) { continue }
 
     rests.push(length)
     if (limit.full_break is some(full) and length >= full)
@@ -148,7 +148,7 @@ fn used(limit: Limit, minutes: [Activity]) -> Int {
     is_counted = match minutes.get(minute) else Activity.unknown {
       :driving | :unknown => true
       :working => limit.counted is not :driving
-      :resting => limit.counted is :elapsed
+      :resting | :berth => limit.counted is :elapsed
     }
 
     if is_counted { total += 1 }
@@ -215,7 +215,7 @@ pub fn prompts(
   List.filled_by(horizon, wait => {
     ahead = stops_after(stops, activity, wait)
     travels = ahead.map(stop => stop.travel)
-    prompt = if activity is :resting {
+    prompt = if activity is :resting | :berth {
       prompt_at_rest(minutes.size + wait, left[wait..], travels, warning)
     } else {
       prompt_on_duty(activity, left[wait..], travels, warning)

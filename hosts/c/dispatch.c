@@ -2,7 +2,7 @@
 // after each event and at each wake-up time, and prints what the driver would be told.
 //
 // Each line of the trip is a minute and then an event. A line that begins with # is a comment.
-//   MINUTE ACTIVITY [SINCE]             driving, working, resting or unknown, from SINCE or MINUTE on
+//   MINUTE ACTIVITY [SINCE]             driving, working, resting, berth or unknown, from SINCE or MINUTE on
 //   MINUTE correct ACTIVITY START END
 //   MINUTE stops ID:TRAVEL ...          replaces the stops ahead
 //   MINUTE wait                         only moves the clock
@@ -111,6 +111,7 @@ static int64_t parse_activity(const char *word) {
   if (!strcmp(word, "driving")) return prompter_Activity_driving;
   if (!strcmp(word, "working")) return prompter_Activity_working;
   if (!strcmp(word, "resting")) return prompter_Activity_resting;
+  if (!strcmp(word, "berth")) return prompter_Activity_berth;
   if (!strcmp(word, "unknown")) return prompter_Activity_unknown;
   if (!strchr("-0123456789", word[0])) quit("there's no such event or activity");
   return parse_number(word);

@@ -65,13 +65,15 @@ static void test_bad_numbers_are_refused(void) {
   prompter_drop_Driver(&driver);
 }
 
+_Static_assert(prompter_Activity_resting == 3 && prompter_Activity_berth == 4, "trucks send these codes");
+
 static void test_bad_activity_codes_are_refused(void) {
   prompter_Limit limit = {.max = 270, .full_break = {true, 45}};
   prompter_Driver driver = rested_driver(&limit, 1);
   report(&driver, prompter_Activity_driving, today);
 
   // Cut down to a byte, 259 would be taken for rest.
-  const int64_t codes[] = {4, 7, 255, 256 + prompter_Activity_resting, -1, INT64_MIN, INT64_MAX};
+  const int64_t codes[] = {5, 7, 255, 256 + prompter_Activity_resting, -1, INT64_MIN, INT64_MAX};
   for (size_t i = 0; i < sizeof codes / sizeof codes[0]; i++) {
     prompter_NothingOrRefusal outcome = prompter_Driver_report(&driver, today + 100, codes[i], today + 50);
     assert(outcome.kind == prompter_NothingOrRefusal_failed && outcome.failed.kind == prompter_Refusal_bad_activity);
@@ -81,7 +83,7 @@ static void test_bad_activity_codes_are_refused(void) {
   }
 
   // The handle still takes each of the header's codes, and gives the same one back.
-  for (prompter_Activity activity = prompter_Activity_unknown; activity <= prompter_Activity_resting; activity++) {
+  for (prompter_Activity activity = prompter_Activity_unknown; activity <= prompter_Activity_berth; activity++) {
     report(&driver, activity, today + 10);
     assert(prompter_Driver_activity_at(&driver, today + 10) == activity);
   }
