@@ -31,6 +31,9 @@ pub data Limit {
   splits: List<Split> = [],
   // With a window, a minute stops counting once it's this old, as in "70 hours in any 8 days".
   window: Int? = none,
+  // Whether any unbroken run of work, rest and berth serves as one rest, for this limit's full
+  // break and splits. Only a limit on driving may set it.
+  work_counts: Bool = false,
 }
 
 // Returns what a limit with this `counted` counts, or none if it isn't one of Counted's values.
@@ -48,6 +51,7 @@ fn Limit.decoded(self) -> limits.Limit? {
     full_break: @full_break,
     splits: @splits,
     window: @window,
+    work_counts: @work_counts,
   }
 }
 
@@ -62,6 +66,7 @@ spec fn Limit.is_kept_as(self, kept: ValidLimit) -> Bool {
     and kept.full_break == @full_break
     and kept.splits == @splits
     and kept.window == @window
+    and kept.work_counts == @work_counts
 }
 
 pub data BadLimit { index: Size, flaw: Flaw }

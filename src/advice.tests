@@ -110,6 +110,19 @@ test "the daemon is woken for the warning, and again if the driver passes the st
   expect advice_at(261, driving, [19]).wake_at == 270
 }
 
+test "a driver whose work counts is told to stop until the break gives time back" {
+  limits: Limits = [Limit { counted: :driving, max: 480, full_break: 30, work_counts: true }]
+  var timeline = Timeline.new()
+  timeline.set_from(-30, :working)
+  timeline.set_from(0, :driving)
+  timeline.set_from(480, :working)
+
+  stops = [Stop { id: 1, travel: 0 }]
+  advice = advise(limits, 30, timeline, each(480, 509), stops)
+  expect advice.prompt == :stop_now and advice.wake_at == 510
+  expect advise(limits, 30, timeline, 510, stops).prompt == :carry_on
+}
+
 test "the daemon sleeps through a rest" {
   expect advice_at(250, parked, [0, 50]).wake_at == 295
   expect advice_at(295, parked, [0, 50]).wake_at is none
@@ -203,7 +216,8 @@ test "under limits with neither option, berth time gets the advice that rest doe
     as_rest.set_from(minute, if activity is :berth { :resting } else { activity })
   }
 
+  limits: Limits = company.plain_limits()
   now = history.minutes().size
-  expect advise(company.limits(), warning, history.timeline(), now, route.stops())
-    == advise(company.limits(), warning, as_rest, now, route.stops())
+  expect advise(limits, warning, history.timeline(), now, route.stops())
+    == advise(limits, warning, as_rest, now, route.stops())
 }

@@ -1,12 +1,12 @@
 // Works out which of a driver's rests add up to breaks.
 
 import ./limits { ValidLimit }
-import ./timeline { Minute, Rest, max_minutes }
+import ./timeline { Rest, Time, max_minutes }
 
 // Where a driver's rests leave them under one limit.
 pub data Breaks {
   // When their last break ended.
-  last_end: Minute?,
+  last_end: Time?,
   // How long their next rest has to be to complete a break, if a single rest can.
   rest_needed: Int?,
 }
@@ -62,7 +62,7 @@ pub fn find_breaks(limit: ValidLimit, rests: [Rest]) -> Breaks {
 
   // For each split, how many of its parts have been taken since the last break.
   var taken = List.filled(limit.splits.size, 0)
-  var last_end: Minute? = none
+  var last_end: Time? = none
   for i, rest in rests {
     invariant last_end
       == if used_up(limit, rests[..i]) > 0 {

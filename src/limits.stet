@@ -6,6 +6,16 @@ import ./timeline { Counted, max_minutes }
 // and the rests have to come in this order.
 pub data Split { parts: List<Int> }
 
+// Lets two rests give time back, as under the US sleeper-berth rule. All lengths are in minutes.
+pub data Pairing {
+  // One of the two has to hold this many unbroken minutes in the berth.
+  berth: Int,
+  // Each has to be this long.
+  least: Int,
+  // Together they have to be this long.
+  total: Int,
+}
+
 // A limit whose `counted` has been decoded. prompter.stet's Limit says what each field means.
 pub data Limit {
   counted: Counted,
@@ -13,6 +23,7 @@ pub data Limit {
   full_break: Int? = none,
   splits: List<Split> = [],
   window: Int? = none,
+  work_counts: Bool = false,
 }
 
 // Why a limit can't be used.
@@ -27,6 +38,8 @@ pub type Flaw =
   | never_recovers
   // `counted` isn't one of Counted's values.
   | bad_counted
+  // A limit on duty or elapsed time lets work count toward its breaks.
+  | work_counts_on_duty_or_elapsed
 
 fn is_length(minutes: Int) -> Bool { 1 <= minutes <= max_minutes }
 
@@ -43,14 +56,22 @@ pub fn Limit.flaw(self) -> Flaw? {
   spec has_empty_split = any split in @splits { split.parts.size == 0 }
   spec has_short_window = @window is some(length) and length <= @max
   spec recovers = @full_break is not none or (@window is not none and @counted is not :elapsed)
+  spec work_undoes_itself = @work_counts and @counted is :duty | :elapsed
 
   claim match result {
-    none => @has_lengths_in_range() and not has_empty_split and not has_short_window and recovers
+    none => {
+      @has_lengths_in_range()
+        and not has_empty_split
+        and not has_short_window
+        and recovers
+        and not work_undoes_itself
+    }
     some(:length_out_of_range) => not @has_lengths_in_range()
     some(:split_without_parts) => has_empty_split
     some(:window_too_short) => has_short_window
     some(:never_recovers) => not recovers
     some(:bad_counted) => false
+    some(:work_counts_on_duty_or_elapsed) => work_undoes_itself
   }
 
   if not is_length(@max)
@@ -63,6 +84,7 @@ pub fn Limit.flaw(self) -> Flaw? {
   if @splits.any(split => split.parts.is_empty()) { return :split_without_parts }
   if @window is some(window) and window <= @max { return :window_too_short }
   if @full_break is none and (@window is none or @counted is :elapsed) { return :never_recovers }
+  if @work_counts and @counted is not :driving { return :work_counts_on_duty_or_elapsed }
   none
 }
 

@@ -24,3 +24,9 @@ test "a limit that makes no sense is refused" {
   expect Limit { ..daily, full_break: none }.flaw() == :never_recovers
   expect Limit { counted: :elapsed, max: 840, window: 1440 }.flaw() == :never_recovers
 }
+
+test "only a limit on driving may let work count" {
+  expect Limit { ..daily, work_counts: true }.flaw() is none
+  expect Limit { ..daily, work_counts: true, counted: each(:duty, :elapsed) }.flaw()
+    == :work_counts_on_duty_or_elapsed
+}

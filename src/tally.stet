@@ -19,9 +19,10 @@ const long_ago = -2 * max_minutes
 spec fn last_break_end(limit: ValidLimit, timeline: Timeline, start: Int) -> Int {
   opaque
 
-  rests = timeline.finished_rests()
+  rests = timeline.finished_rests(limit.work_counts)
   used = used_up(limit, rests)
-  if timeline.rest_began() is some(began) and completes_break(limit, rests[used..], start - began) {
+  if timeline.rest_began(limit.work_counts) is some(began)
+      and completes_break(limit, rests[used..], start - began) {
     return start
   }
 
@@ -48,8 +49,9 @@ pub spec fn is_before(minute: Int, end: Int?) -> Bool {
   if end is some(at) { minute < at }
 }
 
-// Whatever the limit says about breaks, nobody drives past its cap without a minute of known rest.
-// The stretch from `from` may be unknown time, or reach back before the first report.
+// Whatever the limit says about breaks, nobody drives past its cap without a minute of known rest,
+// or of known work if the limit lets that count. The stretch from `from` may be unknown time, or
+// reach back before the first report.
 pub proof fn no_time_without_rest(
   limit: ValidLimit,
   timeline: Timeline,
@@ -58,7 +60,7 @@ pub proof fn no_time_without_rest(
   drive: Length,
 ) {
   require from <= now, (timeline.last_change() else now) <= now
-  require every minute in from..now { not timeline.at(minute).is_rest() }
+  require every minute in from..now { not timeline.at(minute).serves_as_rest(limit.work_counts) }
   require if limit.window is some(window) { now + drive - from <= window }
   require drive >= 1, is_within(limit, timeline, now, drive)
   claim timeline.total(:driving, from, now) + drive <= limit.max
@@ -86,9 +88,9 @@ pub type Tally {
 pub fn Tally.new(limit: ValidLimit, timeline: Timeline) -> Tally {
   claim result.limit == limit and result.timeline == timeline
 
-  breaks = find_breaks(limit, timeline.finished_rests())
+  breaks = find_breaks(limit, timeline.finished_rests(limit.work_counts))
   var next_break: Time? = none
-  if timeline.rest_began() is some(began) and breaks.rest_needed is some(needed) {
+  if timeline.rest_began(limit.work_counts) is some(began) and breaks.rest_needed is some(needed) {
     next_break = began + needed
   }
 

@@ -33,6 +33,16 @@ test "the first part of a split gives nothing back" {
   expect left(stint, changes, 245) == 270
 }
 
+test "work that counts can be a full break or a part of a split, alone or with rest" {
+  limit = Limit { ..stint, work_counts: true }
+  mixed: List<(Int, Activity)> = [(0, :driving), (200, :working), (210, :berth), (220, :working)]
+  expect left(limit, mixed, 244) == 70 and left(limit, mixed, 245) == 270
+  expect left(stint, mixed, 245) == 70
+
+  split: List<(Int, Activity)> = [(0, :driving), (100, :working), (115, :driving), (215, :working)]
+  expect left(limit, split, 244) == 70 and left(limit, split, 245) == 270
+}
+
 test "unknown time is driving, and never rest" {
   expect left(stint, [(0, :driving), (100, :unknown)], 200) == 70
   expect left(stint, [(0, :driving), (100, :resting), (110, :unknown), (111, :resting)], 150) == 169

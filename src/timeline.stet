@@ -39,8 +39,13 @@ pub fn Activity.is_rest(self) -> Bool { self is :resting | :berth }
 
 claim every activity: Activity { activity.is_rest() == not counts(:duty, activity) }
 
-// An unbroken rest, in the berth or out of it, from `start` up to `end`.
-pub data Rest { start: Minute, end: Minute }
+// Whether this activity counts toward a break, under a limit that does or doesn't let work count.
+pub fn Activity.serves_as_rest(self, work_counts: Bool) -> Bool {
+  @is_rest() or (work_counts and self is :working)
+}
+
+// An unbroken run of minutes that serve as rest, from `start` up to `end`.
+pub data Rest { start: Minute, end: Time }
 
 pub fn Rest.length(self) -> Int { @end - @start }
 
@@ -212,31 +217,31 @@ pub fn Timeline.count(self, counted: Counted, start: Time, end: Time) -> Int {
   total + max(until - start, 0)
 }
 
-// Every minute from `start` up to `end` is known to be rest, and the one before them isn't.
-pub spec fn Timeline.rests_from(self, start: Int, end: Int) -> Bool {
+// Every minute from `start` up to `end` serves as rest, and the one before them doesn't.
+pub spec fn Timeline.rests_from(self, start: Int, end: Int, work_counts: Bool) -> Bool {
   start < end
-    and (every minute in start..end { @at(minute).is_rest() })
-    and not @at(start - 1).is_rest()
+    and (every minute in start..end { @at(minute).serves_as_rest(work_counts) })
+    and not @at(start - 1).serves_as_rest(work_counts)
 }
 
-// Every minute of it is known to be rest, and the minutes on either side aren't.
-pub spec fn Timeline.is_whole_rest(self, rest: Rest) -> Bool {
-  @rests_from(rest.start, rest.end) and not @at(rest.end).is_rest()
+// Every minute of it serves as rest, and the minutes on either side don't.
+pub spec fn Timeline.is_whole_rest(self, rest: Rest, work_counts: Bool) -> Bool {
+  @rests_from(rest.start, rest.end, work_counts) and not @at(rest.end).serves_as_rest(work_counts)
 }
 
 // Returns the rests that are over, oldest first.
-pub fn Timeline.finished_rests(self) -> List<Rest> {
+pub fn Timeline.finished_rests(self, work_counts: Bool) -> List<Rest> {
   claim never panics
   claim every rest: Rest {
-    if @is_whole_rest(rest) { result.has(rest) }
+    if @is_whole_rest(rest, work_counts) { result.has(rest) }
   }
 
-  claim every rest in result { @is_whole_rest(rest) }
+  claim every rest in result { @is_whole_rest(rest, work_counts) }
   claim every i in 1..result.size { result[i - 1].end < result[i].start }
 
   var rests = List<Rest>(), began: Minute? = none
   for change in @changes {
-    if change.activity.is_rest() {
+    if change.activity.serves_as_rest(work_counts) {
       began = began else change.at
     } else if began.take() is some(start) {
       rests.push(Rest { start, end: change.at })
@@ -246,22 +251,47 @@ pub fn Timeline.finished_rests(self) -> List<Rest> {
   rests
 }
 
-// Returns when the rest that's under way began, or none if the driver isn't resting.
-pub fn Timeline.rest_began(self) -> Minute? {
-  claim (result is not none) == @current().is_rest()
+// Returns when the rest that's under way began, or none if there isn't one.
+pub fn Timeline.rest_began(self, work_counts: Bool) -> Minute? {
+  claim (result is not none) == @current().serves_as_rest(work_counts)
   claim if result is some(began) {
-    not @at(began - 1).is_rest() and every minute: Int {
-      if minute >= began { @at(minute).is_rest() }
+    not @at(began - 1).serves_as_rest(work_counts) and every minute: Int {
+      if minute >= began { @at(minute).serves_as_rest(work_counts) }
     }
   }
 
   var began: Minute? = none
   for change in reverse @changes {
-    if not change.activity.is_rest() { break }
+    if not change.activity.serves_as_rest(work_counts) { break }
     began = change.at
   }
 
   began
+}
+
+// The rest has this many unbroken minutes in the berth.
+pub spec fn Timeline.holds_berth(self, rest: Rest, length: Int) -> Bool {
+  opaque
+
+  any from in rest.start..=rest.end - length {
+    every minute in from..from + length { @at(minute) is :berth }
+  }
+}
+
+pub fn Timeline.has_berth(self, rest: Rest, length: Int) -> Bool {
+  proved require length >= 1
+  claim result == @holds_berth(rest, length)
+
+  first = max(@changes.partition_point(change => change.at <= rest.start) - 1, 0)
+  for i in first..@changes.size {
+    change = @changes[i]
+    if change.at >= rest.end { break }
+
+    until = min(@changes.get(i + 1)?.at else rest.end, rest.end)
+    if change.activity is :berth and until - max(change.at, rest.start) >= length { return true }
+  }
+
+  false
 }
 
 // ---- Lemmas

@@ -27,25 +27,45 @@ test "a correction that's undone leaves no trace" {
 test "a repeated report doesn't break a rest, and one unknown minute does" {
   var timeline = morning()
   timeline.set_from(120, :resting)
-  expect timeline.finished_rests() == []
+  expect timeline.finished_rests(work_counts: false) == []
 
   timeline.set_from(145, :driving)
-  expect timeline.finished_rests() == [Rest { start: 100, end: 145 }]
+  expect timeline.finished_rests(work_counts: false) == [Rest { start: 100, end: 145 }]
 
   timeline.set_between(110, 111, :unknown)
-  expect timeline.finished_rests() == [Rest { start: 100, end: 110 }, Rest { start: 111, end: 145 }]
+  expect timeline.finished_rests(work_counts: false)
+    == [Rest { start: 100, end: 110 }, Rest { start: 111, end: 145 }]
 }
 
 test "adjoining berth and rest are one rest, which the record tells apart" {
   var timeline = morning()
   timeline.set_from(110, :berth)
   timeline.set_from(130, :resting)
-  expect timeline.rest_began() == 100 and timeline.finished_rests() == []
+  expect timeline.rest_began(work_counts: false) == 100
+    and timeline.finished_rests(work_counts: false) == []
   expect [109, 110, 130].map(minute => timeline.activity_at(minute)) == [:resting, :berth, :resting]
 
   timeline.set_from(145, :driving)
-  expect timeline.rest_began() is none
-  expect timeline.finished_rests() == [Rest { start: 100, end: 145 }]
+  expect timeline.rest_began(work_counts: false) is none
+  expect timeline.finished_rests(work_counts: false) == [Rest { start: 100, end: 145 }]
+}
+
+test "where work counts, it serves as rest and joins the rests beside it" {
+  var timeline = morning()
+  timeline.set_from(110, :working)
+  timeline.set_from(120, :berth)
+  expect timeline.finished_rests(work_counts: true) == [Rest { start: 0, end: 10 }]
+  expect timeline.rest_began(work_counts: true) == 100
+  expect timeline.rest_began(work_counts: false) == 120
+}
+
+test "a rest's time in the berth has to be unbroken, and is judged by its minutes so far" {
+  var timeline = morning()
+  timeline.set_from(110, :berth)
+  timeline.set_between(120, 121, :resting)
+  expect timeline.has_berth(Rest { start: 100, end: 131 }, 10)
+  expect not timeline.has_berth(Rest { start: 100, end: 131 }, 11)
+  expect timeline.has_berth(Rest { start: 100, end: 132 }, 11)
 }
 
 type Early = Int where 0 <= it < 16

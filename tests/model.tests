@@ -14,12 +14,22 @@ pub type Few<T> = List<T> where it.size <= 3
 
 pub data SmallSplit { first: Short, later: Few<Short> }
 pub type Recovery = by_break(Cap) | by_window(Cap) | by_both(Cap, Cap)
-pub data SmallLimit { counted: Counted, max: Cap, recovery: Recovery, splits: Few<SmallSplit> }
+
+pub data SmallLimit {
+  counted: Counted,
+  max: Cap,
+  recovery: Recovery,
+  splits: Few<SmallSplit>,
+  work_counts: Bool,
+}
 
 pub fn SmallLimit.limit(self) -> Limit {
   splits =
     @splits.map(split => Split { parts: [Int(split.first)] + split.later.map(part => Int(part)) })
-  base = Limit { counted: @counted, max: @max, splits }
+
+  // Only a limit on driving may let work count.
+  work_counts = @work_counts and @counted is :driving
+  base = Limit { counted: @counted, max: @max, splits, work_counts }
   match @recovery {
     :by_break(length) => Limit { ..base, full_break: length }
     // A limit on elapsed time is refused unless it has a full break.
@@ -34,6 +44,13 @@ pub data Company { first: SmallLimit, others: Few<SmallLimit> }
 pub fn Company.limits(self) -> List<ValidLimit> {
   var limits: List<ValidLimit> = [@first.limit()]
   for other in @others { limits.push(other.limit()) }
+  limits
+}
+
+// Returns the same limits, with neither option.
+pub fn Company.plain_limits(self) -> List<ValidLimit> {
+  var limits = List<ValidLimit>()
+  for limit in @limits() { limits.push(Limit { ..limit, work_counts: false }) }
   limits
 }
 
@@ -117,12 +134,16 @@ fn has_parts(parts: [Int], rests: [Int]) -> Bool {
   false
 }
 
+fn counts_toward_break(limit: Limit, activity: Activity?) -> Bool {
+  activity is some(:resting | :berth) or (limit.work_counts and activity == :working)
+}
+
 fn last_break_end(limit: Limit, minutes: [Activity]) -> Int? {
   var end: Int? = none, rests = List<Int>(), length = 0
   for minute, activity in minutes {
-    if activity is not :resting | :berth { continue }
+    if not counts_toward_break(limit, activity) { continue }
     length += 1
-    if minutes.get(minute + 1) is some(:resting | :berth) { continue }
+    if counts_toward_break(limit, minutes.get(minute + 1)) { continue }
 
     rests.push(length)
     if (limit.full_break is some(full) and length >= full)
