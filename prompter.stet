@@ -12,7 +12,7 @@ part src/many_calls
 import ./src/advice { Advice, is_sound, is_timely }
 import ./src/asking_again { advice_repeats, stops_after }
 import ./src/forecast { Limits }
-import ./src/limits { Flaw, Split, ValidLimit }
+import ./src/limits { Flaw, Pairing, Split, ValidLimit }
 import ./src/minute_set { MinuteSet }
 import ./src/prompts { Trip }
 import ./src/stops { Stop }
@@ -34,6 +34,9 @@ pub data Limit {
   // Whether any unbroken run of work, rest and berth serves as one rest, for this limit's full
   // break and splits. Only a limit on driving may set it.
   work_counts: Bool = false,
+  // With a pairing, the count is from the end of the latest rest that pairs with a later one. The
+  // limit needs a full break, and can't have splits or a window, or let work count.
+  pairing: Pairing? = none,
 }
 
 // Returns what a limit with this `counted` counts, or none if it isn't one of Counted's values.
@@ -52,6 +55,7 @@ fn Limit.decoded(self) -> limits.Limit? {
     splits: @splits,
     window: @window,
     work_counts: @work_counts,
+    pairing: @pairing,
   }
 }
 
@@ -67,6 +71,7 @@ spec fn Limit.is_kept_as(self, kept: ValidLimit) -> Bool {
     and kept.splits == @splits
     and kept.window == @window
     and kept.work_counts == @work_counts
+    and kept.pairing == @pairing
 }
 
 pub data BadLimit { index: Size, flaw: Flaw }

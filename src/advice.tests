@@ -1,4 +1,4 @@
-import ./limits { Limit, Split }
+import ./limits { Limit, Pairing, Split }
 import ./timeline { Activity }
 import /tests/model { Company, History, Nearby, Route, Short, Told, stops_after }
 
@@ -220,4 +220,24 @@ test "under limits with neither option, berth time gets the advice that rest doe
   now = history.minutes().size
   expect advise(limits, warning, history.timeline(), now, route.stops())
     == advise(limits, warning, as_rest, now, route.stops())
+}
+
+// Generated histories seldom hold several rests that pair and no full break.
+test "they agree with the model through a third rest, under a pairing" {
+  pairing = Pairing { berth: 3, least: 2, total: each(5, 7) }
+  limits: Limits = [
+    Limit { counted: :driving, max: 4, full_break: 9, pairing },
+    Limit { counted: :elapsed, max: 12, full_break: 9, pairing },
+  ]
+
+  var history = History { is_rested: true, spells: [] }
+  for _ in 0..2 {
+    history.spells.push(model.Spell { activity: :driving, length: 1 })
+    history.spells.push(model.Spell { activity: each(:resting, :berth), length: each(2, 3, 5) })
+  }
+
+  history.spells.push(model.Spell { activity: :driving, length: 1 })
+  for activity in Activity.all {
+    compare_with_model(limits, 1, history, activity, Route { travels: [0, 1, 2, 3] })
+  }
 }

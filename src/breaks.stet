@@ -7,6 +7,8 @@ import ./timeline { Rest, Time, max_minutes }
 pub data Breaks {
   // When their last break ended.
   last_end: Time?,
+  // How many of the rests had ended by then.
+  used: Size,
   // How long their next rest has to be to complete a break, if a single rest can.
   rest_needed: Int?,
 }
@@ -51,6 +53,7 @@ pub spec fn used_up(limit: ValidLimit, rests: [Rest]) -> Int {
 pub fn find_breaks(limit: ValidLimit, rests: [Rest]) -> Breaks {
   spec used = used_up(limit, rests)
 
+  claim result.used == used
   claim result.last_end == if used > 0 { some(rests[used - 1].end) } else { none }
   claim every length: Int {
     completes_break(limit, rests[used..], length)
@@ -62,14 +65,9 @@ pub fn find_breaks(limit: ValidLimit, rests: [Rest]) -> Breaks {
 
   // For each split, how many of its parts have been taken since the last break.
   var taken = List.filled(limit.splits.size, 0)
-  var last_end: Time? = none
+  var done: Size = 0
   for i, rest in rests {
-    invariant last_end
-      == if used_up(limit, rests[..i]) > 0 {
-        some(rests[used_up(limit, rests[..i]) - 1].end)
-      } else {
-        none
-      }
+    invariant done == used_up(limit, rests[..i])
 
     // `taken` is how far the rests since the last break have got through each split.
     invariant is_progress(limit, taken, rests[used_up(limit, rests[..i])..i])
@@ -77,14 +75,14 @@ pub fn find_breaks(limit: ValidLimit, rests: [Rest]) -> Breaks {
     spec earlier = rests[used_up(limit, rests[..i])..i]
     proof needed_completes(limit, taken, earlier)
     if rest_needed(limit, taken) is some(needed) and rest.length() >= needed {
-      last_end = rest.end
+      done = i + 1
       taken.fill(0)
     } else {
       take_parts(limit, edit taken, rest.length())
     }
   }
 
-  Breaks { last_end, rest_needed: rest_needed(limit, taken) }
+  Breaks { last_end: rests.get(done - 1)?.end, used: done, rest_needed: rest_needed(limit, taken) }
 }
 
 // Returns the shortest of the full break and the last parts of the splits that lack only those.

@@ -1,4 +1,5 @@
 const daily = Limit { counted: :driving, max: 540, full_break: 660 }
+const pairing = Pairing { berth: 420, least: 120, total: 600 }
 
 test "a limit may recover by a break, by a window or by both" {
   expect daily.flaw() is none
@@ -12,6 +13,9 @@ test "every length is checked" {
     Limit { ..daily, max: bad },
     Limit { ..daily, full_break: bad },
     Limit { ..daily, window: bad },
+    Limit { ..daily, pairing: Pairing { ..pairing, berth: bad } },
+    Limit { ..daily, pairing: Pairing { ..pairing, least: bad } },
+    Limit { ..daily, pairing: Pairing { ..pairing, total: bad } },
     Limit { ..daily, splits: [Split { parts: [180, 540] }, Split { parts: [180, bad] }] },
   )
 
@@ -29,4 +33,25 @@ test "only a limit on driving may let work count" {
   expect Limit { ..daily, work_counts: true }.flaw() is none
   expect Limit { ..daily, work_counts: true, counted: each(:duty, :elapsed) }.flaw()
     == :work_counts_on_duty_or_elapsed
+}
+
+test "a pairing's least may reach its berth length, and not exceed it" {
+  expect Limit { ..daily, pairing: Pairing { ..pairing, least: 420 } }.flaw() is none
+  expect Limit { ..daily, pairing: Pairing { ..pairing, least: 421 } }.flaw()
+    == :least_exceeds_berth
+}
+
+test "a limit with a pairing has a full break, and no other way to get time back" {
+  paired = Limit { ..daily, pairing }
+  expect Limit { ..paired, counted: each(Counted.all) }.flaw() is none
+  expect Limit { ..paired, full_break: none }.flaw() == :never_recovers
+  expect Limit { ..paired, full_break: none, window: 1440 }.flaw() == :pairing_without_full_break
+
+  mixed = each(
+    Limit { ..paired, splits: [Split { parts: [180, 540] }] },
+    Limit { ..paired, window: 1440 },
+    Limit { ..paired, work_counts: true },
+  )
+
+  expect mixed.flaw() == :pairing_with_other_rules
 }

@@ -5,8 +5,9 @@
 
 import ./breaks { completes_break, find_breaks, used_up }
 import ./limits { ValidLimit }
+import ./pairs { paired_count, paired_total }
 import ./timeline {
-  Length, Minute, Time, Timeline, counts, max_minutes, total_of_current, total_splits,
+  Length, Minute, Rest, Time, Timeline, counts, max_minutes, total_of_current, total_splits,
 }
 
 // A driver with no break on record is counted from here, which is so long before any real minute
@@ -29,9 +30,30 @@ spec fn last_break_end(limit: ValidLimit, timeline: Timeline, start: Int) -> Int
   if used > 0 { rests[used - 1].end } else { long_ago }
 }
 
+// The rests that have come since the last full break, with any that's under way as it is at
+// `start`.
+spec fn rests_since_break(limit: ValidLimit, timeline: Timeline, start: Int) -> [Rest] {
+  opaque
+
+  rests = timeline.finished_rests(limit.work_counts)
+  finished = rests[used_up(limit, rests)..]
+  began = timeline.rest_began(limit.work_counts) else return finished
+  full = limit.full_break else return []
+  if start - began >= full {
+    []
+  } else {
+    finished + [Rest { start: began, end: max(start, began) }]
+  }
+}
+
 // The minutes that count against the limit once the driver has driven this long from `start`.
 spec fn count_after(limit: ValidLimit, timeline: Timeline, start: Int, driven: Int) -> Int {
   last_break = last_break_end(limit, timeline, start)
+  if limit.pairing is some(pairing) {
+    rests = rests_since_break(limit, timeline, start)
+    return paired_total(pairing, timeline, rests, limit.counted, last_break, start) + driven
+  }
+
   window = limit.window else return timeline.total(limit.counted, last_break, start) + driven
   timeline.total(limit.counted, max(last_break, start + driven - window), start)
     + min(driven, window)
@@ -74,8 +96,11 @@ pub type Tally {
   pub readonly timeline: read Timeline,
   // When the last break that's over ended.
   last_break: Time,
-  // When the rest that's under way completes a break.
+  // When the rest that's under way began, and when it completes a break.
+  rest_began: Minute?,
   next_break: Time?,
+  // Under a pairing, the rests that are over and came after the last break.
+  pairable: List<Rest>,
 }
   claim every start: Int {
     last_break_end(@limit, @timeline, start)
@@ -88,22 +113,35 @@ pub type Tally {
 pub fn Tally.new(limit: ValidLimit, timeline: Timeline) -> Tally {
   claim result.limit == limit and result.timeline == timeline
 
-  breaks = find_breaks(limit, timeline.finished_rests(limit.work_counts))
+  rests = timeline.finished_rests(limit.work_counts)
+  breaks = find_breaks(limit, rests)
+  rest_began = timeline.rest_began(limit.work_counts)
   var next_break: Time? = none
-  if timeline.rest_began(limit.work_counts) is some(began) and breaks.rest_needed is some(needed) {
+  if rest_began is some(began) and breaks.rest_needed is some(needed) {
     next_break = began + needed
   }
 
-  Tally { limit, timeline, last_break: breaks.last_end else long_ago, next_break }
+  var pairable = List<Rest>()
+  if limit.pairing is not none { pairable.extend(rests[breaks.used..]) }
+
+  last_break = breaks.last_end else long_ago
+  Tally { limit, timeline, last_break, rest_began, next_break, pairable }
 }
 
-// Returns the oldest minute that still counts at the end of a drive.
-fn Tally.counts_from(self, start: Time, drive: Length) -> Time {
+// Returns how many of the minutes before `start` still count at the end of a drive.
+fn Tally.count(self, start: Time, drive: Length) -> Int {
   require drive <= @limit.max
+  claim result + drive == count_after(@limit, @timeline, start, drive)
 
-  if @next_break is some(complete) and complete <= start { return start }
-  window = @limit.window else return @last_break
-  max(@last_break, start + drive - window)
+  if @next_break is some(complete) and complete <= start { return 0 }
+  if @limit.pairing is some(pairing) {
+    var rests = copy @pairable
+    if @rest_began is some(began) { rests.push(Rest { start: began, end: max(start, began) }) }
+    return paired_count(pairing, @timeline, rests, @limit.counted, @last_break, start)
+  }
+
+  window = @limit.window else return @timeline.count(@limit.counted, @last_break, start)
+  @timeline.count(@limit.counted, max(@last_break, start + drive - window), start)
 }
 
 // Returns whether a drive of this many minutes keeps within the limit. The count never falls during
@@ -112,8 +150,7 @@ pub fn Tally.allows(self, start: Time, drive: Length) -> Bool {
   claim result == is_within(@limit, @timeline, start, drive)
 
   if drive == 0 { return true }
-  drive <= @limit.max
-    and @timeline.count(@limit.counted, @counts_from(start, drive), start) + drive <= @limit.max
+  drive <= @limit.max and @count(start, drive) + drive <= @limit.max
 }
 
 // Returns the longest drive that the limit allows.
@@ -160,14 +197,29 @@ pub fn Tally.next_change(self, start: Time, drive: Length) -> Time? {
 
   if end <= start { return none }
 
-  // Before `end` the count only rises or only falls, so the answer changes at most once there. A
-  // break can change it again at `end`.
+  turn = @turns_at(start, end)
+  @change_between(start, turn, drive) else @change_between(turn, end, drive)
+}
+
+// Under a pairing, a rest adds to elapsed time until it's the one that's left out, and from then on
+// the count can only fall. Returns when it stops rising. Any other count keeps one way until `end`.
+fn Tally.turns_at(self, start: Time, end: Time) -> Time {
+  require start <= end
+
+  if @limit.pairing is none or @rest_began is none { return end }
+  start
+    + (end - start).partition_point(wait => @count(start + wait, 0) < @count(start + wait + 1, 0))
+}
+
+// Returns the first minute after `start`, and no later than `end`, at which `allows` gives the
+// opposite answer. Before `end` the count must only rise or only fall, so that the answer changes
+// at most once there. A break can change it again at `end`.
+fn Tally.change_between(self, start: Time, end: Time, drive: Length) -> Time? {
+  require start <= end
+
+  if start == end { return none }
   is_allowed = @allows(start, drive)
   at = start + (end - start).partition_point(wait => @allows(start + wait, drive) == is_allowed)
-  prove every minute in start..at { is_within(@limit, @timeline, minute, drive) == is_allowed } by {
-    changes_once(self, drive, start, minute, at - 1)
-  }
-
   if @allows(at, drive) != is_allowed { at } else { none }
 }
 

@@ -1,7 +1,7 @@
 // Small worlds to test in, and a slow, plain version of the rules, which goes a minute at a time
 // and calls none of the library's functions.
 
-import /src/limits { Limit, Split, ValidLimit }
+import /src/limits { Limit, Pairing, Split, ValidLimit }
 import /src/prompts { Prompt }
 import /src/stops { Stop }
 import /src/timeline { Activity, Counted, Timeline }
@@ -13,7 +13,13 @@ pub type Cap = Int where 1 <= it <= 14
 pub type Few<T> = List<T> where it.size <= 3
 
 pub data SmallSplit { first: Short, later: Few<Short> }
-pub type Recovery = by_break(Cap) | by_window(Cap) | by_both(Cap, Cap)
+pub data SmallPairing { berth: Short, least: Short, total: Cap }
+
+pub fn SmallPairing.pairing(self) -> Pairing {
+  Pairing { berth: max(@berth, @least), least: min(@berth, @least), total: @total }
+}
+
+pub type Recovery = by_break(Cap) | by_window(Cap) | by_both(Cap, Cap) | by_pair(Cap, SmallPairing)
 
 pub data SmallLimit {
   counted: Counted,
@@ -36,6 +42,9 @@ pub fn SmallLimit.limit(self) -> Limit {
     :by_window(length) if @counted is :elapsed => Limit { ..base, full_break: length }
     :by_window(extra) => Limit { ..base, window: @max + extra }
     :by_both(length, extra) => Limit { ..base, full_break: length, window: @max + extra }
+    :by_pair(length, small) => {
+      Limit { counted: @counted, max: @max, full_break: length, pairing: small.pairing() }
+    }
   }
 }
 
@@ -50,7 +59,10 @@ pub fn Company.limits(self) -> List<ValidLimit> {
 // Returns the same limits, with neither option.
 pub fn Company.plain_limits(self) -> List<ValidLimit> {
   var limits = List<ValidLimit>()
-  for limit in @limits() { limits.push(Limit { ..limit, work_counts: false }) }
+  for limit in @limits() {
+    limits.push(Limit { ..limit, work_counts: false, pairing: none })
+  }
+
   limits
 }
 
@@ -158,14 +170,56 @@ fn last_break_end(limit: Limit, minutes: [Activity]) -> Int? {
   end
 }
 
-// Returns the oldest minute that counts after these. No small limit looks back as far as -50.
-fn oldest_counted(limit: Limit, minutes: [Activity]) -> Int {
-  max(last_break_end(limit, minutes) else -50, minutes.size - (limit.window else 1000))
+data Run { start: Int, length: Int = 0, longest_berth: Int = 0 }
+
+// Returns the unbroken rests from this minute on.
+fn rests_from(minutes: [Activity], from: Int) -> List<Run> {
+  var rests = List<Run>(), berth = 0
+  for minute in from..minutes.size {
+    berth = if minutes[minute] is :berth { berth + 1 } else { 0 }
+    if minutes[minute] is not :resting | :berth { continue }
+    if minutes.get(minute - 1) is not some(:resting | :berth) { rests.push(Run { start: minute }) }
+
+    edit rest = rests[rests.size - 1]
+    rest.length += 1
+    rest.longest_berth = max(rest.longest_berth, berth)
+  }
+
+  rests
+}
+
+fn pair(pairing: Pairing, a: Run, b: Run) -> Bool {
+  min(a.length, b.length) >= pairing.least
+    and a.length + b.length >= pairing.total
+    and max(a.longest_berth, b.longest_berth) >= pairing.berth
+}
+
+// Returns the oldest minute that counts after these, and the rest that's left out, if one is. No
+// small limit looks back as far as -50.
+fn counted_span(limit: Limit, minutes: [Activity]) -> (Int, Run?) {
+  last_break = last_break_end(limit, minutes)
+  oldest = max(last_break else -50, minutes.size - (limit.window else 1000))
+  pairing = limit.pairing else return (oldest, none)
+
+  rests = rests_from(minutes, last_break else 0)
+  first = rests.last_where(a => rests.any(b => b.start > a.start and pair(pairing, a, b)))
+  from = first.map(rest => rest.start + rest.length) else oldest
+  if limit.counted is not :elapsed { return (from, none) }
+
+  choices = rests.filter(rest => {
+    rest.start >= from
+      and (rest.longest_berth >= pairing.berth or (first is some(a) and pair(pairing, a, rest)))
+  })
+
+  (from, choices.max_by(rest => rest.length))
 }
 
 fn used(limit: Limit, minutes: [Activity]) -> Int {
+  (oldest, left_out) = counted_span(limit, minutes)
   var total = 0
-  for minute in oldest_counted(limit, minutes)..minutes.size {
+  for minute in oldest..minutes.size {
+    if left_out is some(rest) and rest.start <= minute < rest.start + rest.length { continue }
+
     is_counted = match minutes.get(minute) else Activity.unknown {
       :driving | :unknown => true
       :working => limit.counted is not :driving
