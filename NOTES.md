@@ -77,6 +77,7 @@ None.
 - The library doesn't end a rest at a garbled report. The daemon has to report `unknown`, as the
   sample does, and that breaks the rest in two until it's corrected.
 - The sample only logs a report that's refused as out of order, so the last activity goes on.
+- The sample refuses any argument but `us`, so that a mistyped one can't select the wrong limits.
 - A correction never changes what the driver is doing from its end on, even if it ends now. If all
   of a rest so far is corrected to driving, the driver is resting again from now, until a report.
 - A report that begins before the previous report is refused, and so is a report or a correction

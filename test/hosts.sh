@@ -35,6 +35,18 @@ for trip in trip bad_link garbled_rest late_report; do
   diff "hosts/c/$trip.expected" "dist/$trip.out"
 done
 
+dist/dispatch us < hosts/c/us_trip.txt > dist/us_trip.out
+diff hosts/c/us_trip.expected dist/us_trip.out
+
+# Under US limits, 70 hours' duty use up the week, and 34 hours off give it back.
+printf '%s\n' '0 correct resting -11520 0' '0 working' '4200 resting' | dist/dispatch us > dist/week.out
+grep -q '^4200 resting  Rest until 6240\. ' dist/week.out
+
+# A mistyped argument mustn't leave a driver under the wrong limits.
+for arguments in US 'us us'; do
+  if dist/dispatch $arguments < /dev/null 2> dist/line.err; then echo "The daemon took: $arguments"; exit 1; fi
+done
+
 # Prints the minutes and prompts of a trip on which the first activity is followed by the second.
 prompts_after() {
   printf '%s\n' '0 correct resting -10080 0' '0 stops 1:100 2:250 3:400' '0 driving' \

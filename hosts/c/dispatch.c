@@ -1,5 +1,6 @@
 // A small dispatch daemon for one truck. It replays a trip from standard input, asks for advice
 // after each event and at each wake-up time, and prints what the driver would be told.
+// Given the argument `us`, it uses US limits in place of the company's usual ones.
 //
 // Each line of the trip is a minute and then an event. A line that begins with # is a comment.
 //   MINUTE ACTIVITY [SINCE]             driving, working, resting, berth or unknown, from SINCE or MINUTE on
@@ -25,19 +26,31 @@
 static int64_t short_then_long[] = {15, 30};
 static prompter_Split stint_splits[] = {{.parts = {short_then_long, 2, 0}}};
 
-static const char *const limit_names[] = {"stint", "daily driving", "shift", "weekly duty"};
-static const prompter_Limit limits[] = {
+static const char *const usual_names[] = {"stint", "daily driving", "shift", "weekly duty"};
+static const prompter_Limit usual_limits[] = {
     {.counted = prompter_Counted_driving, .max = 270, .full_break = {true, 45}, .splits = {stint_splits, 1, 0}},
     {.counted = prompter_Counted_driving, .max = 9 * 60, .full_break = {true, 11 * 60}},
     {.counted = prompter_Counted_elapsed, .max = 13 * 60, .full_break = {true, 11 * 60}},
     {.counted = prompter_Counted_duty, .max = 60 * 60, .window = {true, 7 * 24 * 60}},
 };
+
+#define SLEEPER_BERTH {true, {.berth = 420, .least = 120, .total = 600}}
+
+static const char *const us_names[] = {"stint", "day", "shift", "weekly duty"};
+static const prompter_Limit us_limits[] = {
+    {.counted = prompter_Counted_driving, .max = 480, .full_break = {true, 30}, .work_counts = true},
+    {.counted = prompter_Counted_driving, .max = 660, .full_break = {true, 600}, .pairing = SLEEPER_BERTH},
+    {.counted = prompter_Counted_elapsed, .max = 840, .full_break = {true, 600}, .pairing = SLEEPER_BERTH},
+    {.counted = prompter_Counted_duty, .max = 70 * 60, .full_break = {true, 34 * 60}, .window = {true, 8 * 24 * 60}},
+};
+
 static const int64_t warning = 30;
 
 // ---- The truck
 
 typedef struct {
   prompter_Driver driver;
+  const char *const *limit_names;
   int64_t now;
   prompter_Stop stops[64];
   size_t stop_count;
@@ -82,7 +95,7 @@ static void prompt_driver(Truck *truck, const char *cause) {
     case prompter_Prompt_resume: printf("You may resume."); break;
   }
 
-  printf(" %" PRId64 " min left (%s).", advice.driving_left, limit_names[advice.binding_limit]);
+  printf(" %" PRId64 " min left (%s).", advice.driving_left, truck->limit_names[advice.binding_limit]);
   if (advice.stop.is_some) {
     printf(" Last stop: %" PRId64 ", %" PRId64 " min away.", advice.stop.value.id, advice.stop.value.travel);
   }
@@ -180,10 +193,15 @@ static void apply_event(Truck *truck, const char *event) {
   }
 }
 
-int main(void) {
-  prompter_DriverOrBadSetup setup = prompter_Driver_new((prompter_LimitSlice){limits, COUNT(limits)}, warning);
+int main(int argc, char **argv) {
+  bool is_us = argc == 2 && !strcmp(argv[1], "us");
+  if (argc > 1 && !is_us) quit("the only argument is us");
+
+  prompter_LimitSlice limits = {usual_limits, COUNT(usual_limits)};
+  if (is_us) limits = (prompter_LimitSlice){us_limits, COUNT(us_limits)};
+  prompter_DriverOrBadSetup setup = prompter_Driver_new(limits, warning);
   if (setup.kind != prompter_DriverOrBadSetup_ok) quit("the library refused the limits");
-  Truck truck = {.driver = setup.ok, .now = -prompter_max_minutes};
+  Truck truck = {.driver = setup.ok, .limit_names = is_us ? us_names : usual_names, .now = -prompter_max_minutes};
 
   char line[4096];
   while (fgets(line, sizeof line, stdin)) {

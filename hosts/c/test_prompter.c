@@ -90,6 +90,8 @@ static void test_bad_activity_codes_are_refused(void) {
   prompter_drop_Driver(&driver);
 }
 
+_Static_assert(prompter_Flaw_length_out_of_range == 0 && prompter_Flaw_bad_counted == 4, "daemons log these codes");
+
 static void test_a_bad_kind_of_limit_is_refused(void) {
   prompter_Limit limits[] = {{.max = 270, .full_break = {true, 45}}, {.max = 540, .full_break = {true, 660}}};
   const int64_t codes[] = {3, 7, 255, 256 + prompter_Counted_duty, -1, INT64_MIN, INT64_MAX};
@@ -156,11 +158,43 @@ static void test_a_long_record(void) {
   prompter_drop_Driver(&driver);
 }
 
+// Every rest since the last full break may yet be in a pair, so this is a pairing's longest search.
+static void test_ten_years_of_pairs_without_a_full_break(void) {
+  prompter_Pairing pairing = {.berth = 420, .least = 120, .total = 600};
+  prompter_Limit limits[] = {
+      {.counted = prompter_Counted_driving, .max = 480, .full_break = {true, 30}, .work_counts = true},
+      {.counted = prompter_Counted_driving, .max = 660, .full_break = {true, 600}, .pairing = {true, pairing}},
+      {.counted = prompter_Counted_elapsed, .max = 840, .full_break = {true, 600}, .pairing = {true, pairing}},
+  };
+  prompter_Driver driver = rested_driver(limits, 3);
+
+  // Each round has two halves of 8 legs, with two hours' rest between them and eight in the berth after.
+  int64_t now = today;
+  for (int half = 0; half < 2 * 3650; half++) {
+    for (int leg = 0; leg < 8; leg++, now += 40) {
+      report(&driver, prompter_Activity_driving, now);
+      report(&driver, prompter_Activity_resting, now + 35);
+      report(&driver, prompter_Activity_working, now + 38);
+    }
+    report(&driver, half % 2 ? prompter_Activity_berth : prompter_Activity_resting, now);
+    now += half % 2 ? 480 : 120;
+  }
+
+  clock_t began = clock();
+  for (int i = 0; i < 10; i++) {
+    assert(advise(&driver, now - 1, route, 1000).driving_left == 840 - 2 * 320 - 120);
+    assert(advise(&driver, now, route, 1000).driving_left == 660 - 8 * 35);
+  }
+  printf("Advice on ten years of pairs: %.0f microseconds\n", (clock() - began) * 1e6 / CLOCKS_PER_SEC / 20);
+  prompter_drop_Driver(&driver);
+}
+
 int main(void) {
   test_the_limits_are_copied();
   test_bad_numbers_are_refused();
   test_bad_activity_codes_are_refused();
   test_a_bad_kind_of_limit_is_refused();
   test_a_long_record();
+  test_ten_years_of_pairs_without_a_full_break();
   return 0;
 }
