@@ -30,7 +30,7 @@ compile() {
 }
 
 compile dispatch
-for trip in trip bad_link garbled_rest late_report; do
+for trip in trip bad_link garbled_rest late_report stale_resend; do
   dist/dispatch < "hosts/c/$trip.txt" > "dist/$trip.out"
   diff "hosts/c/$trip.expected" "dist/$trip.out"
 done
@@ -54,13 +54,23 @@ prompts_after() {
   awk '$2 != "refused" { $2 = ""; print }' dist/prompts.out
 }
 
-# Whatever the driver was doing, a report that's refused leaves them no better off than a lost link.
+# Whatever the driver was doing, a report that's garbled leaves them no better off than a lost link.
 for activity in unknown driving working resting berth; do
   prompts_after $activity unknown > dist/lost.out
-  for report in 5 255 259 -1 99999999999999999999 '7 102' 'resting 99' 'resting 106' \
+  for report in 5 255 259 -1 99999999999999999999 '7 102' '7 99' 'resting 106' \
     'resting 99999999999999999999'; do
     prompts_after $activity "$report" > dist/garbled.out
     cmp -s dist/lost.out dist/garbled.out || { echo "Report $report after $activity isn't unknown time"; exit 1; }
+  done
+done
+
+# A report that's out of order is logged, and changes nothing.
+for activity in unknown driving working resting berth; do
+  prompts_after $activity wait > dist/unchanged.out
+  for report in 'unknown 99' 'driving 99' 'working 99' 'resting 99' 'berth 99'; do
+    prompts_after $activity "$report" > dist/stale.out
+    grep -q "^ 105 refused  It's before the last report" dist/prompts.out
+    cmp -s dist/unchanged.out dist/stale.out || { echo "Report $report after $activity changed something"; exit 1; }
   done
 done
 

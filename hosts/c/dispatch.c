@@ -9,7 +9,8 @@
 //   MINUTE wait                         only moves the clock
 //
 // An ACTIVITY may also be a number, as a truck's link would send it. If the library refuses an
-// event, the daemon says so and carries on. After a refused report, the activity is unknown.
+// event, the daemon says so and carries on. After a refused report, the activity is unknown, unless
+// the report was only out of order.
 // A line that it can't read, or that has an extra word or more than 64 stops, ends the replay.
 
 #include "prompter.h"
@@ -167,6 +168,9 @@ static void report(Truck *truck, int64_t activity, int64_t since) {
   prompter_NothingOrRefusal outcome = prompter_Driver_report(&truck->driver, truck->now, activity, since);
   if (outcome.kind == prompter_NothingOrRefusal_ok) return;
   log_refusal(truck, outcome.failed);
+
+  // A newer report has been accepted, and a stale resend mustn't cost the driver their rest.
+  if (outcome.failed.kind == prompter_Refusal_out_of_order) return;
 
   // The truck may have been saying that it set off, so the last activity mustn't go on.
   outcome = prompter_Driver_report(&truck->driver, truck->now, prompter_Activity_unknown, truck->now);
