@@ -147,3 +147,16 @@ proof fn needed_completes(limit: ValidLimit, taken: [Int], rests: [Rest]) {
     completes_break(limit, rests, length) == is_enough(limit, taken, taken.size, length)
   }
 }
+
+// With no splits, every break is a full one.
+pub proof fn last_used_is_full(limit: ValidLimit, rests: [Rest]) {
+  spec used = used_up(limit, rests)
+
+  require limit.splits.is_empty()
+
+  claim if used > 0 {
+    limit.full_break is some(full) and rests[used - 1].length() >= full
+  }
+
+  if rests.size > 0 { last_used_is_full(limit, rests[..rests.size - 1]) }
+}

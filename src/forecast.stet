@@ -67,6 +67,7 @@ pub fn Forecast.longest_drive(self) -> Length {
 }
 
 fn Forecast.allows(self, start: Time, drive: Length) -> Bool {
+  proved require start >= @now
   claim result == can_drive(@limits, @timeline, start, drive)
 
   @tallies.all(tally => tally.allows(start, drive))

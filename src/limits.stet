@@ -121,4 +121,7 @@ pub fn Limit.flaw(self) -> Flaw? {
   none
 }
 
+pub type ValidPairing = Pairing
+  where 1 <= it.least <= it.berth <= max_minutes and 1 <= it.total <= max_minutes
+
 pub type ValidLimit = Limit where it.flaw() is none

@@ -1,3 +1,4 @@
+import ./limits { Pairing }
 import ./timeline { Activity }
 
 const us = Pairing { berth: 420, least: 120, total: 600 }

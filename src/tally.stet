@@ -3,11 +3,15 @@
 // Each question is about a drive that begins at some minute `start`, which is no earlier than the
 // last change. The driver is taken to carry on with their current activity until then.
 
-import ./breaks { completes_break, find_breaks, used_up }
+import ./breaks { completes_break, find_breaks, last_used_is_full, used_up }
 import ./limits { ValidLimit }
-import ./pairs { paired_count, paired_total }
+import ./pairs {
+  has_grown, is_pair, leaves_out_last, lie_between, paired_count, paired_total, rest_goes_on,
+  total_covers, total_goes_on, total_is_not_negative,
+}
 import ./timeline {
-  Length, Minute, Rest, Time, Timeline, counts, max_minutes, total_of_current, total_splits,
+  Length, Minute, Rest, Time, Timeline, counts, driving_always_counts, max_minutes,
+  total_of_current, total_splits,
 }
 
 // A driver with no break on record is counted from here, which is so long before any real minute
@@ -30,13 +34,20 @@ spec fn last_break_end(limit: ValidLimit, timeline: Timeline, start: Int) -> Int
   if used > 0 { rests[used - 1].end } else { long_ago }
 }
 
+// The rests that are over, and that no break has used up.
+spec fn unused_rests(limit: ValidLimit, timeline: Timeline) -> [Rest] {
+  opaque
+
+  rests = timeline.finished_rests(limit.work_counts)
+  rests[used_up(limit, rests)..]
+}
+
 // The rests that have come since the last full break, with any that's under way as it is at
 // `start`.
 spec fn rests_since_break(limit: ValidLimit, timeline: Timeline, start: Int) -> [Rest] {
   opaque
 
-  rests = timeline.finished_rests(limit.work_counts)
-  finished = rests[used_up(limit, rests)..]
+  finished = unused_rests(limit, timeline)
   began = timeline.rest_began(limit.work_counts) else return finished
   full = limit.full_break else return []
   if start - began >= full {
@@ -87,6 +98,67 @@ pub proof fn no_time_without_rest(
   require drive >= 1, is_within(limit, timeline, now, drive)
   claim timeline.total(:driving, from, now) + drive <= limit.max
   claim timeline.total(limit.counted, from, now) + drive <= limit.max
+
+  last_minute_decides(limit, timeline, now, drive)
+  driving_always_counts(timeline, limit.counted, from, now)
+  last_break = last_break_end(limit, timeline, now)
+  break_ends_in_rest(limit, timeline, now)
+  prove last_break <= from
+  if limit.pairing is some(pairing) {
+    rests = rests_since_break(limit, timeline, now)
+    rests_lie_between(limit, timeline, now)
+    prove every rest in rests { rest.end <= max(from, rest.start) } by {
+      prove if rest.start < rest.end { timeline.at(rest.end - 1).is_rest() }
+    }
+
+    total_covers(pairing, timeline, rests, limit.counted, last_break, from, now)
+  } else {
+    oldest = max(last_break, now + drive - (limit.window else now + drive - last_break))
+    total_splits(timeline, limit.counted, oldest, from, now)
+  }
+}
+
+// Under a pairing, the driving from this minute on counts until a full break, or both rests of a
+// pair, have come after it. Either has to be of minutes that are all known to be rest.
+pub proof fn driving_counts_until_break_or_pair(
+  limit: ValidLimit,
+  timeline: Timeline,
+  from: Time,
+  now: Minute,
+  drive: Length,
+) {
+  require from < now, timeline.is_current(now), timeline.at(from) is :driving | :unknown
+  require limit.full_break is some(full) and every rest: Rest {
+    if from < rest.start and rest.end <= now and timeline.is_known_rest(rest) {
+      rest.length() < full
+    }
+  }
+
+  require limit.pairing is some(pairing) and every a: Rest {
+    every b: Rest {
+      if from < a.start
+          and a.end < b.start
+          and b.end <= now
+          and timeline.is_known_rest(a)
+          and timeline.is_known_rest(b) {
+        not is_pair(pairing, timeline, a, b)
+      }
+    }
+  }
+
+  require drive >= 1, is_within(limit, timeline, now, drive)
+  claim timeline.total(:driving, from, now) + drive <= limit.max
+
+  last_minute_decides(limit, timeline, now, drive)
+  last_break = last_break_end(limit, timeline, now)
+  break_is_full(limit, timeline, now)
+  prove last_break <= from
+  if limit.pairing is some(pairing) {
+    rests = rests_since_break(limit, timeline, now)
+    rests_lie_between(limit, timeline, now)
+    prove every rest in rests { rest.end <= from or from < rest.start }
+    total_covers(pairing, timeline, rests, limit.counted, last_break, from, now)
+  }
 }
 
 // ---- Working it out
@@ -108,6 +180,15 @@ pub type Tally {
   }
   claim if @timeline.current().is_rest() and @limit.full_break is not none {
     @next_break is not none
+  }
+  claim @rest_began == @timeline.rest_began(@limit.work_counts)
+  claim if @limit.pairing is not none {
+    @pairable == unused_rests(@limit, @timeline)
+      and if @rest_began is some(began) and @limit.full_break is some(full) {
+        @next_break == began + full
+      } else {
+        @next_break is none
+      }
   }
 
 pub fn Tally.new(limit: ValidLimit, timeline: Timeline) -> Tally {
@@ -147,19 +228,24 @@ fn Tally.count(self, start: Time, drive: Length) -> Int {
 // Returns whether a drive of this many minutes keeps within the limit. The count never falls during
 // a drive, since each minute adds one and a window drops at most one, so only its end is tested.
 pub fn Tally.allows(self, start: Time, drive: Length) -> Bool {
+  proved require @timeline.is_current(start)
   claim result == is_within(@limit, @timeline, start, drive)
 
+  proof last_minute_decides(@limit, @timeline, start, drive)
+  proof drive_counts(@limit, @timeline, start, drive)
   if drive == 0 { return true }
   drive <= @limit.max and @count(start, drive) + drive <= @limit.max
 }
 
 // Returns the longest drive that the limit allows.
 pub fn Tally.driving_left(self, start: Time) -> Length {
+  proved require @timeline.is_current(start)
   claim result <= @limit.max
   claim every drive: Int {
     is_within(@limit, @timeline, start, drive) == (drive <= result)
   }
 
+  proof drive_counts(@limit, @timeline, start, @limit.max + 1)
   @limit.max.partition_point(driven => @allows(start, driven + 1))
 }
 
@@ -205,10 +291,32 @@ pub fn Tally.next_change(self, start: Time, drive: Length) -> Time? {
 // the count can only fall. Returns when it stops rising. Any other count keeps one way until `end`.
 fn Tally.turns_at(self, start: Time, end: Time) -> Time {
   require start <= end
+  proved require @timeline.is_current(start) and is_before(end - 1, @next_break)
+  claim start <= result <= end
+  claim every drive: Length {
+    moves_one_way(@limit, @timeline, start, result, drive)
+      and moves_one_way(@limit, @timeline, result, end, drive)
+  }
 
-  if @limit.pairing is none or @rest_began is none { return end }
-  start
-    + (end - start).partition_point(wait => @count(start + wait, 0) < @count(start + wait + 1, 0))
+  if @limit.pairing is none or @rest_began is none {
+    prove every drive: Length { moves_one_way(@limit, @timeline, start, end, drive) } by {
+      one_way_until_break(self, drive, start, end)
+    }
+
+    return end
+  }
+
+  rise =
+    (end - start).partition_point(wait => @count(start + wait, 0) < @count(start + wait + 1, 0))
+  prove every drive: Length {
+    moves_one_way(@limit, @timeline, start, start + rise, drive)
+      and moves_one_way(@limit, @timeline, start + rise, end, drive)
+  } by {
+    rises_until(@limit, @timeline, start, start + rise, drive)
+    falls_from(@limit, @timeline, start + rise, end, drive)
+  }
+
+  start + rise
 }
 
 // Returns the first minute after `start`, and no later than `end`, at which `allows` gives the
@@ -216,10 +324,21 @@ fn Tally.turns_at(self, start: Time, end: Time) -> Time {
 // at most once there. A break can change it again at `end`.
 fn Tally.change_between(self, start: Time, end: Time, drive: Length) -> Time? {
   require start <= end
+  proved require @timeline.is_current(start) and moves_one_way(@limit, @timeline, start, end, drive)
+  claim if result is some(at) { start < at <= end }
+  claim every minute in start..=end {
+    if is_before(minute, result) {
+      is_within(@limit, @timeline, minute, drive) == is_within(@limit, @timeline, start, drive)
+    }
+  }
 
   if start == end { return none }
   is_allowed = @allows(start, drive)
   at = start + (end - start).partition_point(wait => @allows(start + wait, drive) == is_allowed)
+  prove every minute in start..at { is_within(@limit, @timeline, minute, drive) == is_allowed } by {
+    changes_once(@limit, @timeline, drive, start, minute, at - 1, end)
+  }
+
   if @allows(at, drive) != is_allowed { at } else { none }
 }
 
@@ -247,6 +366,198 @@ proof fn last_minute_decides(limit: ValidLimit, timeline: Timeline, start: Int, 
   }
 }
 
+proof fn break_ends_in_rest(limit: ValidLimit, timeline: Timeline, start: Int) {
+  spec end = last_break_end(limit, timeline, start)
+
+  require timeline.is_current(start)
+
+  claim end == long_ago or (end <= start and timeline.at(end - 1).serves_as_rest(limit.work_counts))
+}
+
+proof fn break_is_full(limit: ValidLimit, timeline: Timeline, start: Minute) {
+  spec end = last_break_end(limit, timeline, start)
+
+  require timeline.is_current(start), limit.pairing is not none
+
+  claim end == long_ago or any rest: Rest {
+    rest.end == end
+      and end <= start
+      and timeline.is_known_rest(rest)
+      and limit.full_break is some(full)
+      and rest.length() >= full
+  }
+
+  break_ends_in_rest(limit, timeline, start)
+  rests = timeline.finished_rests(limit.work_counts)
+  used = used_up(limit, rests)
+  last_used_is_full(limit, rests)
+  if used > 0 { prove timeline.is_known_rest(rests[used - 1]) }
+  if timeline.rest_began(limit.work_counts) is some(began) {
+    prove timeline.is_known_rest(Rest { start: began, end: start })
+  }
+}
+
+proof fn rests_lie_between(limit: ValidLimit, timeline: Timeline, start: Int) {
+  require timeline.is_current(start), limit.pairing is not none
+  claim lie_between(
+    rests_since_break(limit, timeline, start),
+    last_break_end(limit, timeline, start),
+    start,
+  )
+
+  claim every rest in rests_since_break(limit, timeline, start) { timeline.is_known_rest(rest) }
+
+  rests = timeline.finished_rests(limit.work_counts)
+  prove every rest in rests { rest.start < rest.end <= start } by {
+    prove timeline.at(rest.end - 1).serves_as_rest(limit.work_counts)
+  }
+
+  if timeline.rest_began(limit.work_counts) is some(began) {
+    prove every rest in rests { rest.end < began }
+    prove began <= start
+  }
+}
+
+// Every minute of the drive itself counts, until it has filled the window.
+proof fn drive_counts(limit: ValidLimit, timeline: Timeline, start: Int, drive: Int) {
+  require timeline.is_current(start)
+  claim count_after(limit, timeline, start, drive) >= min(drive, limit.window else drive)
+
+  if limit.pairing is some(pairing) {
+    rests_lie_between(limit, timeline, start)
+    rests = rests_since_break(limit, timeline, start)
+    last_break = last_break_end(limit, timeline, start)
+    total_is_not_negative(pairing, timeline, rests, limit.counted, last_break, start)
+  }
+}
+
+// Out of a rest, no pair is made, so a count under a pairing goes on as any other does.
+proof fn paired_count_goes_on(
+  limit: ValidLimit,
+  timeline: Timeline,
+  early: Int,
+  late: Int,
+  drive: Int,
+) {
+  require limit.pairing is not none, not timeline.current().is_rest()
+  require timeline.is_current(early), early <= late
+  claim count_after(limit, timeline, late, drive)
+    == count_after(limit, timeline, early, drive)
+      + if counts(limit.counted, timeline.current()) { late - early } else { 0 }
+
+  if limit.pairing is some(pairing) {
+    rests_lie_between(limit, timeline, early)
+    rests = rests_since_break(limit, timeline, early)
+    last_break = last_break_end(limit, timeline, early)
+    prove rests_since_break(limit, timeline, late) == rests
+    prove last_break_end(limit, timeline, late) == last_break
+    total_goes_on(pairing, timeline, rests, limit.counted, last_break, early, late)
+    total_of_current(timeline, limit.counted, early, late)
+  }
+}
+
+// The rest that's under way no longer adds to the count of a limit that has a pairing.
+spec fn has_turned(limit: ValidLimit, timeline: Timeline, start: Int) -> Bool {
+  opaque
+
+  pairing = limit.pairing else return false
+  rests = rests_since_break(limit, timeline, start)
+  limit.counted is not :elapsed or rests.is_empty() or leaves_out_last(pairing, timeline, rests)
+}
+
+proof fn paired_count_turns(limit: ValidLimit, timeline: Timeline, early: Int, late: Int) {
+  spec at_first = count_after(limit, timeline, early, 0)
+  spec at_last = count_after(limit, timeline, late, 0)
+
+  require limit.pairing is not none, timeline.current().is_rest()
+  require timeline.is_current(early), early <= late
+
+  claim if has_turned(limit, timeline, early) {
+    has_turned(limit, timeline, late) and at_last <= at_first
+  }
+
+  claim if not has_turned(limit, timeline, late) { at_last == at_first + late - early }
+
+  if limit.pairing is some(pairing)
+      and limit.full_break is some(full)
+      and timeline.rest_began(limit.work_counts) is some(began) {
+    before = rests_since_break(limit, timeline, early)
+    after = rests_since_break(limit, timeline, late)
+    prove began <= early
+    if late - began >= full {
+      prove after.is_empty() and last_break_end(limit, timeline, late) == late
+      prove at_last == 0
+      drive_counts(limit, timeline, early, 0)
+    } else {
+      last_break = last_break_end(limit, timeline, early)
+      prove last_break_end(limit, timeline, late) == last_break
+      prove before == unused_rests(limit, timeline) + [Rest { start: began, end: early }]
+      prove after == unused_rests(limit, timeline) + [Rest { start: began, end: late }]
+      prove has_grown(before, after)
+      rests_lie_between(limit, timeline, early)
+      total_of_current(timeline, limit.counted, early, late)
+      rest_goes_on(pairing, timeline, before, after, limit.counted, last_break, early, late)
+    }
+  }
+}
+
+// From `start` up to `end`, waiting only raises the count, or only lowers it.
+spec fn moves_one_way(
+  limit: ValidLimit,
+  timeline: Timeline,
+  start: Int,
+  end: Int,
+  drive: Int,
+) -> Bool {
+  opaque
+
+  (every early in start..end {
+    every late in early..end {
+      count_after(limit, timeline, early, drive) <= count_after(limit, timeline, late, drive)
+    }
+  })
+    or (every early in start..end {
+      every late in early..end {
+        count_after(limit, timeline, early, drive) >= count_after(limit, timeline, late, drive)
+      }
+    })
+}
+
+proof fn rises_until(limit: ValidLimit, timeline: Timeline, start: Int, turn: Int, drive: Int) {
+  require limit.pairing is not none, timeline.current().is_rest(), timeline.is_current(start)
+  require turn <= start
+    or count_after(limit, timeline, turn - 1, 0) < count_after(limit, timeline, turn, 0)
+  claim moves_one_way(limit, timeline, start, turn, drive)
+
+  prove every early in start..turn {
+    every late in early..turn {
+      count_after(limit, timeline, early, drive) <= count_after(limit, timeline, late, drive)
+    }
+  } by {
+    paired_count_turns(limit, timeline, turn - 1, turn)
+    paired_count_turns(limit, timeline, late, turn - 1)
+    paired_count_turns(limit, timeline, early, late)
+  }
+}
+
+proof fn falls_from(limit: ValidLimit, timeline: Timeline, turn: Int, end: Int, drive: Int) {
+  require limit.pairing is not none, timeline.current().is_rest(), timeline.is_current(turn)
+  require end <= turn
+    or count_after(limit, timeline, turn, 0) >= count_after(limit, timeline, turn + 1, 0)
+  claim moves_one_way(limit, timeline, turn, end, drive)
+
+  prove every early in turn..end {
+    every late in early..end {
+      count_after(limit, timeline, early, drive) >= count_after(limit, timeline, late, drive)
+    }
+  } by {
+    paired_count_turns(limit, timeline, turn, turn + 1)
+    if turn < early { paired_count_turns(limit, timeline, turn + 1, early) }
+    if turn < late { paired_count_turns(limit, timeline, turn + 1, late) }
+    paired_count_turns(limit, timeline, early, late)
+  }
+}
+
 // Between breaks, waiting only raises the count if the limit counts the current activity, and
 // otherwise only lowers it.
 proof fn count_moves_one_way(
@@ -260,6 +571,7 @@ proof fn count_moves_one_way(
   spec at_last = count_after(limit, timeline, late, drive)
 
   require timeline.is_current(early), early <= late
+  require limit.pairing is none or not timeline.current().is_rest()
   require last_break_end(limit, timeline, early) == last_break_end(limit, timeline, late)
 
   claim if counts(limit.counted, timeline.current()) {
@@ -268,6 +580,7 @@ proof fn count_moves_one_way(
     at_first >= at_last
   }
 
+  if limit.pairing is not none { paired_count_goes_on(limit, timeline, early, late, drive) }
   total_of_current(timeline, limit.counted, early, late)
   last_break = last_break_end(limit, timeline, early)
   older = if limit.window is some(window) {
@@ -301,17 +614,18 @@ proof fn settled_count(
 
   require timeline.is_current(began), began + (limit.window else 0) <= start, drive <= limit.max
   require last_break_end(limit, timeline, start) == last_break
+  require limit.pairing is none or not timeline.current().is_rest()
 
   claim count_after(limit, timeline, start, drive)
     == if limit.window is some(window) {
       if is_counted { window } else { drive }
     } else {
-      timeline.total(limit.counted, last_break, began)
-        + drive
-        + if is_counted { start - began } else { 0 }
+      count_after(limit, timeline, began, drive) + if is_counted { start - began } else { 0 }
     }
 
-  if limit.window is some(window) {
+  if limit.pairing is not none {
+    paired_count_goes_on(limit, timeline, began, start, drive)
+  } else if limit.window is some(window) {
     total_of_current(timeline, limit.counted, start + drive - window, start)
   } else {
     total_splits(timeline, limit.counted, last_break, began, start)
@@ -330,24 +644,54 @@ proof fn stays_settled(tally: Tally, drive: Length, late: Int) {
   // Without a break, the two counts are equal, or else both have used up the cap.
   if tally.next_break is none and drive <= limit.max {
     began = timeline.last_change() else -max_minutes
+    drive_counts(limit, timeline, began, drive)
     settled_count(limit, timeline, began, end, drive)
     settled_count(limit, timeline, began, late, drive)
   }
 }
 
-// Until the next break, an answer that has changed never changes back.
-proof fn changes_once(tally: Tally, drive: Length, early: Time, middle: Time, late: Time) {
+proof fn one_way_until_break(tally: Tally, drive: Length, start: Time, end: Time) {
   spec limit = tally.limit
   spec timeline = tally.timeline
 
-  require timeline.is_current(early), early <= middle <= late, is_before(late, tally.next_break)
+  require timeline.is_current(start), is_before(end - 1, tally.next_break)
+  require limit.pairing is none or not timeline.current().is_rest()
+
+  claim moves_one_way(limit, timeline, start, end, drive)
+
+  prove every early in start..end {
+    every late in early..end {
+      at_first = count_after(limit, timeline, early, drive)
+      at_last = count_after(limit, timeline, late, drive)
+      if counts(limit.counted, timeline.current()) {
+        at_first <= at_last
+      } else {
+        at_first >= at_last
+      }
+    }
+  } by {
+    count_moves_one_way(limit, timeline, early, late, drive)
+  }
+}
+
+// While the count moves one way, an answer that has changed never changes back.
+proof fn changes_once(
+  limit: ValidLimit,
+  timeline: Timeline,
+  drive: Length,
+  early: Int,
+  middle: Int,
+  late: Int,
+  end: Int,
+) {
+  require moves_one_way(limit, timeline, early, end, drive), early <= middle <= late < end
   require is_within(limit, timeline, early, drive) == is_within(limit, timeline, late, drive)
 
   claim is_within(limit, timeline, middle, drive) == is_within(limit, timeline, early, drive)
 
-  // The count at `middle` lies between the other two.
-  count_moves_one_way(limit, timeline, early, middle, drive)
-  count_moves_one_way(limit, timeline, middle, late, drive)
+  last_minute_decides(limit, timeline, early, drive)
+  last_minute_decides(limit, timeline, middle, drive)
+  last_minute_decides(limit, timeline, late, drive)
 }
 
 // For a driver who is driving, a later drive is just the end of a longer one from now.
@@ -364,6 +708,8 @@ pub proof fn drive_goes_on(
     == is_within(limit, timeline, now, later - now + drive)
 
   last_minute_decides(limit, timeline, later, drive)
+  last_minute_decides(limit, timeline, now, later - now + drive)
+  if limit.pairing is not none { paired_count_goes_on(limit, timeline, now, later, drive) }
   last_break = last_break_end(limit, timeline, now)
   oldest = if limit.window is some(window) {
     max(last_break, later + drive - window)

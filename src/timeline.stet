@@ -49,6 +49,13 @@ pub data Rest { start: Minute, end: Time }
 
 pub fn Rest.length(self) -> Int { @end - @start }
 
+// Each rest ends before the later ones start.
+pub spec fn is_in_order(rests: [Rest]) -> Bool {
+  every i in 0..rests.size {
+    every j in 0..i { rests[j].end < rests[i].start }
+  }
+}
+
 // One activity, from `start` up to `end`.
 pub data Spell { activity: Activity, start: Minute, end: Minute }
 
@@ -229,6 +236,10 @@ pub spec fn Timeline.is_whole_rest(self, rest: Rest, work_counts: Bool) -> Bool 
   @rests_from(rest.start, rest.end, work_counts) and not @at(rest.end).serves_as_rest(work_counts)
 }
 
+pub spec fn Timeline.is_known_rest(self, rest: Rest) -> Bool {
+  every minute in rest.start..rest.end { @at(minute) is :resting | :berth }
+}
+
 // Returns the rests that are over, oldest first.
 pub fn Timeline.finished_rests(self, work_counts: Bool) -> List<Rest> {
   claim never panics
@@ -237,10 +248,25 @@ pub fn Timeline.finished_rests(self, work_counts: Bool) -> List<Rest> {
   }
 
   claim every rest in result { @is_whole_rest(rest, work_counts) }
-  claim every i in 1..result.size { result[i - 1].end < result[i].start }
+  claim is_in_order(result)
 
   var rests = List<Rest>(), began: Minute? = none
-  for change in @changes {
+  for i, change in @changes {
+    invariant every rest: Rest {
+      if @is_whole_rest(rest, work_counts) and (i == @changes.size or rest.end < @changes[i].at) {
+        rests.has(rest)
+      }
+    }
+
+    invariant every rest in rests { @is_whole_rest(rest, work_counts) }
+    invariant is_in_order(rests)
+    invariant (began is not none)
+      == (i > 0 and @changes[i - 1].activity.serves_as_rest(work_counts))
+    invariant if began is some(start) { @rests_from(start, @changes[i - 1].at + 1, work_counts) }
+    invariant every rest in rests { i > 0 and rest.end < (began else @changes[i - 1].at + 1) }
+
+    proof spell_of(@changes, i)
+    proof if i > 0 { spell_of(@changes, i - 1) } else { ignores_later(@changes, 0, change.at) }
     if change.activity.serves_as_rest(work_counts) {
       began = began else change.at
     } else if began.take() is some(start) {
@@ -273,9 +299,11 @@ pub fn Timeline.rest_began(self, work_counts: Bool) -> Minute? {
 pub spec fn Timeline.holds_berth(self, rest: Rest, length: Int) -> Bool {
   opaque
 
-  any from in rest.start..=rest.end - length {
-    every minute in from..from + length { @at(minute) is :berth }
-  }
+  any from in rest.start..=rest.end - length { @is_in_berth(from, from + length) }
+}
+
+pub spec fn Timeline.is_in_berth(self, start: Int, end: Int) -> Bool {
+  every minute in start..end { @at(minute) is :berth }
 }
 
 pub fn Timeline.has_berth(self, rest: Rest, length: Int) -> Bool {
@@ -283,12 +311,33 @@ pub fn Timeline.has_berth(self, rest: Rest, length: Int) -> Bool {
   claim result == @holds_berth(rest, length)
 
   first = max(@changes.partition_point(change => change.at <= rest.start) - 1, 0)
+  proof if first == 0 {
+    ignores_later(@changes, 0, @changes.first()?.at else rest.end + 1)
+  }
+
   for i in first..@changes.size {
+    invariant every from in rest.start..=rest.end - length {
+      if i == @changes.size or from < @changes[i].at { not @is_in_berth(from, from + length) }
+    }
+
     change = @changes[i]
     if change.at >= rest.end { break }
 
+    began = max(change.at, rest.start)
     until = min(@changes.get(i + 1)?.at else rest.end, rest.end)
-    if change.activity is :berth and until - max(change.at, rest.start) >= length { return true }
+    proof spell_of(@changes, i)
+    proof if i + 1 < @changes.size { spell_of(@changes, i + 1) }
+    prove if change.activity is :berth and until - began >= length {
+      @is_in_berth(began, began + length)
+    }
+
+    if change.activity is :berth and until - began >= length { return true }
+    prove every from in began..until {
+      if from + length <= rest.end { not @is_in_berth(from, from + length) }
+    } by {
+      prove @at(from) == change.activity
+      prove if until < rest.end { @at(until) != change.activity }
+    }
   }
 
   false
@@ -347,6 +396,29 @@ pub proof fn total_splits(timeline: Timeline, counted: Counted, start: Int, midd
   decreases middle - start
 
   if start < middle { total_splits(timeline, counted, start + 1, middle, end) }
+}
+
+pub proof fn total_elapsed(timeline: Timeline, start: Int, end: Int) {
+  require start <= end
+  claim timeline.total(:elapsed, start, end) == end - start
+  decreases end - start
+
+  if start < end { total_elapsed(timeline, start + 1, end) }
+}
+
+pub proof fn driving_always_counts(timeline: Timeline, counted: Counted, start: Int, end: Int) {
+  claim timeline.total(:driving, start, end) <= timeline.total(counted, start, end)
+  decreases end - start
+
+  if start < end { driving_always_counts(timeline, counted, start + 1, end) }
+}
+
+pub proof fn rest_is_not_driving(timeline: Timeline, start: Int, end: Int) {
+  require every minute in start..end { timeline.at(minute) is :resting | :berth }
+  claim timeline.total(:driving, start, end) == 0
+  decreases end - start
+
+  if start < end { rest_is_not_driving(timeline, start + 1, end) }
 }
 
 pub proof fn total_of_current(timeline: Timeline, counted: Counted, start: Int, end: Int) {
