@@ -10,8 +10,8 @@ import ./pairs {
   total_covers, total_goes_on, total_is_not_negative,
 }
 import ./timeline {
-  Length, Minute, Rest, Time, Timeline, counts, driving_always_counts, max_minutes,
-  total_of_current, total_splits,
+  Length, Minute, Rest, Time, Timeline, counts, rests_ignore_berth, total_ignores_berth,
+  driving_always_counts, max_minutes, total_of_current, total_splits,
 }
 
 // A driver with no break on record is counted from here, which is so long before any real minute
@@ -720,5 +720,31 @@ pub proof fn drive_goes_on(
   if oldest <= now { total_splits(timeline, limit.counted, oldest, now, later) }
   if oldest <= later {
     total_of_current(timeline, limit.counted, max(oldest, now), later)
+  }
+}
+
+pub proof fn limit_ignores_berth(
+  limit: ValidLimit,
+  timeline: Timeline,
+  plain: Timeline,
+  start: Int,
+  drive: Int,
+) {
+  require limit.pairing is none, plain.takes_berth_as_rest(timeline)
+  claim is_within(limit, timeline, start, drive) == is_within(limit, plain, start, drive)
+
+  rests_ignore_berth(timeline, plain, limit.work_counts)
+  last_break = last_break_end(limit, timeline, start)
+  prove last_break_end(limit, plain, start) == last_break
+  last_minute_decides(limit, timeline, start, drive)
+  last_minute_decides(limit, plain, start, drive)
+  oldest = if limit.window is some(window) {
+    max(last_break, start + drive - window)
+  } else {
+    last_break
+  }
+
+  if oldest < start {
+    total_ignores_berth(timeline, plain, limit.counted, oldest, start)
   }
 }

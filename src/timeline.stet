@@ -426,3 +426,43 @@ pub proof fn total_of_current(timeline: Timeline, counted: Counted, start: Int, 
   claim timeline.total(counted, start, end)
     == if counts(counted, timeline.current()) { end - start } else { 0 }
 }
+
+// This record is the other, with each minute in the berth taken as rest.
+pub spec fn Timeline.takes_berth_as_rest(self, other: Timeline) -> Bool {
+  every minute: Int {
+    @at(minute) == if other.at(minute) is :berth { Activity.resting } else { other.at(minute) }
+  }
+}
+
+pub proof fn total_ignores_berth(
+  timeline: Timeline,
+  plain: Timeline,
+  counted: Counted,
+  start: Int,
+  end: Int,
+) {
+  require plain.takes_berth_as_rest(timeline)
+  claim timeline.total(counted, start, end) == plain.total(counted, start, end)
+  decreases end - start
+
+  if start < end {
+    total_ignores_berth(timeline, plain, counted, start + 1, end)
+  }
+}
+
+pub proof fn rests_ignore_berth(timeline: Timeline, plain: Timeline, work_counts: Bool) {
+  spec ours = timeline.finished_rests(work_counts)
+  spec theirs = plain.finished_rests(work_counts)
+
+  require plain.takes_berth_as_rest(timeline)
+
+  claim ours == theirs
+  claim timeline.rest_began(work_counts) == plain.rest_began(work_counts)
+
+  prove timeline.at(max_minutes) == timeline.current() and plain.at(max_minutes) == plain.current()
+  prove every rest: Rest {
+    timeline.is_whole_rest(rest, work_counts) == plain.is_whole_rest(rest, work_counts)
+  }
+
+  same_members_sorted(ours, theirs, (a, b) => a.start < b.start)
+}

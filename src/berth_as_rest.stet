@@ -1,0 +1,141 @@
+// Shows that, without a pairing, it makes no difference which minutes of a rest were in the berth.
+
+import ./advice { Advice, advise, is_sound }
+import ./forecast { Limits, can_drive }
+import ./prompts { Prompt, Trip }
+import ./stops { Stop }
+import ./tally { is_before, is_within, limit_ignores_berth }
+import ./timeline { Length, Minute, Time, Timeline, max_minutes }
+
+// Under limits with no pairing, a driver gets the advice that they would if their berth time were
+// rest.
+pub proof fn berth_is_advised_as_rest(
+  limits: Limits,
+  warning: Length,
+  timeline: Timeline,
+  plain: Timeline,
+  now: Minute,
+  stops: [Stop],
+) {
+  require every limit in limits { limit.pairing is none }
+  require plain.takes_berth_as_rest(timeline)
+  require timeline.is_current(now), plain.is_current(now), stops.all(stop => stop.is_valid())
+
+  claim if advise(limits, warning, timeline, now, stops) returns given
+      and advise(limits, warning, plain, now, stops) returns as_rest {
+    given.prompt == as_rest.prompt
+      and given.stop == as_rest.stop
+      and given.driving_left == as_rest.driving_left
+      and given.binding_limit == as_rest.binding_limit
+      and wake_together(given, as_rest)
+  }
+
+  if advise(limits, warning, timeline, now, stops) returns given
+      and advise(limits, warning, plain, now, stops) returns as_rest {
+    trip = Trip { limits, warning, timeline, now, stops }
+    same_drives(limits, timeline, plain)
+    prove timeline.at(now) == timeline.current() and plain.at(now) == plain.current()
+    same_reach(limits, timeline, plain, now, stops, given, as_rest)
+    prove are_alike(trip, plain)
+    same_prompts(trip, plain, now, given.prompt, given.stop)
+    one_prompt_is_due(Trip { ..trip, timeline: plain }, now, given.prompt, as_rest.prompt)
+    same_wake(trip, plain, given, as_rest)
+  }
+}
+
+// The wake-up times are the same, for as long as the clock can run.
+spec fn wake_together(a: Advice, b: Advice) -> Bool {
+  every minute: Time { is_before(minute, a.wake_at) == is_before(minute, b.wake_at) }
+}
+
+// ---- Lemmas
+
+spec fn allow_the_same(limits: Limits, a: Timeline, b: Timeline) -> Bool {
+  every start: Int {
+    every drive: Int {
+      can_drive(limits, a, start, drive) == can_drive(limits, b, start, drive)
+    }
+  }
+}
+
+proof fn same_drives(limits: Limits, timeline: Timeline, plain: Timeline) {
+  require every limit in limits { limit.pairing is none }
+  require plain.takes_berth_as_rest(timeline)
+  claim allow_the_same(limits, timeline, plain)
+
+  prove every start: Int {
+    every drive: Int {
+      every limit in limits {
+        is_within(limit, timeline, start, drive) == is_within(limit, plain, start, drive)
+      }
+    }
+  } by {
+    limit_ignores_berth(limit, timeline, plain, start, drive)
+  }
+}
+
+proof fn same_reach(
+  limits: Limits,
+  timeline: Timeline,
+  plain: Timeline,
+  now: Minute,
+  stops: [Stop],
+  a: Advice,
+  b: Advice,
+) {
+  require every limit in limits { limit.pairing is none }
+  require plain.takes_berth_as_rest(timeline), allow_the_same(limits, timeline, plain)
+  require is_sound(a, limits, timeline, now, stops), is_sound(b, limits, plain, now, stops)
+  claim a.driving_left == b.driving_left and a.binding_limit == b.binding_limit and a.stop == b.stop
+
+  prove can_drive(limits, timeline, now, a.driving_left)
+    and can_drive(limits, plain, now, b.driving_left)
+  prove a.driving_left == b.driving_left
+
+  limit_ignores_berth(limits[a.binding_limit], timeline, plain, now, a.driving_left + 1)
+  limit_ignores_berth(limits[b.binding_limit], timeline, plain, now, a.driving_left + 1)
+}
+
+// With the other record, the trip's driver can drive as far, and is moving, working or resting too.
+spec fn are_alike(trip: Trip, other: Timeline) -> Bool {
+  allow_the_same(trip.limits, trip.timeline, other)
+    and trip.is_moving() == (other.current() is :driving | :unknown)
+    and trip.timeline.current().is_rest() == other.current().is_rest()
+    and -max_minutes <= trip.now <= max_minutes
+    and 0 <= trip.warning <= max_minutes
+    and every stop in trip.stops { 0 <= stop.travel <= max_minutes }
+}
+
+proof fn same_prompts(trip: Trip, plain: Timeline, minute: Time, prompt: Prompt, stop: Stop?) {
+  spec other = Trip { ..trip, timeline: plain }
+
+  require are_alike(trip, plain)
+
+  claim trip.is_due(minute, prompt) == other.is_due(minute, prompt)
+  claim trip.is_last_stop(minute, stop) == other.is_last_stop(minute, stop)
+
+  prove every at: Int { trip.is_rested(at) == other.is_rested(at) }
+  prove every at: Int { trip.can_set_off(at) == other.can_set_off(at) }
+  prove every ahead in trip.stops { trip.reaches(minute, ahead) == other.reaches(minute, ahead) }
+}
+
+proof fn one_prompt_is_due(trip: Trip, minute: Int, a: Prompt, b: Prompt) {
+  require trip.is_due(minute, a), trip.is_due(minute, b)
+  claim a == b
+}
+
+proof fn same_wake(trip: Trip, plain: Timeline, a: Advice, b: Advice) {
+  spec other = Trip { ..trip, timeline: plain }
+
+  require are_alike(trip, plain)
+  require trip.stands_until(a.wake_at, a.prompt, a.stop),
+    other.stands_until(b.wake_at, a.prompt, a.stop)
+
+  claim wake_together(a, b)
+
+  prove every minute: Time {
+    trip.stands(minute, a.prompt, a.stop) == other.stands(minute, a.prompt, a.stop)
+  } by {
+    same_prompts(trip, plain, minute, a.prompt, a.stop)
+  }
+}
