@@ -33,12 +33,8 @@ pub proof fn berth_is_advised_as_rest(
   if advise(limits, warning, timeline, now, stops) returns given
       and advise(limits, warning, plain, now, stops) returns as_rest {
     trip = Trip { limits, warning, timeline, now, stops }
-    same_drives(limits, timeline, plain)
-    prove timeline.at(now) == timeline.current() and plain.at(now) == plain.current()
     same_reach(limits, timeline, plain, now, stops, given, as_rest)
-    prove are_alike(trip, plain)
     same_prompts(trip, plain, now, given.prompt, given.stop)
-    one_prompt_is_due(Trip { ..trip, timeline: plain }, now, given.prompt, as_rest.prompt)
     same_wake(trip, plain, given, as_rest)
   }
 }
@@ -58,22 +54,6 @@ spec fn allow_the_same(limits: Limits, a: Timeline, b: Timeline) -> Bool {
   }
 }
 
-proof fn same_drives(limits: Limits, timeline: Timeline, plain: Timeline) {
-  require every limit in limits { limit.pairing is none }
-  require plain.takes_berth_as_rest(timeline)
-  claim allow_the_same(limits, timeline, plain)
-
-  prove every start: Int {
-    every drive: Int {
-      every limit in limits {
-        is_within(limit, timeline, start, drive) == is_within(limit, plain, start, drive)
-      }
-    }
-  } by {
-    limit_ignores_berth(limit, timeline, plain, start, drive)
-  }
-}
-
 proof fn same_reach(
   limits: Limits,
   timeline: Timeline,
@@ -87,10 +67,6 @@ proof fn same_reach(
   require plain.takes_berth_as_rest(timeline), allow_the_same(limits, timeline, plain)
   require is_sound(a, limits, timeline, now, stops), is_sound(b, limits, plain, now, stops)
   claim a.driving_left == b.driving_left and a.binding_limit == b.binding_limit and a.stop == b.stop
-
-  prove can_drive(limits, timeline, now, a.driving_left)
-    and can_drive(limits, plain, now, b.driving_left)
-  prove a.driving_left == b.driving_left
 
   limit_ignores_berth(limits[a.binding_limit], timeline, plain, now, a.driving_left + 1)
   limit_ignores_berth(limits[b.binding_limit], timeline, plain, now, a.driving_left + 1)
@@ -113,15 +89,6 @@ proof fn same_prompts(trip: Trip, plain: Timeline, minute: Time, prompt: Prompt,
 
   claim trip.is_due(minute, prompt) == other.is_due(minute, prompt)
   claim trip.is_last_stop(minute, stop) == other.is_last_stop(minute, stop)
-
-  prove every at: Int { trip.is_rested(at) == other.is_rested(at) }
-  prove every at: Int { trip.can_set_off(at) == other.can_set_off(at) }
-  prove every ahead in trip.stops { trip.reaches(minute, ahead) == other.reaches(minute, ahead) }
-}
-
-proof fn one_prompt_is_due(trip: Trip, minute: Int, a: Prompt, b: Prompt) {
-  require trip.is_due(minute, a), trip.is_due(minute, b)
-  claim a == b
 }
 
 proof fn same_wake(trip: Trip, plain: Timeline, a: Advice, b: Advice) {

@@ -67,8 +67,6 @@ pub fn find_breaks(limit: ValidLimit, rests: [Rest]) -> Breaks {
   var taken = List.filled(limit.splits.size, 0)
   var done: Size = 0
   for i, rest in rests {
-    invariant done == used_up(limit, rests[..i])
-
     // `taken` is how far the rests since the last break have got through each split.
     invariant is_progress(limit, taken, rests[used_up(limit, rests[..i])..i])
 

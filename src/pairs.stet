@@ -4,8 +4,7 @@
 
 import ./limits { ValidPairing }
 import ./timeline {
-  Counted, Rest, Time, Timeline, driving_always_counts, is_in_order, rest_is_not_driving,
-  total_elapsed, total_splits,
+  Counted, Rest, Time, Timeline, is_in_order, rest_is_not_driving, total_elapsed, total_splits,
 }
 
 // ---- What a pairing means
@@ -35,8 +34,8 @@ spec fn paired_up(pairing: ValidPairing, timeline: Timeline, rests: [Rest]) -> I
     or (0 < result < rests.size and pairs_with_later(pairing, timeline, rests, result - 1))
   claim every i in result..rests.size { not pairs_with_later(pairing, timeline, rests, i) }
 
-  latest = range_list(0, rests.size)
-    .find_last_where(i => { pairs_with_later(pairing, timeline, rests, i) })
+  latest =
+    range_list(0, rests.size).find_last_where(i => pairs_with_later(pairing, timeline, rests, i))
 
   (latest else -1) + 1
 }
@@ -116,7 +115,6 @@ fn find_pair(pairing: ValidPairing, timeline: Timeline, rests: [Rest]) -> Size {
 
   var longest: Int? = none, longest_berth_rest: Int? = none
   for i, rest in reverse rests {
-    invariant every k in i..rests.size { not pairs_with_later(pairing, timeline, rests, k) }
     invariant every k in i..rests.size {
       if rests[k].length() >= pairing.least {
         longest is some(most)
@@ -142,8 +140,6 @@ fn find_pair(pairing: ValidPairing, timeline: Timeline, rests: [Rest]) -> Size {
 
     is_berth = timeline.has_berth(rest, pairing.berth)
     partner = if is_berth { longest } else { longest_berth_rest }
-    prove pairs_with_later(pairing, timeline, rests, i)
-      == (partner is some(other) and length + other >= pairing.total)
     if partner is some(other) and length + other >= pairing.total { return i + 1 }
 
     longest = max(longest else length, length)
@@ -167,9 +163,6 @@ fn find_left_out(pairing: ValidPairing, timeline: Timeline, rests: [Rest], paire
 
   var longest = 0
   for i in paired..rests.size {
-    invariant longest == left_out(pairing, timeline, rests, i)
-
-    proof berth_rest_is_long(pairing, timeline, rests[i])
     length = rests[i].length()
     if length <= longest { continue }
     if (enough is some(needed) and length >= needed)
@@ -190,10 +183,6 @@ pub spec fn lie_between(rests: [Rest], last_break: Int, now: Int) -> Bool {
     and every rest in rests { last_break <= rest.start <= rest.end <= now }
 }
 
-proof fn berth_rest_is_long(pairing: ValidPairing, timeline: Timeline, rest: Rest) {
-  claim if is_berth_rest(pairing, timeline, rest) { rest.length() >= pairing.berth }
-}
-
 // Only minutes that were counted are left out.
 pub proof fn total_is_not_negative(
   pairing: ValidPairing,
@@ -205,8 +194,6 @@ pub proof fn total_is_not_negative(
 ) {
   require lie_between(rests, last_break, now)
   claim paired_total(pairing, timeline, rests, counted, last_break, now) >= 0
-
-  total_elapsed(timeline, count_begins(pairing, timeline, rests, last_break), now)
 }
 
 // What came after the first rest of every pair still counts, apart from the rests themselves.
@@ -235,11 +222,7 @@ pub proof fn total_covers(
   }
 
   begins = count_begins(pairing, timeline, rests, last_break)
-  longest = left_out(pairing, timeline, rests, rests.size)
-  prove begins <= from
-  total_splits(timeline, counted, begins, from, now)
   total_splits(timeline, :driving, begins, from, now)
-  driving_always_counts(timeline, counted, from, now)
   total_elapsed(timeline, begins, now)
   prove every i in 0..rests.size {
     if may_leave_out(pairing, timeline, rests, i) {
@@ -247,7 +230,6 @@ pub proof fn total_covers(
         and timeline.total(:driving, begins, now) <= now - begins - rests[i].length()
     }
   } by {
-    prove begins <= rests[i].start
     total_splits(timeline, :driving, begins, rests[i].start, now)
     total_splits(timeline, :driving, rests[i].start, rests[i].end, now)
     rest_is_not_driving(timeline, rests[i].start, rests[i].end)
@@ -268,8 +250,6 @@ pub proof fn total_goes_on(
   claim paired_total(pairing, timeline, rests, counted, last_break, late)
     == paired_total(pairing, timeline, rests, counted, last_break, early)
       + timeline.total(counted, early, late)
-
-  total_splits(timeline, counted, count_begins(pairing, timeline, rests, last_break), early, late)
 }
 
 // The rests are the same, except that the last has gone on for longer.
@@ -289,70 +269,16 @@ pub spec fn leaves_out_last(pairing: ValidPairing, timeline: Timeline, rests: [R
     and left_out(pairing, timeline, rests, rests.size) == rests[rests.size - 1].length()
 }
 
-proof fn berth_rest_lasts(pairing: ValidPairing, timeline: Timeline, before: Rest, after: Rest) {
-  require before.start == after.start, before.end <= after.end
-  claim if is_berth_rest(pairing, timeline, before) { is_berth_rest(pairing, timeline, after) }
-}
-
+// A longer rest undoes no pair.
 proof fn pairs_last(pairing: ValidPairing, timeline: Timeline, before: [Rest], after: [Rest]) {
   spec paired = paired_up(pairing, timeline, before)
 
   require has_grown(before, after)
 
   claim paired <= paired_up(pairing, timeline, after)
-
-  berth_rest_lasts(pairing, timeline, before[before.size - 1], after[after.size - 1])
-  prove if paired > 0 { pairs_with_later(pairing, timeline, after, paired - 1) }
-}
-
-// A rest that moves the count on is the one that's left out. A longer berth rest in between would
-// have moved it on already.
-proof fn new_pair_is_left_out(
-  pairing: ValidPairing,
-  timeline: Timeline,
-  before: [Rest],
-  after: [Rest],
-) {
-  spec paired = paired_up(pairing, timeline, after)
-  spec last = after.size - 1
-
-  require has_grown(before, after), paired_up(pairing, timeline, before) < paired
-
-  claim leaves_out_last(pairing, timeline, after)
-
-  prove not pairs_with_later(pairing, timeline, before, paired - 1)
-  prove every i in paired..last { not is_pair(pairing, timeline, after[paired - 1], after[i]) } by {
-    prove not is_pair(pairing, timeline, before[paired - 1], before[i])
-  }
-
-  prove is_pair(pairing, timeline, after[paired - 1], after[last])
-  prove every i in paired..last {
-    if may_leave_out(pairing, timeline, after, i) { after[i].length() <= after[last].length() }
-  } by {
-    berth_rest_is_long(pairing, timeline, after[i])
-  }
-}
-
-proof fn others_stay_left_out(
-  pairing: ValidPairing,
-  timeline: Timeline,
-  before: [Rest],
-  after: [Rest],
-  count: Int,
-) {
-  require has_grown(before, after), count < after.size
-  require paired_up(pairing, timeline, before) == paired_up(pairing, timeline, after)
-  claim left_out(pairing, timeline, before, count) == left_out(pairing, timeline, after, count)
-  decreases count
-
-  if count > 0 {
-    others_stay_left_out(pairing, timeline, before, after, count - 1)
-  }
 }
 
 proof fn left_out_grows(pairing: ValidPairing, timeline: Timeline, before: [Rest], after: [Rest]) {
-  spec last = after.size - 1
-
   require has_grown(before, after)
 
   claim if leaves_out_last(pairing, timeline, before) { leaves_out_last(pairing, timeline, after) }
@@ -363,14 +289,11 @@ proof fn left_out_grows(pairing: ValidPairing, timeline: Timeline, before: [Rest
   }
 
   pairs_last(pairing, timeline, before, after)
-  if paired_up(pairing, timeline, before) < paired_up(pairing, timeline, after) {
-    new_pair_is_left_out(pairing, timeline, before, after)
-  } else {
-    others_stay_left_out(pairing, timeline, before, after, last)
-    berth_rest_lasts(pairing, timeline, before[last], after[last])
-    prove if may_leave_out(pairing, timeline, before, last) {
-      may_leave_out(pairing, timeline, after, last)
-    }
+
+  // A rest that moves the count on is the one that's left out. A longer berth rest in between would
+  // have moved it on already.
+  prove if paired_up(pairing, timeline, before) < paired_up(pairing, timeline, after) {
+    leaves_out_last(pairing, timeline, after)
   }
 }
 
@@ -407,8 +330,4 @@ pub proof fn rest_goes_on(
   older = count_begins(pairing, timeline, before, last_break)
   newer = count_begins(pairing, timeline, after, last_break)
   prove older <= newer <= early
-  total_splits(timeline, counted, older, newer, early)
-  total_splits(timeline, counted, newer, early, late)
-  total_elapsed(timeline, older, early)
-  total_elapsed(timeline, newer, late)
 }

@@ -10,8 +10,8 @@ import ./pairs {
   total_covers, total_goes_on, total_is_not_negative,
 }
 import ./timeline {
-  Length, Minute, Rest, Time, Timeline, counts, rests_ignore_berth, total_ignores_berth,
-  driving_always_counts, max_minutes, total_of_current, total_splits,
+  Length, Minute, Rest, Time, Timeline, counts, max_minutes, rests_ignore_berth, total_of_current,
+  total_splits,
 }
 
 // A driver with no break on record is counted from here, which is so long before any real minute
@@ -100,10 +100,8 @@ pub proof fn no_time_without_rest(
   claim timeline.total(limit.counted, from, now) + drive <= limit.max
 
   last_minute_decides(limit, timeline, now, drive)
-  driving_always_counts(timeline, limit.counted, from, now)
   last_break = last_break_end(limit, timeline, now)
   break_ends_in_rest(limit, timeline, now)
-  prove last_break <= from
   if limit.pairing is some(pairing) {
     rests = rests_since_break(limit, timeline, now)
     rests_lie_between(limit, timeline, now)
@@ -112,9 +110,6 @@ pub proof fn no_time_without_rest(
     }
 
     total_covers(pairing, timeline, rests, limit.counted, last_break, from, now)
-  } else {
-    oldest = max(last_break, now + drive - (limit.window else now + drive - last_break))
-    total_splits(timeline, limit.counted, oldest, from, now)
   }
 }
 
@@ -149,14 +144,11 @@ pub proof fn driving_counts_until_break_or_pair(
   require drive >= 1, is_within(limit, timeline, now, drive)
   claim timeline.total(:driving, from, now) + drive <= limit.max
 
-  last_minute_decides(limit, timeline, now, drive)
   last_break = last_break_end(limit, timeline, now)
   break_is_full(limit, timeline, now)
-  prove last_break <= from
   if limit.pairing is some(pairing) {
     rests = rests_since_break(limit, timeline, now)
     rests_lie_between(limit, timeline, now)
-    prove every rest in rests { rest.end <= from or from < rest.start }
     total_covers(pairing, timeline, rests, limit.counted, last_break, from, now)
   }
 }
@@ -231,7 +223,6 @@ pub fn Tally.allows(self, start: Time, drive: Length) -> Bool {
   proved require @timeline.is_current(start)
   claim result == is_within(@limit, @timeline, start, drive)
 
-  proof last_minute_decides(@limit, @timeline, start, drive)
   proof drive_counts(@limit, @timeline, start, drive)
   if drive == 0 { return true }
   drive <= @limit.max and @count(start, drive) + drive <= @limit.max
@@ -389,9 +380,7 @@ proof fn break_is_full(limit: ValidLimit, timeline: Timeline, start: Minute) {
 
   break_ends_in_rest(limit, timeline, start)
   rests = timeline.finished_rests(limit.work_counts)
-  used = used_up(limit, rests)
   last_used_is_full(limit, rests)
-  if used > 0 { prove timeline.is_known_rest(rests[used - 1]) }
   if timeline.rest_began(limit.work_counts) is some(began) {
     prove timeline.is_known_rest(Rest { start: began, end: start })
   }
@@ -406,16 +395,6 @@ proof fn rests_lie_between(limit: ValidLimit, timeline: Timeline, start: Int) {
   )
 
   claim every rest in rests_since_break(limit, timeline, start) { timeline.is_known_rest(rest) }
-
-  rests = timeline.finished_rests(limit.work_counts)
-  prove every rest in rests { rest.start < rest.end <= start } by {
-    prove timeline.at(rest.end - 1).serves_as_rest(limit.work_counts)
-  }
-
-  if timeline.rest_began(limit.work_counts) is some(began) {
-    prove every rest in rests { rest.end < began }
-    prove began <= start
-  }
 }
 
 // Every minute of the drive itself counts, until it has filled the window.
@@ -423,6 +402,7 @@ proof fn drive_counts(limit: ValidLimit, timeline: Timeline, start: Int, drive: 
   require timeline.is_current(start)
   claim count_after(limit, timeline, start, drive) >= min(drive, limit.window else drive)
 
+  // A pairing only leaves out minutes that it has counted.
   if limit.pairing is some(pairing) {
     rests_lie_between(limit, timeline, start)
     rests = rests_since_break(limit, timeline, start)
@@ -445,12 +425,11 @@ proof fn paired_count_goes_on(
     == count_after(limit, timeline, early, drive)
       + if counts(limit.counted, timeline.current()) { late - early } else { 0 }
 
+  // The rests and the last break are the same at both minutes.
   if limit.pairing is some(pairing) {
     rests_lie_between(limit, timeline, early)
     rests = rests_since_break(limit, timeline, early)
     last_break = last_break_end(limit, timeline, early)
-    prove rests_since_break(limit, timeline, late) == rests
-    prove last_break_end(limit, timeline, late) == last_break
     total_goes_on(pairing, timeline, rests, limit.counted, last_break, early, late)
     total_of_current(timeline, limit.counted, early, late)
   }
@@ -483,19 +462,10 @@ proof fn paired_count_turns(limit: ValidLimit, timeline: Timeline, early: Int, l
       and timeline.rest_began(limit.work_counts) is some(began) {
     before = rests_since_break(limit, timeline, early)
     after = rests_since_break(limit, timeline, late)
-    prove began <= early
     if late - began >= full {
-      prove after.is_empty() and last_break_end(limit, timeline, late) == late
-      prove at_last == 0
       drive_counts(limit, timeline, early, 0)
     } else {
       last_break = last_break_end(limit, timeline, early)
-      prove last_break_end(limit, timeline, late) == last_break
-      prove before == unused_rests(limit, timeline) + [Rest { start: began, end: early }]
-      prove after == unused_rests(limit, timeline) + [Rest { start: began, end: late }]
-      prove has_grown(before, after)
-      rests_lie_between(limit, timeline, early)
-      total_of_current(timeline, limit.counted, early, late)
       rest_goes_on(pairing, timeline, before, after, limit.counted, last_break, early, late)
     }
   }
@@ -690,8 +660,6 @@ proof fn changes_once(
   claim is_within(limit, timeline, middle, drive) == is_within(limit, timeline, early, drive)
 
   last_minute_decides(limit, timeline, early, drive)
-  last_minute_decides(limit, timeline, middle, drive)
-  last_minute_decides(limit, timeline, late, drive)
 }
 
 // For a driver who is driving, a later drive is just the end of a longer one from now.
@@ -717,7 +685,6 @@ pub proof fn drive_goes_on(
     last_break
   }
 
-  if oldest <= now { total_splits(timeline, limit.counted, oldest, now, later) }
   if oldest <= later {
     total_of_current(timeline, limit.counted, max(oldest, now), later)
   }
@@ -734,17 +701,4 @@ pub proof fn limit_ignores_berth(
   claim is_within(limit, timeline, start, drive) == is_within(limit, plain, start, drive)
 
   rests_ignore_berth(timeline, plain, limit.work_counts)
-  last_break = last_break_end(limit, timeline, start)
-  prove last_break_end(limit, plain, start) == last_break
-  last_minute_decides(limit, timeline, start, drive)
-  last_minute_decides(limit, plain, start, drive)
-  oldest = if limit.window is some(window) {
-    max(last_break, start + drive - window)
-  } else {
-    last_break
-  }
-
-  if oldest < start {
-    total_ignores_berth(timeline, plain, limit.counted, oldest, start)
-  }
 }

@@ -258,8 +258,6 @@ pub fn Timeline.finished_rests(self, work_counts: Bool) -> List<Rest> {
       }
     }
 
-    invariant every rest in rests { @is_whole_rest(rest, work_counts) }
-    invariant is_in_order(rests)
     invariant (began is not none)
       == (i > 0 and @changes[i - 1].activity.serves_as_rest(work_counts))
     invariant if began is some(start) { @rests_from(start, @changes[i - 1].at + 1, work_counts) }
@@ -306,15 +304,12 @@ pub spec fn Timeline.is_in_berth(self, start: Int, end: Int) -> Bool {
   every minute in start..end { @at(minute) is :berth }
 }
 
+// Works out `holds_berth` from just the changes during the rest.
 pub fn Timeline.has_berth(self, rest: Rest, length: Int) -> Bool {
   proved require length >= 1
   claim result == @holds_berth(rest, length)
 
   first = max(@changes.partition_point(change => change.at <= rest.start) - 1, 0)
-  proof if first == 0 {
-    ignores_later(@changes, 0, @changes.first()?.at else rest.end + 1)
-  }
-
   for i in first..@changes.size {
     invariant every from in rest.start..=rest.end - length {
       if i == @changes.size or from < @changes[i].at { not @is_in_berth(from, from + length) }
@@ -335,7 +330,6 @@ pub fn Timeline.has_berth(self, rest: Rest, length: Int) -> Bool {
     prove every from in began..until {
       if from + length <= rest.end { not @is_in_berth(from, from + length) }
     } by {
-      prove @at(from) == change.activity
       prove if until < rest.end { @at(until) != change.activity }
     }
   }
@@ -406,13 +400,6 @@ pub proof fn total_elapsed(timeline: Timeline, start: Int, end: Int) {
   if start < end { total_elapsed(timeline, start + 1, end) }
 }
 
-pub proof fn driving_always_counts(timeline: Timeline, counted: Counted, start: Int, end: Int) {
-  claim timeline.total(:driving, start, end) <= timeline.total(counted, start, end)
-  decreases end - start
-
-  if start < end { driving_always_counts(timeline, counted, start + 1, end) }
-}
-
 pub proof fn rest_is_not_driving(timeline: Timeline, start: Int, end: Int) {
   require every minute in start..end { timeline.at(minute) is :resting | :berth }
   claim timeline.total(:driving, start, end) == 0
@@ -434,22 +421,6 @@ pub spec fn Timeline.takes_berth_as_rest(self, other: Timeline) -> Bool {
   }
 }
 
-pub proof fn total_ignores_berth(
-  timeline: Timeline,
-  plain: Timeline,
-  counted: Counted,
-  start: Int,
-  end: Int,
-) {
-  require plain.takes_berth_as_rest(timeline)
-  claim timeline.total(counted, start, end) == plain.total(counted, start, end)
-  decreases end - start
-
-  if start < end {
-    total_ignores_berth(timeline, plain, counted, start + 1, end)
-  }
-}
-
 pub proof fn rests_ignore_berth(timeline: Timeline, plain: Timeline, work_counts: Bool) {
   spec ours = timeline.finished_rests(work_counts)
   spec theirs = plain.finished_rests(work_counts)
@@ -460,9 +431,4 @@ pub proof fn rests_ignore_berth(timeline: Timeline, plain: Timeline, work_counts
   claim timeline.rest_began(work_counts) == plain.rest_began(work_counts)
 
   prove timeline.at(max_minutes) == timeline.current() and plain.at(max_minutes) == plain.current()
-  prove every rest: Rest {
-    timeline.is_whole_rest(rest, work_counts) == plain.is_whole_rest(rest, work_counts)
-  }
-
-  same_members_sorted(ours, theirs, (a, b) => a.start < b.start)
 }
