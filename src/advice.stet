@@ -141,6 +141,8 @@ pub fn advise(
 
   require stops.all(stop => stop.is_valid())
   proved require timeline.is_current(now)
+  claim never panics
+  claim terminates
   claim is_sound(result, limits, timeline, now, stops)
   claim trip.is_due(now, result.prompt)
   claim trip.stands_until(result.wake_at, result.prompt, result.stop)

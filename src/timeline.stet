@@ -44,6 +44,12 @@ pub fn Activity.serves_as_rest(self, work_counts: Bool) -> Bool {
   @is_rest() or (work_counts and self is :working)
 }
 
+// The code and the claims both call it, so it's pinned down here. Unknown time never serves.
+claim every activity: Activity {
+  activity.serves_as_rest(work_counts: false) == (activity is :resting | :berth)
+    and activity.serves_as_rest(work_counts: true) == (activity is not :driving | :unknown)
+}
+
 // An unbroken run of minutes that serve as rest, from `start` up to `end`.
 pub data Rest { start: Minute, end: Time }
 
