@@ -1,7 +1,10 @@
 # Notes
 
 ## Open questions
-None.
+1. **Should going into or out of the berth count as a change when the clock goes back?** It does, as
+   the record tells the two apart. So if part of a rest is corrected to berth, advice for a minute
+   before that part's end is refused, though it would be given had the part been corrected to rest.
+   Rule 13 is taken to be about the advice that's given, and not about this refusal.
 
 ## Rules that must always hold
 1. Every minute of my day is exactly one activity, and a report or a correction changes only the

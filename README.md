@@ -58,9 +58,25 @@ int main(void) {
 The count starts again after a `full_break` or any of its `splits`, and a `window` makes it a rolling
 limit, such as 70 hours in any 8 days.
 
-**Don't supply the US sleeper-berth split as a split: it's accepted, and allows too much driving.**
-That rule recounts from the end of the first part, but a split here gives back the whole limit. After
-6 hours' driving between the parts, a driver would be given 11 hours where they should have 5.
+**US limits.** Report time in the sleeper berth as `berth`, which is rest. A limit's `pairing` lets
+two rests give time back, and `work_counts` lets other work count toward its breaks. NOTES.md has the
+exact rules. `dist/dispatch us < hosts/c/us_trip.txt` replays a trip under these limits:
+
+```c
+prompter_Pairing sleeper = {.berth = 420, .least = 120, .total = 600};
+prompter_Limit us[] = {
+    // 8 hours' driving, and then 30 minutes of anything that's known not to be driving.
+    {.counted = prompter_Counted_driving, .max = 480, .full_break = {true, 30}, .work_counts = true},
+    // 11 hours' driving in a 14-hour shift, and then 10 hours' rest or a pair of rests.
+    {.counted = prompter_Counted_driving, .max = 660, .full_break = {true, 600}, .pairing = {true, sleeper}},
+    {.counted = prompter_Counted_elapsed, .max = 840, .full_break = {true, 600}, .pairing = {true, sleeper}},
+    // 70 hours' duty in any 8 days, with a 34-hour break.
+    {.counted = prompter_Counted_duty, .max = 70 * 60, .full_break = {true, 34 * 60}, .window = {true, 8 * 24 * 60}},
+};
+```
+
+**These rules aren't the whole law.** They have none of its exceptions, such as for short hauls or
+bad weather, so check them against the rules that your fleet is under.
 
 **Resent and late reports.** The daemon passes them on, and needs no copy of the corrections.
 - A report with the same activity and `since` as the last accepted one is a repeat. It's checked
@@ -68,8 +84,8 @@ That rule recounts from the end of the first part, but a split here gives back t
 - Every minute that an accepted correction names is a corrected minute, even if its activity stayed
   the same. A correction replaces any past minute, corrected or not.
 - Any other report sets the current activity and the minutes from its `since` on, but it changes a
-  corrected minute only from rest to work, or from anything to driving. That's still a corrected
-  minute afterwards, and the report is accepted either way.
+  corrected minute only from rest or berth to work, or from anything to driving. That's still a
+  corrected minute afterwards, and the report is accepted either way.
 
 **The daemon's part:**
 - Fill in a new driver's history, oldest first, from the start of their last full break under each
@@ -83,6 +99,7 @@ That rule recounts from the end of the first part, but a split here gives back t
 - Check each call's result. One that's refused, such as a report with a bad activity code, changes
   nothing, so log it and carry on. After a refused report the last activity goes on, even if it's
   rest, so report `unknown` from now, as the sample daemon does with hosts/c/garbled_rest.txt.
+  But only log one that's out of order, or a stale resend could cost a whole night's rest.
 - Call `advise` after each of those, when travel times change, and at the last advice's `wake_at`.
   While the activity is driving or unknown, also call it whenever travel times fail to count down,
   as in a jam. `wake_at` supposes that they do, and would otherwise come too late.
@@ -91,20 +108,27 @@ That rule recounts from the end of the first part, but a split here gives back t
 - Use one handle for each driver. Several threads may ask it for advice at once, but not during a
   report or a correction.
 - To forget old history, correct it to `unknown`, keeping as much as a new driver needs. Advice takes
-  20 to 40 µs on two weeks of busy days with 1,000 stops, and about 1 ms on ten years.
+  20 to 40 µs on two weeks of busy days with 1,000 stops, and about 1 ms on ten years. Under a
+  pairing, ten years without one full break take about 9 ms.
 
 ## What's proved
 These hold for every record, set of valid limits and route:
 - Each minute has one activity. A report or a correction changes just the minutes that it names, and
   one that's refused changes nothing.
 - Exactly which minutes a report changes, by the rule above for resent and late reports. Over any
-  series of calls, no report turns a corrected minute into rest or takes driving out of it.
+  series of calls, no report turns a corrected minute into rest or berth, or takes driving out.
 - Sending the last accepted report again changes nothing, whatever was corrected in between.
 - When driving since some minute is first accepted, every minute from then on becomes driving.
-- A rest is an unbroken run of minutes that are all known to be rest. Every limit counts unknown
-  minutes, so nobody is allowed past a cap without some known rest, unless its window has moved on.
+- A rest is an unbroken run of minutes that are all known to be rest or berth, or work under a limit
+  that lets it count. Every limit counts unknown minutes, so nobody is allowed past a cap without
+  some such minute, unless its window has moved on.
 - A split break counts exactly when each part has a rest of its own that's long enough, in order. No
   rest is part of two breaks.
+- Under a pairing, exactly which rests pair, where the count begins and which rest is left out, by
+  the rules in NOTES.md. Driving counts until a full break, or two rests that meet all three lengths,
+  have come after it, and every minute of those has to be known rest or berth.
+- Under limits with no pairing, two records that differ only in that one has rest for the other's
+  berth get the same advice, at any minute from the last change in each.
 - The driving that's left is exactly what all the limits allow, and one minute more would break the
   binding limit. The suggested stop is the farthest within that, and there's none only if none is.
 - A driver who isn't resting is told to stop now exactly when no driving is left. Nobody is told to
@@ -126,17 +150,18 @@ These hold for every record, set of valid limits and route:
 - No call panics, and `report` and `advise` always end.
 
 Where the proofs stop:
-- What they say of later minutes supposes that the driver keeps to their activity. Travel times
-  count down minute for minute while that's driving or unknown, and otherwise stay the same. If
-  either is no longer so, the daemon has to ask again.
-- They show that the code follows the rules as src/breaks.stet, src/tally.stet and src/prompts.stet
-  state them, and not that those are the rules that a company or the law intends.
+- What they say of later minutes supposes that the driver keeps to their activity, in the berth or
+  out of it. Travel times count down minute for minute while that's driving or unknown, and otherwise
+  stay the same. If either is no longer so, the daemon has to ask again.
+- They show that the code follows the rules as src/breaks.stet, src/pairs.stet, src/tally.stet and
+  src/prompts.stet state them, and not that those are the rules that a company or the law intends.
 - They only limit driving. Other work may go past a duty cap with no new prompt (see NOTES.md).
 - They're about the Stet source. C has to pass valid pointers and sizes, and a lack of memory still
   aborts the process.
 
 ## What's only tested
 - The C interface and the sample daemon, by the programs in hosts/c/.
+- The US limits above, on the days in tests/us_hours.tests and hosts/c/us_trip.txt.
 - That a handle whose old history is corrected to `unknown` doesn't grow, by prompter.tests.
 - That each export which edits a driver has the claim about limits and warning, and that no export
   aborts over a bad number or enum, by test/hosts.sh.

@@ -280,6 +280,12 @@ test "advice is refused while the clock is behind a change that a report has lef
   expect driver.advise(250, route) succeeds
 }
 
+test "advice is refused while the clock is behind a change between berth and rest" {
+  expect corrected_rest(:berth, 210).advise(249, route) fails :clock_went_back
+  expect corrected_rest(:berth, 210).advise(250, route)
+    == corrected_rest(:resting, 210).advise(250, route)
+}
+
 test "a handle that's trimmed each day doesn't grow" {
   is_trimmed_from_the_start = each(true, false)
   var driver = Driver.new([stint], 30)
