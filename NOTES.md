@@ -1,10 +1,14 @@
 # Notes
 
 ## Open questions
-1. **Should going into or out of the berth count as a change when the clock goes back?** It does, as
-   the record tells the two apart. So if part of a rest is corrected to berth, advice for a minute
-   before that part's end is refused, though it would be given had the part been corrected to rest.
-   Rule 13 is taken to be about the advice that's given, and not about this refusal.
+1. **What should a driver be told at their planned departure if no stop ahead is in reach?** The
+   ticket says to resume, and rule 5 forbids it. Rule 5 is kept, so they get the advice that they
+   would with no plan: to keep resting, or that no stop is in reach.
+2. **Should a plan that's too early give way to the rest that the driver needs?** It doesn't, as the
+   ticket has it, but for rule 5. A driver who has no driving left until 315, with a plan for 300, is
+   told to rest until 300, and only then until 315. One who at 300 can reach just a stop within the
+   warning time is told to resume, and at 301 to keep resting. Saying 315 from the start would spare
+   them those prompts.
 
 ## Rules that must always hold
 1. Every minute of my day is exactly one activity, and a report or a correction changes only the
@@ -28,11 +32,21 @@
     a break.
 13. Under limits that have no pairing and don't let work count, I get the advice that I would if my
     berth time were rest.
+14. While I rest, I'm not told to resume before my planned departure.
+15. A plan never changes my record, the driving that I have left, my binding limit or my suggested
+    stop. It changes none of my advice while I'm not resting.
 
 ## Other rules
 - The berth is rest under every rule here and in README.md, and adjoining berth and rest minutes are
   one unbroken rest. The record tells them apart, so a report of one doesn't repeat a report of the
-  other, and going from one to the other is a change.
+  other, and going from one to the other is a change, also when the clock goes back. Advice for a
+  minute before that change is refused, and rule 13 is only about advice that's given.
+- A driver has at most one planned departure, and starts with none. It may be given during any
+  activity and may lie in the past. It stays until the daemon replaces or clears it, so it holds
+  again if the clock goes back. One that's out of range is refused, and the old plan stays.
+- Before a planned departure, a resting driver is told to keep resting until it, whatever their
+  limits and stops. At that minute they're told to resume if any stop ahead is in reach, however
+  near. Otherwise, and after that minute, the plan has no effect.
 - Under a pairing, a berth rest is one that holds at least the berth length of unbroken berth minutes.
 - Two rests pair if both come after the limit's last break, each is at least the least length,
   together they reach the total, and at least one is a berth rest. Either may come first, and other
@@ -58,7 +72,8 @@
 - A break is complete at the first rest that can complete it, and uses up every rest before it.
   Under 15 + 30, rests of 15, 30 and 30 make one break, at the first 30. So a correction that adds
   an earlier rest can leave a driver less time, and one that makes the 15 unknown can give them more.
-- A rested driver for whom no stop ahead is in reach is told that, and isn't told to resume.
+- A rested driver for whom no stop ahead is in reach is told that, unless their planned departure is
+  still to come, and isn't told to resume.
 - A driver may use a limit up exactly: a stop 70 minutes away is in reach with 70 minutes left.
 - A stop that's 0 minutes away is always in reach, even for a driver who is over a limit.
 - Of stops that are equally far, or limits that bind in the same minute, the first listed is given.
@@ -66,9 +81,10 @@
   or of unknown time, breaks a rest in two.
 - A limit on elapsed time counts short rests too, including the earlier parts of a split, apart from
   the one that a pairing leaves out.
-- A resting driver keeps resting until they can reach a stop that's beyond the warning time, so that
-  they aren't stopped again as they set off. If no rest would allow that, they wait for the farthest
-  stop that rest can bring in reach or, with none, until they have any driving left.
+- Where no plan decides, a resting driver keeps resting until they can reach a stop that's beyond the
+  warning time, so that they aren't stopped again as they set off. If no rest would allow that, they
+  wait for the farthest stop that rest can bring in reach or, with none, until they have any driving
+  left.
 - `resume` means that the driver may go, and is given even partway through a break. It turns back
   into `keep_resting` if a limit on elapsed time runs down while they stay.
 - A working driver is warned the warning time before their last chance to set off for a stop.
