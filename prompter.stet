@@ -347,7 +347,7 @@ pub fn advice_hears_reports(take driver: Driver, now: Int, stops: [Stop], next: 
 }
 
 spec fn Driver.trip(self, now: Int, stops: [Stop]) -> Trip {
-  Trip { limits: @limits, warning: @warning, timeline: @timeline, now, stops }
+  Trip { limits: @limits, warning: @warning, timeline: @timeline, now, stops, departure: none }
 }
 
 spec fn is_on_clock(time: Int) -> Bool { -max_minutes <= time <= max_minutes }

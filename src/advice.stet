@@ -64,7 +64,9 @@ pub spec fn is_timely(advice: Advice, trip: Trip) -> Bool {
     :carry_on | :stop_soon => not is_resting and is_warned_in_time(advice, trip)
     :stop_now => false
     :no_stop_in_reach => (advice.stop?.travel else 0) == 0
-    :keep_resting(until) => is_resting and advice.wakes_by(until) and trip.allows(until, 1)
+    :keep_resting(until) => {
+      is_resting and advice.wakes_by(until) and (trip.allows(until, 1) or trip.departure == until)
+    }
     :resume => is_resting and advice.stop is some(stop) and stop.travel > 0
   }
 }
@@ -108,6 +110,7 @@ type Situation {
   forecast: Forecast,
   stops: [Stop],
   warning: Length,
+  departure: Minute?,
   driving_left: Length,
   stop: Stop?,
 } where stops.all(it => it.is_valid()) and (stop is none or stop is some(it) and it.is_valid())
@@ -127,6 +130,7 @@ spec fn Situation.trip(self) -> Trip {
     timeline: @forecast.timeline,
     now: @forecast.now,
     stops: @stops,
+    departure: @departure,
   }
 }
 
@@ -136,8 +140,9 @@ pub fn advise(
   timeline: Timeline,
   now: Minute,
   stops: [Stop],
+  departure: Minute? = none,
 ) -> Advice {
-  spec trip = Trip { limits, warning, timeline, now, stops }
+  spec trip = Trip { limits, warning, timeline, now, stops, departure }
 
   require stops.all(stop => stop.is_valid())
   proved require timeline.is_current(now)
@@ -153,11 +158,13 @@ pub fn advise(
   driving_left = binding.driving_left
   stop = last_within(stops, driving_left)
 
-  situation = Situation { forecast, stops, warning, driving_left, stop }
+  situation = Situation { forecast, stops, warning, departure, driving_left, stop }
   (prompt, wake_at) = match timeline.current() {
     :driving | :unknown => (situation.while_driving(), situation.wake_while_driving())
     :working => (situation.while_working(), situation.wake_while_working())
-    :resting | :berth => (situation.while_resting(), situation.wake_while_resting())
+    :resting | :berth => {
+      situation.by_plan() else (situation.while_resting(), situation.wake_while_resting())
+    }
   }
 
   Advice { prompt, stop, binding_limit: binding.limit, driving_left, wake_at }
@@ -209,6 +216,26 @@ fn Situation.warning_to_set_off(self) -> Int? {
   too_late - 1 - @warning
 }
 
+// Returns a resting driver's prompt and wake-up time, or none if a plan makes no difference to
+// them.
+fn Situation.by_plan(self) -> (Prompt, Int?)? {
+  proved require @forecast.timeline.current().is_rest()
+
+  now = @forecast.now
+  departure = try @departure
+  if now < departure {
+    return (:keep_resting(departure), earlier(departure, @next_stop_change()))
+  }
+
+  // A plan can send off a driver who would have waited for a longer drive, but never one who has
+  // nowhere to go. A minute later they're waiting again, or else a farther stop has come in reach.
+  if now == departure and @reaches_stop_ahead() and @driving_left < @worthwhile_drive() {
+    return (:resume, now + 1)
+  }
+
+  none
+}
+
 fn Situation.while_resting(self) -> Prompt {
   proved require @forecast.timeline.current().is_rest()
   claim @trip().is_due(@forecast.now, result)
@@ -218,8 +245,10 @@ fn Situation.while_resting(self) -> Prompt {
     return :keep_resting(@forecast.next_change(drive) else panic("rest restores every limit"))
   }
 
-  if @stop is some(stop) and stop.travel > 0 { :resume } else { :no_stop_in_reach }
+  if @reaches_stop_ahead() { :resume } else { :no_stop_in_reach }
 }
+
+fn Situation.reaches_stop_ahead(self) -> Bool { @stop is some(stop) and stop.travel > 0 }
 
 // Returns the driving that a resting driver waits for. That's enough to reach a stop beyond the
 // warning time, or they would be told to stop again as they set off. If no rest can bring such a

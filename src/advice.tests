@@ -8,12 +8,17 @@ const stint_and_shift: Limits = [
 ]
 
 // Advises a driver who rested until minute 0, with 30 minutes' warning. A stop's id is its index.
-fn advice_at(now: Minute, changes: [(Int, Activity)], travels: [Int]) -> Advice {
+fn advice_at(
+  now: Minute,
+  changes: [(Int, Activity)],
+  travels: [Int],
+  departure: Minute? = none,
+) -> Advice {
   var timeline = Timeline.new(), stops = List<Stop>()
   timeline.set_from(-1000, :resting)
   for (at, activity) in changes { timeline.set_from(at, activity) }
   for id, travel in travels { stops.push(Stop { id, travel }) }
-  advise(stint_and_shift, 30, timeline, now, stops)
+  advise(stint_and_shift, 30, timeline, now, stops, departure)
 }
 
 const driving: List<(Int, Activity)> = [(0, :driving)]
@@ -159,15 +164,17 @@ fn compare_with_model(
   history: History,
   activity: Activity,
   route: Route,
+  departure: Minute? = none,
 ) {
   var timeline = history.timeline()
   began = history.minutes().size
   timeline.set_from(began, activity)
 
-  expected = model.prompts(limits, warning, history.minutes(), activity, route.stops())
+  expected = model.prompts(limits, warning, history.minutes(), activity, route.stops(), departure)
   for wait, told in expected {
     now = began + wait
-    advice = advise(limits, warning, timeline, now, stops_after(route.stops(), activity, wait))
+    ahead = stops_after(route.stops(), activity, wait)
+    advice = advise(limits, warning, timeline, now, ahead, departure)
     expect Told { prompt: advice.prompt, stop_id: advice.stop?.id } == told
     expect advice.wake_at
       == expected[wait..].find_where(later => later != told).map(sleep => now + sleep)
@@ -240,4 +247,57 @@ test "they agree with the model through a third rest, under a pairing" {
   for activity in Activity.all {
     compare_with_model(limits, 1, history, activity, Route { travels: [0, 1, 2, 3] })
   }
+}
+
+// ---- A planned departure
+
+test "a plan doesn't send off a driver who can't yet reach a stop ahead" {
+  travels: List<Int> = each([0, 21], [21])
+  before = advice_at(279, parked, travels, departure: 280)
+  expect before.prompt == :keep_resting(280) and before.wake_at == 280
+
+  due = advice_at(280, parked, travels, departure: 280)
+  expect due.prompt == :keep_resting(295) and due.wake_at == 295
+}
+
+test "a plan doesn't send off a rested driver with nowhere to park" {
+  travels: List<Int> = each([], [0], [0, 271])
+  expect advice_at(1999, parked, travels, departure: 2000).prompt == :keep_resting(2000)
+  expect advice_at(2000, parked, travels, departure: 2000).prompt == :no_stop_in_reach
+}
+
+test "a near stop is enough to resume for, but only in the planned minute" {
+  (departure, next) = each((280, Prompt.keep_resting(295)), (294, Prompt.resume))
+  due = advice_at(departure, parked, [0, 20, 50], departure)
+  expect due.prompt == :resume and due.stop?.id == 1 and due.wake_at == departure + 1
+  expect advice_at(departure + 1, parked, [0, 20, 50], departure).prompt == next
+}
+
+// The minutes from the start of an activity to the departure.
+type Lead = Int where -2 <= it <= model.horizon - 2
+
+test "with a plan, the prompt, the stop and the wake-up time agree with the model" (
+  company: Company,
+  history: History,
+  route: Route,
+  warning: Nearby,
+  lead: Lead,
+) {
+  departure = history.minutes().size + lead
+  for activity in Activity.all {
+    compare_with_model(company.limits(), warning, history, activity, route, departure)
+  }
+}
+
+// A generated plan seldom falls in the very minute at which a stop comes or goes.
+test "they agree with the model for a plan in any minute of a rest that loses and regains stops" {
+  limits: Limits = [
+    Limit { counted: :driving, max: 8, full_break: 4 },
+    Limit { counted: :elapsed, max: 16, full_break: 13 },
+  ]
+
+  history = History { is_rested: true, spells: [model.Spell { activity: :driving, length: 6 }] }
+  route = Route { travels: each([], [0], [0, 4], [0, 1, 5], [9]) }
+  departure = history.minutes().size + each(-1..16)
+  compare_with_model(limits, 2, history, each(:resting, :berth), route, departure)
 }

@@ -32,7 +32,7 @@ pub proof fn berth_is_advised_as_rest(
 
   if advise(limits, warning, timeline, now, stops) returns given
       and advise(limits, warning, plain, now, stops) returns as_rest {
-    trip = Trip { limits, warning, timeline, now, stops }
+    trip = Trip { limits, warning, timeline, now, stops, departure: none }
     same_reach(limits, timeline, plain, now, stops, given, as_rest)
     same_prompts(trip, plain, now, given.prompt, given.stop)
     same_wake(trip, plain, given, as_rest)

@@ -6,7 +6,7 @@
 import ./forecast { Limits, can_drive }
 import ./stops { Stop }
 import ./tally { is_before }
-import ./timeline { Time, Timeline }
+import ./timeline { Minute, Time, Timeline }
 
 // What to tell the driver. A driver whose activity is unknown is prompted as one who is driving.
 pub type Prompt =
@@ -19,13 +19,20 @@ pub type Prompt =
   | stop_now
   // Some driving is left, but not enough to reach any stop ahead.
   | no_stop_in_reach
-  // Rest until this minute.
+  // Rest until this minute. If it's a planned departure, the limits may call for more rest then.
   | keep_resting(Int)
   // The resting driver may drive on, as far as the suggested stop.
   | resume
 
 // All that's known when the daemon asks.
-pub spec data Trip { limits: Limits, warning: Int, timeline: Timeline, now: Int, stops: List<Stop> }
+pub spec data Trip {
+  limits: Limits,
+  warning: Int,
+  timeline: Timeline,
+  now: Int,
+  stops: List<Stop>,
+  departure: Minute?,
+}
 
 pub spec fn Trip.allows(self, minute: Int, drive: Int) -> Bool {
   can_drive(@limits, @timeline, minute, drive)
@@ -81,6 +88,11 @@ pub spec fn Trip.is_due(self, minute: Int, prompt: Prompt) -> Bool {
 }
 
 spec fn Trip.is_due_at_rest(self, minute: Int, prompt: Prompt) -> Bool {
+  if @departure is some(departure) {
+    if minute < departure { return prompt == :keep_resting(departure) }
+    if minute == departure and @reaches_beyond(minute, 0) { return prompt is :resume }
+  }
+
   match prompt {
     :keep_resting(until) => {
       until > minute

@@ -269,7 +269,10 @@ fn prompt_on_duty(activity: Activity, left: [Int], travels: [Int], warning: Int)
   if last_chance <= warning { :stop_soon } else { :carry_on }
 }
 
-fn prompt_at_rest(now: Int, left: [Int], travels: [Int], warning: Int) -> Prompt {
+fn prompt_at_rest(now: Int, left: [Int], travels: [Int], warning: Int, departure: Int?) -> Prompt {
+  if departure is some(at) and now < at { return :keep_resting(at) }
+  if departure == now and travels.any(travel => 0 < travel <= left[0]) { return :resume }
+
   possible = travels.filter(travel => travel > 0 and left.any(later => travel <= later))
   wanted = possible.filter(travel => travel > warning).min() else possible.max() else 1
   wait = left.find_where(later => later >= wanted) else panic("rest always gives some time")
@@ -278,20 +281,21 @@ fn prompt_at_rest(now: Int, left: [Int], travels: [Int], warning: Int) -> Prompt
 }
 
 // Returns what a driver is told in each minute, if after these minutes they take up an activity and
-// keep to it. Nothing changes after the last.
+// keep to it. Nothing changes after the last, as long as any departure comes before it.
 pub fn prompts(
   limits: [ValidLimit],
   warning: Int,
   minutes: [Activity],
   activity: Activity,
   stops: [Stop],
+  departure: Int?,
 ) -> List<Told> {
   left = List.filled_by(horizon, wait => least_left(limits, minutes + List.filled(wait, activity)))
   List.filled_by(horizon, wait => {
     ahead = stops_after(stops, activity, wait)
     travels = ahead.map(stop => stop.travel)
     prompt = if activity is :resting | :berth {
-      prompt_at_rest(minutes.size + wait, left[wait..], travels, warning)
+      prompt_at_rest(minutes.size + wait, left[wait..], travels, warning, departure)
     } else {
       prompt_on_duty(activity, left[wait..], travels, warning)
     }
