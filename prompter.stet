@@ -108,6 +108,8 @@ pub type Driver {
   // The minutes that corrections have named. A report drops those before its `since`, which no
   // later report can reach, so that they don't pile up.
   corrected: MinuteSet = MinuteSet.new(),
+  // The minute at which the driver plans to leave, which may have passed.
+  departure: Minute? = none,
 }
 
 // Each export that edits a Driver claims that it leaves the limits and the warning alone, and
@@ -136,6 +138,7 @@ export fn Driver.new(limits: [Limit], warning: Int) -> Driver fails BadSetup {
   }
 
   claim if succeeds { result.corrected.spans.is_empty() }
+  claim if succeeds { result.departure is none }
 
   claim if fails :no_limits { limits.is_empty() }
   claim if fails :warning_out_of_range { not (0 <= warning <= max_minutes) }
@@ -170,6 +173,7 @@ export fn Driver.report(edit self, now: Int, code: Int, since: Int) fails Refusa
   }
 
   claim @limits == old @limits and @warning == old @warning
+  claim @departure == old @departure
   claim if succeeds and not is_repeat {
     every minute: Int {
       @timeline.at(minute)
@@ -244,6 +248,7 @@ export fn Driver.correct(edit self, now: Int, code: Int, start: Int, end: Int) f
   claim succeeds == (0 <= code <= 4 and -max_minutes <= start <= end <= now <= max_minutes)
   claim if fails { self == old self } else { @last_report == old @last_report }
   claim @limits == old @limits and @warning == old @warning
+  claim @departure == old @departure
   claim every minute: Int {
     Int(@timeline.at(minute))
       == if succeeds and start <= minute < end { code } else { Int((old @timeline).at(minute)) }
@@ -273,6 +278,21 @@ export fn Driver.correct(edit self, now: Int, code: Int, start: Int, end: Int) f
   @corrected.add(from, until)
 }
 
+// Plans for the driver to leave at this minute, in place of any earlier plan. None clears the plan.
+//
+// Before that minute, a driver who is resting or in the berth is told to keep resting until it. At
+// that minute they're told to resume, if a stop ahead is in reach. After it, the plan has no
+// effect.
+export fn Driver.plan_departure(edit self, at: Int?) fails Refusal {
+  claim fails == (at is some(minute) and not is_on_clock(minute))
+  claim if fails why { why is :time_out_of_range and self == old self }
+  claim if succeeds { @departure == at }
+  claim @limits == old @limits and @warning == old @warning
+  claim identical(self, Driver { ..old self, departure: @departure })
+
+  @departure = if at is some(minute) { to_minute(minute) } else { none }
+}
+
 // Returns what the record says that the driver did in this minute.
 export fn Driver.activity_at(self, minute: Int) -> Activity {
   claim result == @timeline.at(minute)
@@ -281,8 +301,8 @@ export fn Driver.activity_at(self, minute: Int) -> Activity {
 }
 
 // Returns what to tell the driver, given the stops ahead and the latest travel times to them. Call
-// it after each report or correction, at the advice's `wake_at`, and whenever the travel times
-// aren't what `wake_at` supposes. That includes a jam, in which they fail to count down.
+// it after each report, correction or plan, at the advice's `wake_at`, and whenever the travel
+// times aren't what `wake_at` supposes. That includes a jam, in which they fail to count down.
 export fn Driver.advise(self, now: Int, stops: [Stop]) -> Advice fails Refusal {
   spec trip = @trip(now, stops)
 
@@ -312,7 +332,7 @@ export fn Driver.advise(self, now: Int, stops: [Stop]) -> Advice fails Refusal {
   if @timeline.last_change() is some(latest) and minute < latest { fail :clock_went_back }
   if stops.find_where(stop => not stop.is_valid()) is some(index) { fail :bad_travel_time(index) }
 
-  advice.advise(@limits, @warning, @timeline, minute, stops)
+  advice.advise(@limits, @warning, @timeline, minute, stops, @departure)
 }
 
 // A daemon that sleeps until the wake-up time misses nothing: had it asked at any minute before
@@ -347,7 +367,14 @@ pub fn advice_hears_reports(take driver: Driver, now: Int, stops: [Stop], next: 
 }
 
 spec fn Driver.trip(self, now: Int, stops: [Stop]) -> Trip {
-  Trip { limits: @limits, warning: @warning, timeline: @timeline, now, stops, departure: none }
+  Trip {
+    limits: @limits,
+    warning: @warning,
+    timeline: @timeline,
+    now,
+    stops,
+    departure: @departure,
+  }
 }
 
 spec fn is_on_clock(time: Int) -> Bool { -max_minutes <= time <= max_minutes }

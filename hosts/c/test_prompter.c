@@ -103,6 +103,25 @@ static void test_a_bad_kind_of_limit_is_refused(void) {
   }
 }
 
+static void test_a_plan_is_given_refused_and_cleared(void) {
+  prompter_Limit limit = {.max = 270, .full_break = {true, 45}};
+  prompter_Driver driver = rested_driver(&limit, 1);
+  prompter_Stop stop = {.id = 1, .travel = 100};
+  prompter_NothingOrRefusal outcome = prompter_Driver_plan_departure(&driver, (prompter_IntOrNone){true, today + hour});
+  assert(outcome.kind == prompter_NothingOrRefusal_ok);
+
+  outcome = prompter_Driver_plan_departure(&driver, (prompter_IntOrNone){true, INT64_MIN});
+  assert(outcome.kind == prompter_NothingOrRefusal_failed && outcome.failed.kind == prompter_Refusal_time_out_of_range);
+  prompter_Prompt prompt = advise(&driver, today, &stop, 1).prompt;
+  assert(prompt.kind == prompter_Prompt_keep_resting && prompt.keep_resting == today + hour);
+
+  // The value that comes with a none isn't read.
+  outcome = prompter_Driver_plan_departure(&driver, (prompter_IntOrNone){false, INT64_MIN});
+  assert(outcome.kind == prompter_NothingOrRefusal_ok);
+  assert(advise(&driver, today, &stop, 1).prompt.kind == prompter_Prompt_resume);
+  prompter_drop_Driver(&driver);
+}
+
 // ---- Ten years of one driver's record, and a route with a thousand stops
 
 static int64_t short_then_long[] = {15, 30};
@@ -194,6 +213,7 @@ int main(void) {
   test_bad_numbers_are_refused();
   test_bad_activity_codes_are_refused();
   test_a_bad_kind_of_limit_is_refused();
+  test_a_plan_is_given_refused_and_cleared();
   test_a_long_record();
   test_ten_years_of_pairs_without_a_full_break();
   return 0;

@@ -1,0 +1,142 @@
+// A planned departure, through the calls that a daemon makes, under the sample daemon's limits.
+
+import /prompter { Driver, Limit }
+import /src/advice { Advice }
+import /src/limits { Pairing, Split }
+import /src/prompts { Prompt }
+import /src/stops { Stop }
+import /src/timeline { Activity, Counted, max_minutes }
+
+const usual: List<Limit> = [
+  Limit {
+    counted: Int(Counted.driving),
+    max: 270,
+    full_break: 45,
+    splits: [Split { parts: [15, 30] }],
+  },
+  Limit { counted: Int(Counted.driving), max: 540, full_break: 660 },
+  Limit { counted: Int(Counted.elapsed), max: 780, full_break: 660 },
+  Limit { counted: Int(Counted.duty), max: 3600, window: 10_080 },
+]
+
+const pairing = Pairing { berth: 420, least: 120, total: 600 }
+
+const us: List<Limit> = [
+  Limit { counted: Int(Counted.driving), max: 480, full_break: 30, work_counts: true },
+  Limit { counted: Int(Counted.driving), max: 660, full_break: 600, pairing },
+  Limit { counted: Int(Counted.elapsed), max: 840, full_break: 600, pairing },
+  Limit { counted: Int(Counted.duty), max: 4200, full_break: 2040, window: 11_520 },
+]
+
+// Both sets of limits are in this order.
+type LimitName = stint | day | shift | week
+
+const near = Stop { id: 1, travel: 0 }
+const far = Stop { id: 2, travel: 100 }
+
+// The driver rested for a week until minute 0, and has driven since.
+fn on_the_road(limits: [Limit] = usual) -> Driver {
+  var driver = Driver.new(limits, 30)
+  driver.report(0, Int(Activity.resting), -10_080)
+  driver.take_up(:driving, 0)
+  driver
+}
+
+fn resting_from_270_to_360() -> Driver {
+  var driver = on_the_road()
+  driver.take_up(:resting, 270)
+  driver.plan_departure(360)
+  driver
+}
+
+fn Driver.take_up(edit self, activity: Activity, now: Int) { @report(now, Int(activity), now) }
+
+fn ask(driver: Driver, now: Int) -> Advice { driver.advise(now, [near, far]) }
+
+// Returns the prompt, the driving that's left, the binding limit, the stop and the wake-up time.
+fn told(driver: Driver, now: Int) -> (Prompt, Int, LimitName, Stop?, Int?) {
+  advice = ask(driver, now)
+  binding = LimitName.all[advice.binding_limit]
+  (advice.prompt, advice.driving_left, binding, advice.stop, advice.wake_at)
+}
+
+test "a driver in the berth gets one prompt until their departure" {
+  var driver = on_the_road(us)
+  driver.take_up(:berth, 360)
+  driver.plan_departure(840)
+  expect told(driver, 360) == (:keep_resting(840), 120, :stint, far, 741)
+  expect told(driver, 741) == (:keep_resting(840), 99, :shift, near, 780)
+  expect told(driver, 780) == (:keep_resting(840), 300, :day, far, 840)
+  expect told(driver, 840) == (:resume, 300, :day, far, none)
+}
+
+test "a plan that's given on the road takes effect once the driver rests" {
+  var driver = on_the_road()
+  driver.plan_departure(195)
+  expect ask(driver, 100) == ask(on_the_road(), 100)
+
+  driver.take_up(:resting, 150)
+  expect told(driver, each(190, 194)) == (:keep_resting(195), 120, :stint, far, 195)
+  expect told(driver, 195) == (:resume, 270, :stint, far, 681)
+}
+
+test "a plan holds past the end of a break" {
+  driver = resting_from_270_to_360()
+  expect told(driver, 270) == (:keep_resting(360), 0, :stint, near, 315)
+  expect told(driver, 315) == (:keep_resting(360), 270, :stint, far, 360)
+  expect told(driver, 360) == (:resume, 270, :stint, far, 681)
+}
+
+test "a plan can be replaced, moved into the past or cleared" {
+  var driver = resting_from_270_to_360()
+  driver.plan_departure(330)
+  expect told(driver, 320) == (:keep_resting(330), 270, :stint, far, 330)
+
+  driver.plan_departure(each(none, some(300)))
+  expect told(driver, 320) == (:resume, 270, :stint, far, 681)
+}
+
+test "clearing is accepted when there's no plan" {
+  var driver = on_the_road()
+  driver.plan_departure(none)
+  expect driver == on_the_road()
+}
+
+test "reports and corrections leave a plan in place" {
+  var driver = resting_from_270_to_360()
+  driver.take_up(:working, 320)
+  expect told(driver, 320) == (:carry_on, 270, :stint, far, 681)
+  driver.take_up(:unknown, 325)
+  expect told(driver, 325) == (:carry_on, 270, :stint, far, 395)
+  driver.take_up(:resting, 330)
+  expect told(driver, 330) == (:keep_resting(360), 265, :stint, far, 360)
+  driver.correct(330, Int(Activity.working), 325, 330)
+  expect told(driver, 330) == (:keep_resting(360), 270, :stint, far, 360)
+}
+
+test "a plan that's out of range is refused, and the old one stays" {
+  var driver = resting_from_270_to_360()
+  expect driver.plan_departure(each(10_000_000_001, -10_000_000_001)) fails :time_out_of_range
+  expect ask(driver, 320).prompt == :keep_resting(360)
+}
+
+test "a plan may be at either end of the clock" {
+  var driver = resting_from_270_to_360()
+  driver.plan_departure(max_minutes)
+  expect told(driver, 1000) == (:keep_resting(max_minutes), 270, :stint, far, max_minutes)
+  expect told(driver, max_minutes) == (:resume, 270, :stint, far, none)
+
+  driver.plan_departure(-max_minutes)
+  expect told(driver, 1000) == (:resume, 270, :stint, far, none)
+}
+
+test "a driver isn't told to resume at a departure before their break ends, or after their shift" {
+  var driver = resting_from_270_to_360()
+  driver.plan_departure(300)
+  expect told(driver, 270) == (:keep_resting(300), 0, :stint, near, 300)
+  expect told(driver, 300) == (:keep_resting(315), 0, :stint, near, 315)
+
+  driver.plan_departure(800)
+  expect told(driver, 799) == (:keep_resting(800), 0, :shift, near, 800)
+  expect told(driver, 800) == (:keep_resting(930), 0, :shift, near, 930)
+}
