@@ -30,7 +30,7 @@ compile() {
 }
 
 compile dispatch
-for trip in trip bad_link garbled_rest late_report stale_resend; do
+for trip in trip bad_link garbled_rest late_report stale_resend departure; do
   dist/dispatch < "hosts/c/$trip.txt" > "dist/$trip.out"
   diff "hosts/c/$trip.expected" "dist/$trip.out"
 done
@@ -76,7 +76,7 @@ done
 
 # No word is ever dropped. One more after any whole event ends the replay, with no prompt for it.
 for event in 'unknown 5' 'driving 5' 'working 5' 'resting 5' 'berth 5' '3 5' '7 5' 'correct resting 0 5' \
-  'stops' 'stops 1:100' 'wait'; do
+  'stops' 'stops 1:100' 'depart 20' 'depart none' 'wait'; do
   echo "10 $event" | dist/dispatch > dist/line.out
   for extra in 5 driving '#'; do
     status=0
@@ -86,6 +86,12 @@ for event in 'unknown 5' 'driving 5' 'working 5' 'resting 5' 'berth 5' '3 5' '7 
       exit 1
     fi
   done
+done
+
+# A plan that can't be read isn't taken for none.
+for event in 'depart' 'depart never' 'depart 20x'; do
+  if echo "10 $event" | dist/dispatch 2> dist/line.err; then echo "The daemon read: 10 $event"; exit 1; fi
+  grep -q '^dispatch: ' dist/line.err
 done
 
 compile test_prompter

@@ -6,6 +6,8 @@
 //   MINUTE ACTIVITY [SINCE]             driving, working, resting, berth or unknown, from SINCE or MINUTE on
 //   MINUTE correct ACTIVITY START END
 //   MINUTE stops ID:TRAVEL ...          replaces the stops ahead
+//   MINUTE depart AT                    plans to leave at minute AT
+//   MINUTE depart none                  clears the plan
 //   MINUTE wait                         only moves the clock
 //
 // An ACTIVITY may also be a number, as a truck's link would send it. If the library refuses an
@@ -164,6 +166,17 @@ static void read_stops(Truck *truck) {
   truck->stop_count = count;
 }
 
+static void read_departure(Truck *truck) {
+  const char *word = next_word();
+  if (!word) quit("a departure is missing");
+  prompter_IntOrNone at = {.is_some = false};
+  if (strcmp(word, "none")) at = (prompter_IntOrNone){true, parse_number(word)};
+  expect_end_of_line();
+
+  prompter_NothingOrRefusal outcome = prompter_Driver_plan_departure(&truck->driver, at);
+  if (outcome.kind != prompter_NothingOrRefusal_ok) log_refusal(truck, outcome.failed);
+}
+
 static void report(Truck *truck, int64_t activity, int64_t since) {
   prompter_NothingOrRefusal outcome = prompter_Driver_report(&truck->driver, truck->now, activity, since);
   if (outcome.kind == prompter_NothingOrRefusal_ok) return;
@@ -180,6 +193,8 @@ static void report(Truck *truck, int64_t activity, int64_t since) {
 static void apply_event(Truck *truck, const char *event) {
   if (!strcmp(event, "stops")) {
     read_stops(truck);
+  } else if (!strcmp(event, "depart")) {
+    read_departure(truck);
   } else if (!strcmp(event, "correct")) {
     int64_t activity = parse_activity(next_word());
     int64_t start = parse_number(next_word()), end = parse_number(next_word());
