@@ -220,6 +220,8 @@ fn Situation.warning_to_set_off(self) -> Int? {
 // them.
 fn Situation.by_plan(self) -> (Prompt, Int?)? {
   proved require @forecast.timeline.current().is_rest()
+  claim (result is none) == @is_free_of_plan()
+  claim if result is some((prompt, wake_at)) { @trip().stands_until(wake_at, prompt, @stop) }
 
   now = @forecast.now
   departure = try @departure
@@ -236,8 +238,16 @@ fn Situation.by_plan(self) -> (Prompt, Int?)? {
   none
 }
 
+// No plan makes a difference to a resting driver, now or later.
+spec fn Situation.is_free_of_plan(self) -> Bool {
+  now = @forecast.now
+  departure = @departure else return true
+  departure < now
+    or (departure == now and (@trip().is_rested(now) or not @trip().reaches_beyond(now, 0)))
+}
+
 fn Situation.while_resting(self) -> Prompt {
-  proved require @forecast.timeline.current().is_rest()
+  proved require @forecast.timeline.current().is_rest() and @is_free_of_plan()
   claim @trip().is_due(@forecast.now, result)
 
   drive = @worthwhile_drive()
@@ -290,7 +300,7 @@ fn Situation.wake_while_working(self) -> Int? {
 }
 
 fn Situation.wake_while_resting(self) -> Int? {
-  proved require @forecast.timeline.current().is_rest()
+  proved require @forecast.timeline.current().is_rest() and @is_free_of_plan()
   claim @trip().stands_until(result, @while_resting(), @stop)
 
   earlier(@forecast.next_change(@worthwhile_drive()), @next_stop_change())

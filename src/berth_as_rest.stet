@@ -16,13 +16,14 @@ pub proof fn berth_is_advised_as_rest(
   plain: Timeline,
   now: Minute,
   stops: [Stop],
+  departure: Minute?,
 ) {
   require every limit in limits { limit.pairing is none }
   require plain.takes_berth_as_rest(timeline)
   require timeline.is_current(now), plain.is_current(now), stops.all(stop => stop.is_valid())
 
-  claim if advise(limits, warning, timeline, now, stops) returns given
-      and advise(limits, warning, plain, now, stops) returns as_rest {
+  claim if advise(limits, warning, timeline, now, stops, departure) returns given
+      and advise(limits, warning, plain, now, stops, departure) returns as_rest {
     given.prompt == as_rest.prompt
       and given.stop == as_rest.stop
       and given.driving_left == as_rest.driving_left
@@ -30,9 +31,9 @@ pub proof fn berth_is_advised_as_rest(
       and wake_together(given, as_rest)
   }
 
-  if advise(limits, warning, timeline, now, stops) returns given
-      and advise(limits, warning, plain, now, stops) returns as_rest {
-    trip = Trip { limits, warning, timeline, now, stops, departure: none }
+  if advise(limits, warning, timeline, now, stops, departure) returns given
+      and advise(limits, warning, plain, now, stops, departure) returns as_rest {
+    trip = Trip { limits, warning, timeline, now, stops, departure }
     same_reach(limits, timeline, plain, now, stops, given, as_rest)
     same_prompts(trip, plain, now, given.prompt, given.stop)
     same_wake(trip, plain, given, as_rest)

@@ -1,17 +1,18 @@
-// Rules that hold over any series of reports and corrections. Each function makes the daemon's
-// calls, and is proved to return true.
+// Rules that hold over any series of reports, corrections and plans. Each function makes the
+// daemon's calls, and is proved to return true.
 
 part of prompter
 
 pub data ReportCall { now: Int, code: Int, since: Int }
 pub data CorrectCall { now: Int, code: Int, start: Int, end: Int }
-pub type Call = report(ReportCall) | correct(CorrectCall)
+pub type Call = report(ReportCall) | correct(CorrectCall) | plan(Int?)
 
 // Makes the call, and returns whether it was accepted.
 fn Driver.send(edit self, call: Call) -> Bool {
   match call {
     :report(sent) => @report(sent.now, sent.code, sent.since) catch _ { return false }
     :correct(sent) => @correct(sent.now, sent.code, sent.start, sent.end) catch _ { return false }
+    :plan(at) => @plan_departure(at) catch _ { return false }
   }
 
   true
@@ -83,4 +84,24 @@ pub fn new_driving_counts(
 
   if not driver.send(:report(ReportCall { now, code, since })) { return true }
   minute < since or driver.activity_at(minute) is :driving
+}
+
+// Giving, replacing or clearing a plan changes no advice but a resting driver's prompt and wake-up
+// time.
+pub fn plan_only_changes_prompts_at_rest(
+  take driver: Driver,
+  at: Int?,
+  now: Int,
+  stops: [Stop],
+) -> Bool {
+  claim result
+
+  before = driver.advise(now, stops) catch _ { return true }
+  _ = driver.send(:plan(at))
+  after = driver.advise(now, stops) catch _ { return false }
+
+  if not driver.activity_at(now).is_rest() { return after == before }
+  after.driving_left == before.driving_left
+    and after.binding_limit == before.binding_limit
+    and after.stop == before.stop
 }
