@@ -78,6 +78,23 @@ prompter_Limit us[] = {
 **These rules aren't the whole law.** They have none of its exceptions, such as for short hauls or
 bad weather, so check them against the rules that your fleet is under.
 
+**A planned departure** lets a driver rest without being told to resume. Give it during any activity.
+It replaces any earlier plan, and reports and corrections leave it in place.
+
+```c
+prompter_Driver_plan_departure(&driver, (prompter_IntOrNone){true, 840});  // Leave at minute 840.
+prompter_Driver_plan_departure(&driver, (prompter_IntOrNone){false, 0});   // Clear the plan.
+```
+
+- Before that minute, a driver who is resting or in the berth is told to keep resting until it. The
+  daemon is still woken if the suggested stop changes.
+- At that minute they're told to resume, but only if a stop ahead is in reach. If none is, they get
+  the advice that they would with no plan, as they do in every later minute.
+- A plan isn't checked against the limits, so "rest until 300" may be followed at 300 by "rest until
+  315". It's only refused if its minute is out of range, and then the old plan stays.
+
+The sample reads `MINUTE depart AT` and `MINUTE depart none`, as in hosts/c/departure.txt.
+
 **Resent and late reports.** The daemon passes them on, and needs no copy of the corrections.
 - A report with the same activity and `since` as the last accepted one is a repeat. It's checked
   like any other, and changes nothing.
@@ -100,13 +117,13 @@ bad weather, so check them against the rules that your fleet is under.
   nothing, so log it and carry on. After a refused report the last activity goes on, even if it's
   rest, so report `unknown` from now, as the sample daemon does with hosts/c/garbled_rest.txt.
   But only log one that's out of order, or a stale resend could cost a whole night's rest.
-- Call `advise` after each of those, when travel times change, and at the last advice's `wake_at`.
-  While the activity is driving or unknown, also call it whenever travel times fail to count down,
-  as in a jam. `wake_at` supposes that they do, and would otherwise come too late.
+- Call `advise` after each report, correction or plan, when travel times change, and at the last
+  advice's `wake_at`. While the activity is driving or unknown, also call it whenever travel times
+  fail to count down, as in a jam. `wake_at` supposes that they do, and would otherwise come too late.
 - Pass every stop ahead to beyond `driving_left`, with any safety margin in its travel time. The
   farthest stop that you pass is taken for the last place to park.
 - Use one handle for each driver. Several threads may ask it for advice at once, but not during a
-  report or a correction.
+  report, a correction or a change of plan.
 - To forget old history, correct it to `unknown`, keeping as much as a new driver needs. Advice takes
   20 to 40 µs on two weeks of busy days with 1,000 stops, and about 1 ms on ten years. Under a
   pairing, ten years without one full break take about 9 ms.
@@ -128,7 +145,7 @@ These hold for every record, set of valid limits and route:
   the rules in NOTES.md. Driving counts until a full break, or two rests that meet all three lengths,
   have come after it, and every minute of those has to be known rest or berth.
 - Under limits with no pairing, two records that differ only in that one has rest for the other's
-  berth get the same advice, at any minute from the last change in each.
+  berth get the same advice under the same plan or none, at any minute from the last change in each.
 - The driving that's left is exactly what all the limits allow, and one minute more would break the
   binding limit. The suggested stop is the farthest within that, and there's none only if none is.
 - A driver who isn't resting is told to stop now exactly when no driving is left. Nobody is told to
@@ -136,15 +153,20 @@ These hold for every record, set of valid limits and route:
 - A driver with time left and a stop in reach is told to stop soon exactly when the suggested stop
   is within the warning time. For one who is doing other work, it's when their last chance to set
   off for a stop is. Until then they're told to carry on.
-- A resting driver is told to keep resting exactly while they lack the driving that NOTES.md says
-  they wait for, and the minute that they're given is the first at which they'll have it. With it,
-  they're told to resume if a stop ahead is in reach.
+- Before a planned departure, a resting driver is told to keep resting until it, and nobody is told
+  to resume. At that minute, a resting driver is told to resume exactly if a stop ahead is in reach.
+- Otherwise, a resting driver is told to keep resting exactly while they lack the driving that
+  NOTES.md says they wait for, and the minute that they're given is the first at which they'll have
+  it. With it, they're told to resume if a stop ahead is in reach.
+- Giving or clearing a plan never changes the record, the driving that's left, the binding limit or
+  the suggested stop, or any advice for a driver who isn't resting. A driver starts with no plan,
+  and no report, correction or refused plan changes the one that they have.
 - For every activity and prompt, the wake-up time is the first minute at which the prompt or the
   suggested stop is no longer right, and there's none only if they stay right for as long as the
   clock can run. Asking at any minute before it gives the same prompt and stop. So while the daemon
   sleeps, no warning falls due, the stop isn't lost, and no driver on duty runs out of driving.
-- Exactly which setups, reports, corrections and routes are refused, bad codes included, and that
-  the reason given is true. No report or correction changes a driver's limits or warning.
+- Exactly which setups, reports, corrections, plans and routes are refused, bad codes included, and
+  that the reason given is true. No report, correction or plan changes a driver's limits or warning.
 - Advice is only given at a minute at which a report of a new activity would be accepted.
 - Of equally far stops, or limits that bind in the same minute, the first listed is given.
 - No call panics, and `report` and `advise` always end.
