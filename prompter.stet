@@ -321,6 +321,7 @@ export fn Driver.advise(self, now: Int, stops: [Stop]) -> Advice fails Refusal {
 
   // Nobody is told to resume before their planned departure.
   claim if succeeds and result.prompt is :resume and @departure is some(at) { at <= now }
+
   claim if fails why {
     match why {
       :time_out_of_range => not is_on_clock(now)

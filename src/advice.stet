@@ -64,6 +64,7 @@ pub spec fn is_timely(advice: Advice, trip: Trip) -> Bool {
     :carry_on | :stop_soon => not is_resting and is_warned_in_time(advice, trip)
     :stop_now => false
     :no_stop_in_reach => (advice.stop?.travel else 0) == 0
+    // The daemon chooses a planned departure, so there may be no driving left by then.
     :keep_resting(until) => {
       is_resting and advice.wakes_by(until) and (trip.allows(until, 1) or trip.departure == until)
     }
@@ -216,8 +217,7 @@ fn Situation.warning_to_set_off(self) -> Int? {
   too_late - 1 - @warning
 }
 
-// Returns a resting driver's prompt and wake-up time, or none if a plan makes no difference to
-// them.
+// Returns a resting driver's prompt and wake-up time, or none if no plan changes them.
 fn Situation.by_plan(self) -> (Prompt, Int?)? {
   proved require @forecast.timeline.current().is_rest()
   claim (result is none) == @is_free_of_plan()
