@@ -129,49 +129,63 @@ The sample reads `MINUTE depart AT` and `MINUTE depart none`, as in hosts/c/depa
   pairing, ten years without one full break take about 9 ms.
 
 ## What's proved
-These hold for every record, set of valid limits and route:
+These hold for every record, set of valid limits and route. NOTES.md has the exact rules.
+
+**The record**
 - Each minute has one activity. A report or a correction changes just the minutes that it names, and
   one that's refused changes nothing.
-- Exactly which minutes a report changes, by the rule above for resent and late reports. Over any
-  series of calls, no report turns a corrected minute into rest or berth, or takes driving out.
+- A report changes exactly the minutes that the rule above for resent and late reports says.
+- Once a minute has been corrected, no report turns it into rest or berth, or takes driving out of it.
 - Sending the last accepted report again changes nothing, whatever was corrected in between.
-- When driving since some minute is first accepted, every minute from then on becomes driving.
+- When a report of driving is first accepted, every minute from its `since` on becomes driving.
+
+**Rests and breaks**
 - A rest is an unbroken run of minutes that are all known to be rest or berth, or work under a limit
-  that lets it count. Every limit counts unknown minutes, so nobody is allowed past a cap without
-  some such minute, unless its window has moved on.
+  that lets it count. Unknown minutes are never rest, and count against every limit.
+- Nobody is allowed to drive past a cap. Only a rest, or a window that moves on, gives time back.
 - A split break counts exactly when each part has a rest of its own that's long enough, in order. No
   rest is part of two breaks.
-- Under a pairing, exactly which rests pair, where the count begins and which rest is left out, by
-  the rules in NOTES.md. Driving counts until a full break, or two rests that meet all three lengths,
-  have come after it, and every minute of those has to be known rest or berth.
-- Under limits with no pairing, two records that differ only in that one has rest for the other's
-  berth get the same advice under the same plan or none, at any minute from the last change in each.
+- Under a pairing, the rules decide exactly which rests pair, where the count begins and which rest
+  is left out. Driving counts until a full break, or both rests of a pair, have come after it.
+- If no limit has a pairing, berth time gets the same advice as rest would, whenever advice is given.
+
+**Advice**
 - The driving that's left is exactly what all the limits allow, and one minute more would break the
-  binding limit. The suggested stop is the farthest within that, and there's none only if none is.
+  binding limit. The suggested stop is the farthest within that, if any is.
+- Of equally far stops, or limits that bind in the same minute, the first listed is given.
 - A driver who isn't resting is told to stop now exactly when no driving is left. Nobody is told to
-  carry on without a stop in reach, or to resume without one ahead.
-- A driver with time left and a stop in reach is told to stop soon exactly when the suggested stop
-  is within the warning time. For one who is doing other work, it's when their last chance to set
-  off for a stop is. Until then they're told to carry on.
+  carry on without a stop in reach, which may be the one that they're at, or to resume without one
+  ahead.
+- A driver who is driving, with time left and a stop in reach, is told to carry on until the suggested
+  stop is within the warning time, and then to stop soon. One who is doing other work is told to stop
+  soon once their last chance to set off for a stop is within the warning time.
+- Unless a plan decides, a resting driver is told to keep resting until the first minute at which
+  they have enough driving, which is usually enough for a stop beyond the warning time. Then they're
+  told to resume, if a stop ahead is in reach.
+- The wake-up time is the first minute at which the prompt or the suggested stop changes, and there's
+  none only if neither ever will. So while the daemon sleeps, no warning falls due, the stop isn't
+  lost, and no driver on duty runs out of driving.
+
+**Planned departures**
 - Before a planned departure, a resting driver is told to keep resting until it, and nobody is told
   to resume. At that minute, a resting driver is told to resume exactly if a stop ahead is in reach.
-- Otherwise, a resting driver is told to keep resting exactly while they lack the driving that
-  NOTES.md says they wait for, and the minute that they're given is the first at which they'll have
-  it. With it, they're told to resume if a stop ahead is in reach.
 - Giving or clearing a plan never changes the record, the driving that's left, the binding limit or
-  the suggested stop, or any advice for a driver who isn't resting. A driver starts with no plan,
-  and no report, correction or refused plan changes the one that they have.
-- For every activity and prompt, the wake-up time is the first minute at which the prompt or the
-  suggested stop is no longer right, and there's none only if they stay right for as long as the
-  clock can run. Asking at any minute before it gives the same prompt and stop. So while the daemon
-  sleeps, no warning falls due, the stop isn't lost, and no driver on duty runs out of driving.
-- Exactly which setups, reports, corrections, plans and routes are refused, bad codes included, and
-  that the reason given is true. No report, correction or plan changes a driver's limits or warning.
-- Advice is only given at a minute at which a report of a new activity would be accepted.
-- Of equally far stops, or limits that bind in the same minute, the first listed is given.
+  the suggested stop, or any advice for a driver who isn't resting.
+- A driver starts with no plan, and no report, correction or refused plan changes the one they have.
+
+**Bad data**
+- Reports, corrections, plans and routes are refused exactly when the rules say, bad codes included,
+  and the reason given is true.
+- A setup that breaks a rule is refused, and one that's accepted is kept as it was given. No report,
+  correction or plan changes a driver's limits or warning.
+- Advice is refused if the clock has gone back so far that a new report would be refused.
 - No call panics, and `report` and `advise` always end.
 
-Where the proofs stop:
+**Where the proofs stop**
+- They're about the record, which may not be what the driver did. Driving in a refused report doesn't
+  count, and a report is refused as out of order if it began before the daemon's own `unknown`. In a
+  minute that hasn't been corrected, a later report can turn driving into rest, even an old one that's
+  resent with the same `since` as the last. REVIEWS.md has a case of each.
 - What they say of later minutes supposes that the driver keeps to their activity, in the berth or
   out of it. Travel times count down minute for minute while that's driving or unknown, and otherwise
   stay the same. If either is no longer so, the daemon has to ask again.
@@ -183,6 +197,7 @@ Where the proofs stop:
 
 ## What's only tested
 - The C interface and the sample daemon, by the programs in hosts/c/.
+- That every good setup is accepted, and that `bad_counted` is only given for a bad code.
 - The US limits above, on the days in tests/us_hours.tests and hosts/c/us_trip.txt.
 - That a handle whose old history is corrected to `unknown` doesn't grow, by prompter.tests.
 - That each export which edits a driver has the claim about limits and warning, and that no export
