@@ -60,3 +60,78 @@ README.md's 9 ms, for ten years under a pairing without a full break, isn't the 
 changes a day, with 1,000 stops and a busy machine, advice took 40 to 50 ms if the rests paired, and
 0.8 s if none did. With a change every minute and no pair, it took 38 s. No real driver has such a
 record. Filling in ten years newest first, which README.md advises against, took 36 s.
+
+## 2027-01-08, a second look, at a2a300d
+This looked where the review above didn't. It found another way into that review's bug, which is
+still there, and two new bugs, in the C header's wording and the sample's reading of stops. The
+library's own answers again followed NOTES.md in every case that was tried.
+
+**Tried,** on the released C library and the sample daemon:
+- 5,000 drawn setups that aren't the sample's: up to four limits, several splits of up to four
+  parts, windows with breaks, work that counts, and pairings on each kind of limit. Each was accepted,
+  and its memory was then overwritten and freed. In 200,000 calls, the record and all of the advice,
+  prompts and ends of rests included, matched a new model. A shorter run was clean under sanitizers.
+- README.md's instructions to the daemon, in the same calls. A handle with only the history that it
+  asks for gave the same driving left, kind of prompt and wake-up time. For its stops, see 5 below.
+- 5,000 drivers for a year, trimmed daily, which stayed at 17 MB. A new thread for each of 60,000
+  calls, and four million refused setups, neither of which grew memory. Forks while threads are busy.
+- README.md's first example as C99, static, with link-time optimization and in a shared object.
+- Swapped reports, refused routes and corrections, a clock that jumps, and odd lines for the sample.
+
+Inputs are written as in the review above.
+
+### Bugs
+1. **A whole drive counts as rest if its report arrives after the next one.** This is bug 1 above,
+   but with no lost link or garbled report, so a cure that only covers those would miss it.
+   - Input: `0 driving; 100 resting; 260 resting; 261 driving 110; 261 stops 1:0 2:15 3:260`. The
+     truck reports rest from 100, driving from 110 and rest from 260, and the last two are swapped.
+   - Right: "Rest until 305. 20 min left (stint). Last stop: 2, 15 min away.", as it is when they
+     come in order. The driver has driven 250 minutes, with only 10 minutes' rest in between.
+   - Seen: "refused  It's before the last report.", and then "You may resume. 270 min left (stint).
+     Last stop: 3, 260 min away." That's 240 minutes past the limit.
+   - The owner's decision to only log such a report was for resends, and this one was never accepted.
+2. **The C header tells the daemon to do what README.md forbids, and that erases driving.** Of
+   `out_of_order`, prompter.h says "Send it as a correction". README.md says to only log it, as the
+   owner decided, but also sends its reader to the header for each call.
+   - Input, in which the last line does as the header says: `0 driving; 200 resting; 250 driving;
+     255 correct driving 210 250; 260 stops 1:5 2:250; 260 resting 200; 260 correct resting 200 250`.
+   - Right: "Stop soon. 20 min left (stint). Last stop: 1, 5 min away.", as without that line. A
+     stale resend mustn't undo the office's correction, which is what rule 9 is for.
+   - Seen: "Carry on. 260 min left (stint). Last stop: 2, 250 min away." That's 230 minutes past the
+     limit. A report has no end, so a daemon might also correct up to now, and erase all driving since.
+3. **The sample makes up a stop from a line in which two travel times are missing.** This is minor.
+   - Input: `0 driving; 0 stops 1: 2:300 3:`.
+   - Right: the replay ends, as dispatch.c says it does at a line that it can't read.
+   - Seen: "Stop soon. 270 min left (stint). Last stop: 300, 3 min away." There's no stop 300, and
+     the only stop that has a travel time is out of reach.
+
+### For the owner to decide
+These follow the written rules, but could hurt a driver. The worst is first.
+1. **One bad travel time can leave a driver heading for a stop that's out of reach.** The whole route
+   is refused, and README.md says to log it and carry on. In `0 stops 1:100 2:250; 0 driving; 90 stops
+   9:-1 1:60 2:210; 300 wait`, a jam has put stop 2 beyond the 180 minutes left, and a stop that's
+   just been passed is given as -1. The sample keeps the old times and still suggests stop 2, so the
+   driver passes stop 1 unwarned. Without the -1, they're told at 120 to stop there.
+2. **Driving that a correction shows can still end in a break that wasn't taken.**
+   - `0 driving; 100 resting; 200 stops 1:0 2:260; 200 correct driving 110 201` is refused, as it ends
+     a minute ahead of the daemon's clock. The advice stays "You may resume. 270 min left", where 80
+     is right. README.md has the daemon report `unknown` after a refused report, but not after this.
+   - Ending it at 200 gives 80, but the driver is then resting again, and has 270 at 245 even if they
+     never stopped. README.md leaves it to the daemon to report the right activity.
+3. **A clock that was briefly ahead silences the library,** with no prompt or wake-up time. These
+   were tried from C, as the sample's clock can't go back.
+   - After one report at 1540, when it's really 100, advice is refused until 1540. NOTES.md says so,
+     but README.md doesn't tell the daemon to build the handle again, and a correction doesn't help.
+   - A correction can do it too, which NOTES.md doesn't say. Drive from 0, rest from 100, and correct
+     100 to 210 to rest while the clock wrongly says 210. With it put right, report driving at 150 and
+     rest at 160. Both are accepted, but advice is refused until 210, and all 60 minutes are driving.
+4. **A plan for tomorrow morning takes over today's break.** With `0 stops 1:250 2:500; 0 driving;
+   10 depart 1260; 250 resting; 1300 wait`, a driver who could go on at 295 is told "Rest until 1260",
+   and loses the rest of the day. So dispatch can't give a plan until the last break before it is over.
+5. **Passing stops only "to beyond `driving_left`", as README.md says, can name the wrong end of a
+   rest.** `0 driving; 200 resting; 245 driving; 515 resting; 515 stops 1:0 2:10` gives "Rest until
+   560", with 0 left. At 560 there are 70 left, so the daemon adds `3:200`, and the woken driver is told
+   "Rest until 1175". With that stop passed at 515, they're told 1175 at once.
+6. **Under the US limits, one more minute in the berth can cost three hours,** since a full break is
+   in no pair. `0 driving; 360 berth; 959 driving; 1259 resting; 1439 working; 1639 wait` leaves 340
+   minutes (shift). With each time from 959 on a minute later, it leaves 160.
