@@ -316,6 +316,36 @@ test "a trimmed handle doesn't grow when its truck reports nothing new" {
   }
 }
 
+// ---- Overtaken and resent reports
+
+// The truck reported rest at 100 and again at 260. What it reported in between hasn't arrived.
+fn parked_twice() -> Driver {
+  var driver = on_the_road()
+  driver.report(100, code(:resting), 100)
+  driver.report(260, code(:resting), 260)
+  driver
+}
+
+test "overtaken driving or work counts up to the next report" {
+  activity = each(Activity.driving, Activity.working)
+  var driver = parked_twice()
+  driver.report(920, code(:working), 920)
+  driver.report(921, code(activity), 110)
+  expect driver.was(:resting, 100, 110) and driver.was(activity, 110, 260)
+  expect driver.was(:resting, 260, 920) and driver.was(:working, 920, 922)
+}
+
+test "driving that began before a link was lost counts, and the link stays lost" {
+  var driver = on_the_road()
+  driver.report(250, code(:resting), 250)
+  driver.report(296, code(:unknown), 296)
+  driver.report(297, code(:driving), 280)
+  expect driver.was(:resting, 250, 280) and driver.was(:driving, 280, 296)
+  expect driver.was(:unknown, 296, 298)
+}
+
+// ---- Against the model
+
 // A report begins this many minutes after the last, so that few are refused and many are repeats.
 type Offset = Int where -1 <= it <= 2
 type Step = report(Activity, Offset) | correct(Activity, Early, Early)

@@ -1,0 +1,63 @@
+#!/bin/sh
+# Replays short trips through the sample daemon, and checks what it refuses and how each one ends.
+set -eu
+
+out=dist/short_trips
+stet build --lib c prompter.stet -o $out/c
+cc -O2 -iquote $out/c hosts/c/dispatch.c $out/c/libprompter.a -pthread -o $out/dispatch
+
+# Replays a week's rest, and then these events. Any more arguments are the daemon's.
+replay() {
+  events=$1
+  shift
+  echo "0 correct resting -10080 0; $events" | tr ';' '\n' | $out/dispatch "$@" > $out/log
+}
+
+wrong() {
+  echo "$1: $events"
+  cat $out/log
+  exit 1
+}
+
+# The daemon logged just these refusals.
+refuses() {
+  [ "$(grep ' refused ' $out/log)" = "$(printf '%s\n' "$@")" ] || wrong 'The refusals are wrong'
+}
+
+refuses_nothing() { refuses; }
+
+ends_with() {
+  [ "$(tail -n $# $out/log)" = "$(printf '%s\n' "$@")" ] || wrong 'The end is wrong'
+}
+
+# ---- Overtaken reports
+
+replay '0 driving; 250 resting; 296 unknown; 297 driving 280; 297 stops 1:3 2:240'
+refuses_nothing
+ends_with ' 297 stops    Stop soon. 3 min left (stint). Last stop: 1, 3 min away.'
+
+replay '0 driving; 250 resting; 296 7; 297 driving 280; 297 stops 1:3 2:240'
+refuses " 296 refused  There's no such activity."
+ends_with ' 297 stops    Stop soon. 3 min left (stint). Last stop: 1, 3 min away.'
+
+parked='0 driving; 100 resting; 260 resting; 260 stops 1:0 2:15 3:260'
+replay "$parked; 261 driving 110"
+refuses_nothing
+ends_with ' 261 driving  Rest until 305. 20 min left (stint). Last stop: 2, 15 min away.'
+
+replay "$parked; 261 working 110"
+refuses_nothing
+ends_with ' 261 working  Rest until 305. 170 min left (stint). Last stop: 2, 15 min away.'
+
+replay "$parked; 920 working; 921 driving 110"
+refuses_nothing
+ends_with ' 921 driving  Carry on. 270 min left (stint). Last stop: 3, 260 min away.'
+
+for late in '261 driving 0' '261 resting 50' '261 berth 110' '261 unknown 110' \
+  '260 correct resting 100 260; 261 driving 110' \
+  '261 driving 110; 262 correct resting 200 260; 262 driving 110'; do
+  replay "$parked; $late"
+  set -- ${late##*;}
+  refuses " $1 refused  It's before the last report."
+  ends_with " $1 $(printf %-8s $2) You may resume. 270 min left (stint). Last stop: 3, 260 min away."
+done
