@@ -346,22 +346,32 @@ test "driving that began before a link was lost counts, and the link stays lost"
 
 // ---- Against the model
 
-// A report begins this many minutes after the last, so that few are refused and many are repeats.
+// Most reports begin this many minutes after the last, so that few are refused and many are
+// repeats.
 type Offset = Int where -1 <= it <= 2
-type Step = report(Activity, Offset) | correct(Activity, Early, Early)
 
-test "reports and corrections agree with a list of minutes" (steps: List<Step>) {
+type Step =
+  | report(Activity, Offset)
+  | report_from(Activity, Early)
+  | correct(Activity, Early, Early)
+
+fn report_to_both(edit driver: Driver, edit record: Record, activity: Activity, since: Early) {
+  if record.report(activity, since) {
+    driver.report(20, code(activity), since)
+  } else {
+    expect driver.report(20, code(activity), since) fails :out_of_order
+  }
+}
+
+fn compare_with_model(steps: [Step]) {
   var driver = Driver.new([stint], 30), record = Record {}
   for step in steps {
     match step {
       :report(activity, offset) => {
         since = Early.of((record.last_report?.1 else 0) + offset) else continue
-        if record.report(activity, since) {
-          driver.report(20, code(activity), since)
-        } else {
-          expect driver.report(20, code(activity), since) fails :out_of_order
-        }
+        report_to_both(edit driver, edit record, activity, since)
       }
+      :report_from(activity, since) => report_to_both(edit driver, edit record, activity, since)
       :correct(activity, a, b) => {
         record.correct(activity, min(a, b), max(a, b))
         driver.correct(20, code(activity), min(a, b), max(a, b))
@@ -370,4 +380,18 @@ test "reports and corrections agree with a list of minutes" (steps: List<Step>) 
 
     for minute, entry in record.minutes { expect driver.activity_at(minute) == entry.activity }
   }
+}
+
+test "reports and corrections agree with a list of minutes" (steps: List<Step>) {
+  compare_with_model(steps)
+}
+
+// A generated report seldom runs into a correction in which several others begin.
+test "they agree on an overtaken report, wherever it and a correction lie" {
+  var steps: List<Step> = [:report_from(:resting, 0)]
+  for _ in 0..3 { steps.push(:report(:berth, 2)) }
+  start = each(0..8)
+  steps.push(:correct(each(:unknown, :resting), start, each(start..=8)))
+  steps.push(:report_from(each(:driving, :working), each(0..6)))
+  compare_with_model(steps)
 }

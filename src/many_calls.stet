@@ -62,28 +62,58 @@ pub fn reports_respect_a_correction(
   true
 }
 
-// Driving that's reported for the first time goes in the record, whatever came before it.
+// Driving that's reported for the first time is accepted, unless it begins in a corrected minute.
+// It goes in the record up to the next later report, whatever came before it.
 pub fn new_driving_counts(
   limits: [Limit],
   warning: Int,
   earlier: [Call],
-  now: Int,
-  since: Int,
+  now: Minute,
+  since: Minute,
   minute: Int,
 ) -> Bool {
   claim result
 
   code = Int(Activity.driving)
   var driver = Driver.new(limits, warning) catch _ { return true }
+  var is_corrected = false, is_covered = since <= minute
   for call in earlier {
-    is_accepted = driver.send(call)
-    if is_accepted and call is :report(sent) and sent.code == code and sent.since == since {
-      return true
+    if not driver.send(call) { continue }
+    match call {
+      :report(sent) if sent.code == code and sent.since == since => return true
+      :report(sent) if since < sent.since <= minute => is_covered = false
+      :correct(sent) if sent.start <= since < sent.end => is_corrected = true
+      else => {}
     }
   }
 
-  if not driver.send(:report(ReportCall { now, code, since })) { return true }
-  minute < since or driver.activity_at(minute) is :driving
+  if not driver.send(:report(ReportCall { now, code, since })) {
+    return is_corrected or now < since
+  }
+
+  not is_covered or driver.activity_at(minute) is :driving
+}
+
+// A report that begins before one that's been accepted changes no minute from that one's start on.
+// It changes any other only from rest to work, or to driving.
+pub fn overtaken_report_only_adds_duty(
+  take driver: Driver,
+  newer: ReportCall,
+  between: [Call],
+  overtaken: ReportCall,
+  minute: Int,
+) -> Bool {
+  claim result
+
+  if overtaken.since >= newer.since or not driver.send(:report(newer)) { return true }
+  for call in between { _ = driver.send(call) }
+
+  before = driver.activity_at(minute)
+  _ = driver.send(:report(overtaken))
+  after = driver.activity_at(minute)
+  if after == before { return true }
+  overtaken.since <= minute < newer.since
+    and (after is :driving or (after is :working and before.is_rest()))
 }
 
 // Giving, replacing or clearing a plan changes no advice but a resting driver's prompt and wake-up

@@ -102,21 +102,33 @@ pub data Entry { activity: Activity = :unknown, is_corrected: Bool = false }
 pub data Record {
   minutes: List<Entry> = List.filled(12, Entry {}),
   last_report: (Activity, Early)? = none,
+  // Unlike the library, this never forgets a report.
+  accepted: List<(Activity, Early)> = [],
 }
 
 // Returns whether the report is accepted.
 pub fn Record.report(edit self, activity: Activity, since: Early) -> Bool {
-  if @last_report is some((_, latest)) and since < latest { return false }
   if @last_report == (activity, since) { return true }
 
-  for edit entry in @minutes[since..] {
+  is_resend = @accepted.has((activity, since))
+  is_overtaken = @last_report is some((_, latest)) and since < latest
+  if is_overtaken
+      and (activity is not :driving | :working or is_resend or @minutes[since].is_corrected) {
+    return false
+  }
+
+  for minute in since..@minutes.size {
+    if minute > since and @accepted.any(((_, start)) => start == minute) { break }
+
+    edit entry = @minutes[minute]
     is_rest_to_work = entry.activity is :resting | :berth and activity is :working
-    if not entry.is_corrected or is_rest_to_work or activity is :driving {
+    if not (entry.is_corrected or is_overtaken) or is_rest_to_work or activity is :driving {
       entry.activity = activity
     }
   }
 
-  @last_report = (activity, since)
+  @accepted.push((activity, since))
+  if not is_overtaken { @last_report = (activity, since) }
   true
 }
 
