@@ -9,6 +9,10 @@
    told to rest until 300, and only then until 315. One who at 300 can reach just a stop within the
    warning time is told to resume, and at 301 to keep resting. Saying 315 from the start would spare
    them those prompts.
+3. **Must trimming name every old minute?** It must. Overtaken driving is refused in a corrected minute
+   and accepted in any other, so a handle has to remember each gap between corrections. A daemon that
+   trims only the shifts, as the nights are unknown already, keeps about 50 bytes a night until it
+   names those too.
 
 ## Rules that must always hold
 1. Every minute of my day is exactly one activity, and a report or a correction changes only the
@@ -25,7 +29,8 @@
 8. A report that my truck sends twice in a row changes nothing the second time, whatever was
    corrected in between.
 9. No report turns a corrected minute into rest, or takes away driving that a correction put in.
-10. Driving that my truck reports for the first time always counts, once the report is accepted.
+10. My newly reported driving is never refused as out of order, unless it begins in a corrected
+    minute. It always counts, up to the next later report.
 11. Under a pairing, my driving counts until a full break, or both rests of a pair, have come after
     it.
 12. My rests pair only when they meet all three lengths, and unknown time is never part of a pair or
@@ -35,6 +40,8 @@
 14. While I rest, I'm not told to resume before my planned departure.
 15. A plan never changes my record, the driving that I have left, my binding limit or my suggested
     stop. It changes none of my advice while I'm not resting.
+16. No overtaken report turns my recorded driving into work or rest, or work into rest.
+17. A handle whose old history is corrected to unknown doesn't grow.
 
 ## Other rules
 - The berth is rest under every rule here and in README.md, and adjoining berth and rest minutes are
@@ -91,7 +98,7 @@
 - A driver whose activity is unknown is prompted as if driving.
 - The wake-up time is only for a change of prompt or suggested stop. The driving that's left and the
   binding limit may change before it.
-- In a minute that no correction has named, the latest report holds, even over reported driving.
+- In a minute that no correction has named, a report that's in order holds, even over reported driving.
 - A refused report isn't remembered, so sending it again isn't a repeat, and it may be accepted then.
 - The library doesn't end a rest at a garbled report. The daemon has to report `unknown`, as the
   sample does, and that breaks the rest in two until it's corrected.
@@ -99,10 +106,11 @@
 - The sample refuses any argument but `us`, so that a mistyped one can't select the wrong limits.
 - A correction never changes what the driver is doing from its end on, even if it ends now. If all
   of a rest so far is corrected to driving, the driver is resting again from now, until a report.
-- A report that begins before the previous report is refused, and so is a report or a correction
-  that lies in the future. Advice is refused for a minute before the last report or change began.
-- A report that began while the daemon's clock had jumped ahead blocks reports and advice, until the
-  clock catches up or the handle is built again.
+- A report or a correction that lies in the future is refused. Advice is refused for a minute before
+  the last report or change began.
+- A report that began while the daemon's clock had jumped ahead blocks advice, and overtakes every
+  new report, until the clock catches up or the handle is built again.
+- Only a report ends an overtaken one, which runs on through any correction before that.
 - A handle's limits are fixed. To change them, make a new one and replay the history.
 - Times, lengths and travel times are refused beyond 10,000,000,000 minutes. A wake-up time or the
   end of a rest may lie beyond that.

@@ -100,9 +100,18 @@ The sample reads `MINUTE depart AT` and `MINUTE depart none`, as in hosts/c/depa
   like any other, and changes nothing.
 - Every minute that an accepted correction names is a corrected minute, even if its activity stayed
   the same. A correction replaces any past minute, corrected or not.
-- Any other report sets the current activity and the minutes from its `since` on, but it changes a
-  corrected minute only from rest or berth to work, or from anything to driving. That's still a
-  corrected minute afterwards, and the report is accepted either way.
+- Any other report that's in order sets the current activity and the minutes from its `since` on, but
+  it changes a corrected minute only from rest or berth to work, or from anything to driving. That's
+  still a corrected minute afterwards, and the report is accepted either way.
+- A resend has the activity and `since` of any report that was accepted earlier.
+- A report that begins before the last one is overtaken. One of driving or work is accepted, unless
+  it's a resend or begins in a corrected minute. It covers the minutes up to the next later start of
+  an accepted report, and changes them only from rest or berth to work, or from anything to driving.
+  The current activity, and which report is the last, stay the same.
+- Every other overtaken report is refused as out of order.
+
+So overtaken rest only counts once it's put in by a correction, as does driving that's refused. Take
+that correction from a checked record, such as the tachograph, and never from the refused report.
 
 **The daemon's part:**
 - Fill in a new driver's history, oldest first, from the start of their last full break under each
@@ -113,6 +122,7 @@ The sample reads `MINUTE depart AT` and `MINUTE depart none`, as in hosts/c/depa
 - `report` each change of activity, and `unknown` when a link is lost. An activity lasts until the
   next report. `correct` replaces any range of past minutes, so if the current activity is wrong
   too, report the right one.
+- When a lost link returns, report the current activity from now, and correct the gap.
 - Check each call's result. One that's refused, such as a report with a bad activity code, changes
   nothing, so log it and carry on. After a refused report the last activity goes on, even if it's
   rest, so report `unknown` from now, as the sample daemon does with hosts/c/garbled_rest.txt.
@@ -124,7 +134,8 @@ The sample reads `MINUTE depart AT` and `MINUTE depart none`, as in hosts/c/depa
   farthest stop that you pass is taken for the last place to park.
 - Use one handle for each driver. Several threads may ask it for advice at once, but not during a
   report, a correction or a change of plan.
-- To forget old history, correct it to `unknown`, keeping as much as a new driver needs. Advice takes
+- To forget old history, correct it to `unknown`, keeping as much as a new driver needs. Name every
+  old minute, even those that are unknown already, since each gap has to be remembered. Advice takes
   20 to 40 µs on two weeks of busy days with 1,000 stops, and about 1 ms on ten years. Under a
   pairing, ten years without one full break take about 9 ms.
 
@@ -137,7 +148,10 @@ These hold for every record, set of valid limits and route. NOTES.md has the exa
 - A report changes exactly the minutes that the rule above for resent and late reports says.
 - Once a minute has been corrected, no report turns it into rest or berth, or takes driving out of it.
 - Sending the last accepted report again changes nothing, whatever was corrected in between.
-- When a report of driving is first accepted, every minute from its `since` on becomes driving.
+- Newly reported driving is never refused as out of order, unless it begins in a corrected minute.
+  Every minute from its `since` up to the next later report becomes driving.
+- An overtaken report never turns driving into anything else, or anything into rest, and changes no
+  minute from the start of a later report on.
 
 **Rests and breaks**
 - A rest is an unbroken run of minutes that are all known to be rest or berth, or work under a limit
@@ -183,9 +197,8 @@ These hold for every record, set of valid limits and route. NOTES.md has the exa
 
 **Where the proofs stop**
 - They're about the record, which may not be what the driver did. Driving in a refused report doesn't
-  count, and a report is refused as out of order if it began before the daemon's own `unknown`. In a
-  minute that hasn't been corrected, a later report can turn driving into rest, even an old one that's
-  resent with the same `since` as the last. REVIEWS.md has a case of each.
+  count. In a minute that hasn't been corrected, a later report can turn driving into rest, even an old
+  one that's resent with the same `since` as the last.
 - What they say of later minutes supposes that the driver keeps to their activity, in the berth or
   out of it. Travel times count down minute for minute while that's driving or unknown, and otherwise
   stay the same. If either is no longer so, the daemon has to ask again.

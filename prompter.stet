@@ -15,9 +15,10 @@ import ./src/forecast { Limits }
 import ./src/limits { Flaw, Pairing, Split, ValidLimit }
 import ./src/minute_set { MinuteSet }
 import ./src/prompts { Trip }
+import ./src/reports { Report, ReportSet }
 import ./src/stops { Stop }
 import ./src/tally { is_before }
-import ./src/timeline { Activity, Counted, Length, Minute, Spell, Timeline, max_minutes }
+import ./src/timeline { Activity, Counted, Length, Minute, Spell, Timeline, max_minutes, overrules }
 
 // A cap on the minutes that are counted since the driver's last break. All lengths are in minutes.
 pub data Limit {
@@ -96,21 +97,25 @@ pub type Refusal =
   // The activity code isn't one of Activity's. This is given whatever else is wrong with the call.
   | bad_activity
 
-data Report { activity: Activity, since: Minute }
+// At first, all time is as if it had been reported unknown.
+const no_report = Report { activity: :unknown, since: -max_minutes }
 
 // One driver's record, and the limits that they drive under.
 pub type Driver {
   limits: Limits,
   warning: Length,
   timeline: Timeline = Timeline.new(),
-  // At first, all time is as if it had been reported unknown.
-  last_report: Report = Report { activity: :unknown, since: -max_minutes },
-  // The minutes that corrections have named. A report drops those before its `since`, which no
-  // later report can reach, so that they don't pile up.
+  last_report: Report = no_report,
+  // The accepted reports, apart from those that a correction has made needless.
+  reports: ReportSet = ReportSet.new(no_report),
+  // The minutes that corrections have named.
   corrected: MinuteSet = MinuteSet.new(),
   // The minute at which the driver plans to leave, which may have passed.
   departure: Minute? = none,
 }
+  // The last report is kept, and none begins after it.
+  claim every report in @reports.items { report.since <= @last_report.since }
+  claim @reports.items.has(@last_report)
 
 // Each export that edits a Driver claims that it leaves the limits and the warning alone, and
 // test/hosts.sh fails if one doesn't. A `claim every method` would be proved too, but the released
@@ -137,7 +142,10 @@ export fn Driver.new(limits: [Limit], warning: Int) -> Driver fails BadSetup {
     result.last_report == Report { activity: :unknown, since: -max_minutes }
   }
 
-  claim if succeeds { result.corrected.spans.is_empty() }
+  claim if succeeds {
+    result.corrected.spans.is_empty() and result.reports.items == [no_report]
+  }
+
   claim if succeeds { result.departure is none }
 
   claim if fails :no_limits { limits.is_empty() }
@@ -162,31 +170,45 @@ export fn Driver.new(limits: [Limit], warning: Int) -> Driver fails BadSetup {
 //
 // A repeat of the last accepted report changes nothing. Any other report changes a minute that has
 // been corrected only from rest or berth to work, or from anything to driving.
+//
+// A report that begins before the last one is overtaken. It's only accepted if it's of driving or
+// work, isn't a resend and doesn't begin in a corrected minute. It covers the minutes up to the
+// next later start of an accepted report, and changes them only as it would corrected ones.
 export fn Driver.report(edit self, now: Int, code: Int, since: Int) fails Refusal {
-  spec is_repeat = Int(old @last_report.activity) == code and old @last_report.since == since
+  spec is_repeat = (old @last_report).is_sent_as(code, since)
+  spec is_resend = any earlier in (old @reports).items { earlier.is_sent_as(code, since) }
+  spec is_overtaken = since < old @last_report.since
+  spec is_duty = code == Int(Activity.driving) or code == Int(Activity.working)
+  spec is_stale = is_overtaken and (not is_duty or is_resend or (old @corrected).has(since))
 
   claim terminates
-  claim succeeds == (0 <= code <= 4 and old @last_report.since <= since <= now <= max_minutes)
+  claim succeeds
+    == (0 <= code <= 4 and -max_minutes <= since <= now <= max_minutes and not is_stale)
   claim if fails or is_repeat { self == old self }
-  claim if succeeds {
+  claim if succeeds and not is_overtaken {
     Int(@last_report.activity) == code and @last_report.since == since
+  } else {
+    @last_report == old @last_report
   }
 
   claim @limits == old @limits and @warning == old @warning
-  claim @departure == old @departure
+  claim @departure == old @departure and @corrected == old @corrected
   claim if succeeds and not is_repeat {
     every minute: Int {
       @timeline.at(minute)
-        == if minute >= since and (old self).gives_way(minute, @last_report.activity) {
-          @last_report.activity
+        == if (old self).gives_way(minute, Activity.all[code], since) {
+          Activity.all[code]
         } else {
           (old @timeline).at(minute)
         }
     }
   }
 
-  claim every minute: Int {
-    if minute >= @last_report.since { @corrected.has(minute) == (old @corrected).has(minute) }
+  claim if succeeds and not is_repeat {
+    every other: Report {
+      @reports.items.has(other)
+        == (other.is_sent_as(code, since) or (old @reports).items.has(other))
+    }
   }
 
   claim (fails :bad_activity) == not (0 <= code <= 4)
@@ -195,49 +217,70 @@ export fn Driver.report(edit self, now: Int, code: Int, since: Int) fails Refusa
       :bad_activity => true
       :time_out_of_range => not (is_on_clock(now) and is_on_clock(since))
       :in_the_future => since > now
-      :out_of_order => since < old @last_report.since
+      :out_of_order => is_stale
       else => false
     }
   }
 
   activity = to_activity(code)
   start = past_minute(since, now)
-  if start < @last_report.since { fail :out_of_order }
-
   report = Report { activity, since: start }
   if report == @last_report { return }
+  if @is_out_of_order(report) { fail :out_of_order }
 
-  @corrected.remove_before(start)
-  spells = @corrected.spans.flat_map(span => @timeline.spells(span.start, span.end))
+  if @reports.next_start(start) is some(next) {
+    @timeline.overrule_between(start, next, activity)
+  } else {
+    set_around_corrections(edit @timeline, @corrected, start, activity)
+    @last_report = report
+  }
 
-  // The report replaces every minute, and then the corrected spells that stand are put back.
-  @timeline.set_from(start, activity)
+  @reports.add(report)
+}
+
+fn Driver.is_out_of_order(self, report: Report) -> Bool {
+  report.since < @last_report.since
+    and (report.activity is not :driving | :working
+      or @reports.has(report)
+      or @corrected.span_at(report.since) is not none)
+}
+
+// Gives this activity to every minute from `start` on, but for corrected ones that it doesn't
+// overrule.
+fn set_around_corrections(
+  edit timeline: Timeline,
+  corrected: MinuteSet,
+  start: Minute,
+  activity: Activity,
+) {
+  claim every minute: Int {
+    was = (old timeline).at(minute)
+    is_kept = minute < start or (corrected.has(minute) and not overrules(activity, was))
+    timeline.at(minute) == if is_kept { was } else { activity }
+  }
+
+  spells = corrected.spans_from(start).flat_map(span => timeline.spells(span.start, span.end))
+
+  // The activity replaces every minute, and then the corrected spells that stand are put back.
+  timeline.set_from(start, activity)
   for i, spell in spells {
     invariant every minute: Int {
-      was = (old @timeline).at(minute)
+      was = (old timeline).at(minute)
       is_back = not overrules(activity, was)
         and any done in spells[..i] { done.start <= minute < done.end }
-      @timeline.at(minute) == if minute < start or is_back { was } else { activity }
+      timeline.at(minute) == if minute < start or is_back { was } else { activity }
     }
 
     if not overrules(activity, spell.activity) {
-      @timeline.set_between(spell.start, spell.end, spell.activity)
+      timeline.set_between(spell.start, spell.end, spell.activity)
     }
   }
-
-  @last_report = report
 }
 
-// Whether a reported activity replaces the one in a corrected minute.
-table overrules(reported: Activity, corrected: Activity) -> Bool {
-  :driving | _                  => true
-  :working | :resting or :berth => true
-  _        | _                  => false
-}
-
-// Whether a new report of this activity, if it reaches this minute, replaces it.
-spec fn Driver.gives_way(self, minute: Int, reported: Activity) -> Bool {
-  not @corrected.has(minute)
+// Whether this minute takes the activity of a report that's accepted, and isn't a repeat.
+spec fn Driver.gives_way(self, minute: Int, reported: Activity, since: Int) -> Bool {
+  if minute < since or @reports.has_start_between(since, minute) { return false }
+  (since >= @last_report.since and not @corrected.has(minute))
     or reported is :driving
     or (reported is :working and @timeline.at(minute).is_rest())
 }
@@ -258,6 +301,21 @@ export fn Driver.correct(edit self, now: Int, code: Int, start: Int, end: Int) f
     @corrected.has(minute) == ((succeeds and start <= minute < end) or (old @corrected).has(minute))
   }
 
+  // The reports that are dropped could make no difference to a later one.
+  claim every report in @reports.items { (old @reports).items.has(report) }
+  claim every report in (old @reports).items {
+    @reports.items.has(report)
+      or (report.since < @last_report.since and @corrected.has(report.since))
+  }
+
+  claim every since: Int {
+    every minute: Int {
+      @corrected.has(since)
+        or @reports.has_start_between(since, minute)
+          == (old @reports).has_start_between(since, minute)
+    }
+  }
+
   claim (fails :bad_activity) == not (0 <= code <= 4)
   claim if fails why {
     match why {
@@ -276,6 +334,12 @@ export fn Driver.correct(edit self, now: Int, code: Int, start: Int, end: Int) f
 
   @timeline.set_between(from, until, activity)
   @corrected.add(from, until)
+
+  // An overtaken report can't begin in a corrected span, and one that runs into it ends at the
+  // first report there. The others are dropped, so that a trimmed handle doesn't grow.
+  if @corrected.span_at(from) is some(span) {
+    @reports.keep_first_between(span.start, min(span.end, @last_report.since))
+  }
 }
 
 // Plans for the driver to leave at this minute, in place of any earlier plan. None clears the plan.

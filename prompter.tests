@@ -111,7 +111,9 @@ test "a driver whose reports are blocked by a jump of the clock isn't told to re
   driver.report(9000, code(:resting), 9000)
 
   // The clock is put right, and the driver sets off after five minutes' rest.
-  expect driver.report(255, code(:driving), 255) fails :out_of_order
+  driver.report(255, code(:driving), 255)
+  expect driver.report(290, code(:resting), 290) fails :out_of_order
+  expect driver.was(:driving, 255, 9000)
   expect driver.advise(295, route) fails :clock_went_back
 }
 
@@ -286,24 +288,43 @@ test "advice is refused while the clock is behind a change between berth and res
     == corrected_rest(:resting, 210).advise(250, route)
 }
 
+// Records a day's shift, and corrects to unknown from `start` up to the end of yesterday's.
+fn Driver.work_and_trim(edit self, dawn: Int, start: Int) {
+  @report(dawn, code(:driving), dawn)
+  @correct(dawn + 200, code(:resting), dawn + 100, dawn + 145)
+  @report(dawn + 400, code(:unknown), dawn + 400)
+  @correct(dawn + 400, code(:unknown), start, dawn - 1440 + 400)
+
+  var today = Timeline.new()
+  today.set_between(dawn, dawn + 400, :driving)
+  today.set_between(dawn + 100, dawn + 145, :resting)
+  expect @timeline == today
+}
+
 test "a handle that's trimmed each day doesn't grow" {
   is_trimmed_from_the_start = each(true, false)
   var driver = Driver.new([stint], 30)
   for day in 0..1000 {
     dawn = day * 1440
-    driver.report(dawn, code(:driving), dawn)
-    driver.correct(dawn + 200, code(:resting), dawn + 100, dawn + 145)
-    driver.report(dawn + 400, code(:unknown), dawn + 400)
+    last_trim_end = dawn - 2 * 1440 + 400
+    driver.work_and_trim(dawn, if is_trimmed_from_the_start { -max_minutes } else { last_trim_end })
 
-    // The nights are unknown already, so it's enough to name yesterday's shift.
-    start = if is_trimmed_from_the_start { -max_minutes } else { dawn - 1440 }
-    driver.correct(dawn + 400, code(:unknown), start, dawn - 1440 + 400)
-
-    var today = Timeline.new()
-    today.set_between(dawn, dawn + 400, :driving)
-    today.set_between(dawn + 100, dawn + 145, :resting)
-    expect driver.timeline == today and driver.corrected.spans.size == 1
+    // The reports are the one that a handle starts with, the oldest real one and the last three.
+    expect driver.corrected.spans.size == 2 and driver.reports.items.size <= 5
   }
+}
+
+test "a night that trimming leaves out can still take overtaken driving, until it's trimmed too" {
+  var driver = Driver.new([stint], 30)
+  for day in 0..1000 { driver.work_and_trim(day * 1440, (day - 1) * 1440) }
+
+  now = 1000 * 1440
+  expect driver.report(now, code(:driving), 399) fails :out_of_order
+  driver.report(now, code(:driving), 400)
+  expect driver.was(:driving, 400, 1440) and driver.activity_at(1440) is :unknown
+
+  driver.correct(now, code(:unknown), -max_minutes, now)
+  expect driver.corrected.spans.size == 1 and driver.reports.items.size == 2
 }
 
 test "a trimmed handle doesn't grow when its truck reports nothing new" {
@@ -342,6 +363,16 @@ test "driving that began before a link was lost counts, and the link stays lost"
   driver.report(297, code(:driving), 280)
   expect driver.was(:resting, 250, 280) and driver.was(:driving, 280, 296)
   expect driver.was(:unknown, 296, 298)
+}
+
+test "overtaken work goes around driving and unknown time, and changes corrected rest" {
+  var driver = parked_twice()
+  driver.correct(260, code(:driving), 120, 130)
+  driver.correct(260, code(:unknown), 130, 140)
+  driver.correct(260, code(:berth), 140, 150)
+  driver.report(261, code(:working), 110)
+  expect driver.was(:working, 110, 120) and driver.was(:driving, 120, 130)
+  expect driver.was(:unknown, 130, 140) and driver.was(:working, 140, 260)
 }
 
 // ---- Against the model

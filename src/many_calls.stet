@@ -29,7 +29,12 @@ pub fn repeat_changes_nothing(
   claim result
 
   if not driver.send(:report(report)) { return true }
-  for correction in between { _ = driver.send(:correct(correction)) }
+  spec sent = Report { activity: Activity.all[report.code], since: report.since }
+  for correction in between {
+    invariant driver.last_report == sent or driver.is_out_of_order(sent)
+
+    _ = driver.send(:correct(correction))
+  }
 
   before = driver
   _ = driver.send(:report(ReportCall { ..report, now: resent_at }))
@@ -49,7 +54,7 @@ pub fn reports_respect_a_correction(
   if not driver.send(:correct(correction)) { return true }
 
   for call in later {
-    invariant minute < driver.last_report.since or driver.corrected.has(minute)
+    invariant driver.corrected.has(minute)
 
     before = driver.activity_at(minute)
     _ = driver.send(call)
@@ -78,6 +83,10 @@ pub fn new_driving_counts(
   var driver = Driver.new(limits, warning) catch _ { return true }
   var is_corrected = false, is_covered = since <= minute
   for call in earlier {
+    invariant driver.corrected.has(since) == is_corrected
+    invariant not driver.reports.items.has(Report { activity: :driving, since })
+    invariant if is_covered { not driver.reports.has_start_between(since, minute) }
+
     if not driver.send(call) { continue }
     match call {
       :report(sent) if sent.code == code and sent.since == since => return true
@@ -87,6 +96,8 @@ pub fn new_driving_counts(
     }
   }
 
+  prove if is_covered { driver.gives_way(minute, :driving, since) }
+  prove not driver.last_report.is_sent_as(code, since)
   if not driver.send(:report(ReportCall { now, code, since })) {
     return is_corrected or now < since
   }
@@ -106,7 +117,13 @@ pub fn overtaken_report_only_adds_duty(
   claim result
 
   if overtaken.since >= newer.since or not driver.send(:report(newer)) { return true }
-  for call in between { _ = driver.send(call) }
+  for call in between {
+    invariant newer.since <= driver.last_report.since
+    invariant driver.corrected.has(overtaken.since)
+      or driver.reports.has_start_between(overtaken.since, newer.since)
+
+    _ = driver.send(call)
+  }
 
   before = driver.activity_at(minute)
   _ = driver.send(:report(overtaken))

@@ -41,9 +41,21 @@ pub fn MinuteSet.add(edit self, start: Minute, end: Minute) {
   }
 }
 
-pub fn MinuteSet.remove_before(edit self, start: Minute) {
-  claim every minute: Int { @has(minute) == (minute >= start and (old self).has(minute)) }
+// Returns the span that holds this minute, if one does.
+pub fn MinuteSet.span_at(self, minute: Minute) -> Span? {
+  claim (result is not none) == @has(minute)
+  claim if result is some(span) { @spans.has(span) }
 
-  @spans.remove_range(0, @spans.partition_point(span => span.end <= start))
-  if not @spans.is_empty() { @spans[0].start = max(@spans[0].start, start) }
+  span = try @spans.get(@spans.partition_point(it => it.end <= minute))
+  if span.start <= minute { span } else { none }
+}
+
+// Returns the spans of just the minutes from `start` on.
+pub fn MinuteSet.spans_from(self, start: Minute) -> List<Span> {
+  claim every minute: Int {
+    (any span in result { span.start <= minute < span.end }) == (minute >= start and @has(minute))
+  }
+
+  first = @spans.partition_point(span => span.end <= start)
+  @spans[first..].map(span => Span { ..span, start: max(span.start, start) })
 }

@@ -14,11 +14,12 @@ test "spans that overlap or touch are joined, and an empty one adds nothing" {
   expect set.spans == [Span { start: 10, end: 40 }]
 }
 
-test "removing early minutes drops whole spans, and cuts one short" {
-  var set = two_spans()
-  set.remove_before(20)
-  expect set.spans == [Span { start: 30, end: 40 }]
+test "leaving out early minutes drops whole spans, and cuts one short" {
+  expect two_spans().spans_from(20) == [Span { start: 30, end: 40 }]
+  expect two_spans().spans_from(39) == [Span { start: 39, end: 40 }]
+}
 
-  set.remove_before(39)
-  expect set.spans == [Span { start: 39, end: 40 }]
+test "a span holds its start, but not its end" {
+  expect two_spans().span_at(each(10, 19)) == Span { start: 10, end: 20 }
+  expect two_spans().span_at(each(9, 20, 40)) is none
 }

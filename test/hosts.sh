@@ -64,12 +64,15 @@ for activity in unknown driving working resting berth; do
   done
 done
 
-# A report that's out of order is logged, and changes nothing.
+# A report that's out of order is logged, and changes nothing. Overtaken driving and work from 99 are
+# accepted, but that minute is driving already.
 for activity in unknown driving working resting berth; do
   prompts_after $activity wait > dist/unchanged.out
-  for report in 'unknown 99' 'driving 99' 'working 99' 'resting 99' 'berth 99'; do
+  for report in 'unknown 99' 'driving 99' 'working 99' 'resting 99' 'berth 99' 'driving 0' 'working -1'; do
     prompts_after $activity "$report" > dist/stale.out
-    grep -q "^ 105 refused  It's before the last report" dist/prompts.out
+    case $report in 'driving 99' | 'working 99') refusals=0 ;; *) refusals=1 ;; esac
+    logged=$(grep -c "^ 105 refused  It's before the last report" dist/prompts.out || true)
+    [ "$logged" = $refusals ] || { echo "Report $report after $activity was refused $logged times"; exit 1; }
     cmp -s dist/unchanged.out dist/stale.out || { echo "Report $report after $activity changed something"; exit 1; }
   done
 done
