@@ -375,6 +375,30 @@ test "overtaken work goes around driving and unknown time, and changes corrected
   expect driver.was(:unknown, 130, 140) and driver.was(:working, 140, 260)
 }
 
+// Two reports begin at minute 100, and then the first is sent again.
+fn resent(first: Activity, second: Activity, now: Int) -> Driver {
+  var driver = on_the_road()
+  driver.report(100, code(first), 100)
+  driver.report(100, code(second), 100)
+  driver.report(now, code(first), 100)
+  driver
+}
+
+test "a resend can't take back driving or work that began in the same minute" {
+  now = each(101, 255)
+  expect resent(each(:resting, :berth, :working), :driving, now) fails :out_of_order
+  expect resent(each(:resting, :berth), :working, now) fails :out_of_order
+}
+
+test "a resend holds within its minute, and a new report holds after it" {
+  var late = on_the_road()
+  late.report(100, code(:driving), 100)
+  late.report(101, code(:resting), 100)
+  for driver in [resent(:resting, :driving, 100), late] {
+    expect driver.was(:resting, 100, 256) and driver.advise(255, route).driving_left == 270
+  }
+}
+
 // ---- Against the model
 
 // Most reports begin this many minutes after the last, so that few are refused and many are

@@ -61,3 +61,11 @@ for late in '261 driving 0' '261 resting 50' '261 berth 110' '261 unknown 110' \
   refuses " $1 refused  It's before the last report."
   ends_with " $1 $(printf %-8s $2) You may resume. 270 min left (stint). Last stop: 3, 260 min away."
 done
+
+# ---- Resends
+
+for first in resting working; do
+  replay "0 driving; 100 $first; 100 driving; 255 stops 1:10 2:260; 255 $first 100"
+  refuses " 255 refused  It's before the last report."
+  ends_with " 255 $first  Stop soon. 15 min left (stint). Last stop: 1, 10 min away."
+done
