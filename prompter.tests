@@ -408,13 +408,20 @@ type Offset = Int where -1 <= it <= 2
 type Step =
   | report(Activity, Offset)
   | report_from(Activity, Early)
+  | report_in_same_minute(Activity)
   | correct(Activity, Early, Early)
 
-fn report_to_both(edit driver: Driver, edit record: Record, activity: Activity, since: Early) {
-  if record.report(activity, since) {
-    driver.report(20, code(activity), since)
+fn report_to_both(
+  edit driver: Driver,
+  edit record: Record,
+  now: Int,
+  activity: Activity,
+  since: Early,
+) {
+  if record.report(now, activity, since) {
+    driver.report(now, code(activity), since)
   } else {
-    expect driver.report(20, code(activity), since) fails :out_of_order
+    expect driver.report(now, code(activity), since) fails :out_of_order
   }
 }
 
@@ -424,9 +431,13 @@ fn compare_with_model(steps: [Step]) {
     match step {
       :report(activity, offset) => {
         since = Early.of((record.last_report?.1 else 0) + offset) else continue
-        report_to_both(edit driver, edit record, activity, since)
+        report_to_both(edit driver, edit record, 20, activity, since)
       }
-      :report_from(activity, since) => report_to_both(edit driver, edit record, activity, since)
+      :report_from(activity, since) => report_to_both(edit driver, edit record, 20, activity, since)
+      :report_in_same_minute(activity) => {
+        since = record.last_report?.1 else 0
+        report_to_both(edit driver, edit record, since, activity, since)
+      }
       :correct(activity, a, b) => {
         record.correct(activity, min(a, b), max(a, b))
         driver.correct(20, code(activity), min(a, b), max(a, b))
@@ -448,5 +459,13 @@ test "they agree on an overtaken report, wherever it and a correction lie" {
   start = each(0..8)
   steps.push(:correct(each(:unknown, :resting), start, each(start..=8)))
   steps.push(:report_from(each(:driving, :working), each(0..6)))
+  compare_with_model(steps)
+}
+
+test "they agree on any four reports that begin in one minute" {
+  var steps = List<Step>()
+  for _ in 0..3 { steps.push(:report(each(Activity.all), 0)) }
+  last = each(Activity.all)
+  steps.push(each(:report(last, 0), :report_in_same_minute(last)))
   compare_with_model(steps)
 }

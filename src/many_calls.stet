@@ -133,6 +133,29 @@ pub fn overtaken_report_only_adds_duty(
     and (after is :driving or (after is :working and before.is_rest()))
 }
 
+// Whatever has come since a report was accepted, sending it again turns no past minute of driving
+// into work or rest, and none of work into rest.
+pub fn resend_takes_no_duty_away(
+  take driver: Driver,
+  report: ReportCall,
+  between: [Call],
+  resent_at: Int,
+  minute: Int,
+) -> Bool {
+  claim result
+
+  if minute >= resent_at or not driver.send(:report(report)) { return true }
+  for call in between { _ = driver.send(call) }
+
+  before = driver.activity_at(minute)
+  _ = driver.send(:report(ReportCall { ..report, now: resent_at }))
+  match driver.activity_at(minute) {
+    :resting | :berth => before is not :driving | :working
+    :working => before is not :driving
+    :driving | :unknown => true
+  }
+}
+
 // Giving, replacing or clearing a plan changes no advice but a resting driver's prompt and wake-up
 // time.
 pub fn plan_only_changes_prompts_at_rest(

@@ -107,7 +107,7 @@ pub data Record {
 }
 
 // Returns whether the report is accepted.
-pub fn Record.report(edit self, activity: Activity, since: Early) -> Bool {
+pub fn Record.report(edit self, now: Int, activity: Activity, since: Early) -> Bool {
   if @last_report == (activity, since) { return true }
 
   is_resend = @accepted.has((activity, since))
@@ -115,6 +115,11 @@ pub fn Record.report(edit self, activity: Activity, since: Early) -> Bool {
   if is_overtaken
       and (activity is not :driving | :working or is_resend or @minutes[since].is_corrected) {
     return false
+  }
+
+  if is_resend and @last_report is some((last, latest)) and since == latest and since < now {
+    if activity is :resting | :berth and last is :working | :driving { return false }
+    if activity is :working and last is :driving { return false }
   }
 
   for minute in since..@minutes.size {
