@@ -13,6 +13,9 @@
    and accepted in any other, so a handle has to remember each gap between corrections. A daemon that
    trims only the shifts, as the nights are unknown already, keeps about 50 bytes a night until it
    names those too.
+4. **Should a resend of rest be refused after `unknown` from the same minute?** It isn't, as the ticket
+   lets the latest report hold. So in `100 resting; 100 driving; 100 unknown; 255 resting 100`, all
+   155 unknown minutes become rest.
 
 ## Rules that must always hold
 1. Every minute of my day is exactly one activity, and a report or a correction changes only the
@@ -40,7 +43,7 @@
 14. While I rest, I'm not told to resume before my planned departure.
 15. A plan never changes my record, the driving that I have left, my binding limit or my suggested
     stop. It changes none of my advice while I'm not resting.
-16. No overtaken report turns my recorded driving into work or rest, or work into rest.
+16. No resend or overtaken report turns my recorded driving into work or rest, or work into rest.
 17. A handle whose old history is corrected to unknown doesn't grow.
 
 ## Other rules
@@ -98,7 +101,8 @@
 - A driver whose activity is unknown is prompted as if driving.
 - The wake-up time is only for a change of prompt or suggested stop. The driving that's left and the
   binding limit may change before it.
-- In a minute that no correction has named, a report that's in order holds, even over reported driving.
+- In a minute that no correction has named, a new report that's in order holds, even over reported
+  driving.
 - A refused report isn't remembered, so sending it again isn't a repeat, and it may be accepted then.
 - The library doesn't end a rest at a garbled report. The daemon has to report `unknown`, as the
   sample does, and that breaks the rest in two until it's corrected.

@@ -100,18 +100,22 @@ The sample reads `MINUTE depart AT` and `MINUTE depart none`, as in hosts/c/depa
   like any other, and changes nothing.
 - Every minute that an accepted correction names is a corrected minute, even if its activity stayed
   the same. A correction replaces any past minute, corrected or not.
+- A resend has the activity and `since` of any report that was accepted earlier. One that begins in
+  the same minute as the last report is refused as out of order, once that minute has passed, if it's
+  rest or berth after work or driving, or work after driving.
 - Any other report that's in order sets the current activity and the minutes from its `since` on, but
   it changes a corrected minute only from rest or berth to work, or from anything to driving. That's
   still a corrected minute afterwards, and the report is accepted either way.
-- A resend has the activity and `since` of any report that was accepted earlier.
 - A report that begins before the last one is overtaken. One of driving or work is accepted, unless
   it's a resend or begins in a corrected minute. It covers the minutes up to the next later start of
   an accepted report, and changes them only from rest or berth to work, or from anything to driving.
   The current activity, and which report is the last, stay the same.
 - Every other overtaken report is refused as out of order.
 
-So overtaken rest only counts once it's put in by a correction, as does driving that's refused. Take
-that correction from a checked record, such as the tachograph, and never from the refused report.
+These rules have limits. Overtaken rest needs a correction, as does driving that's refused. A true
+change may be taken for a resend: if a driver rests, drives and rests again in one minute, and the
+last report comes after that minute, they're still taken to be driving until a new report. Take such
+corrections from a checked record, such as the tachograph, and never from the refused report.
 
 **The daemon's part:**
 - Fill in a new driver's history, oldest first, from the start of their last full break under each
@@ -150,6 +154,7 @@ These hold for every record, set of valid limits and route. NOTES.md has the exa
 - Sending the last accepted report again changes nothing, whatever was corrected in between.
 - Newly reported driving is never refused as out of order, unless it begins in a corrected minute.
   Every minute from its `since` up to the next later report becomes driving.
+- No resend turns a past minute of driving into work or rest, or one of work into rest.
 - An overtaken report never turns driving into anything else, or anything into rest, and changes no
   minute from the start of a later report on.
 
@@ -197,8 +202,8 @@ These hold for every record, set of valid limits and route. NOTES.md has the exa
 
 **Where the proofs stop**
 - They're about the record, which may not be what the driver did. Driving in a refused report doesn't
-  count. In a minute that hasn't been corrected, a later report can turn driving into rest, even an old
-  one that's resent with the same `since` as the last.
+  count. In a minute that hasn't been corrected, a new report that's in order can turn driving into
+  rest. So can two resends with the same `since` as the last report, if the first is of `unknown`.
 - What they say of later minutes supposes that the driver keeps to their activity, in the berth or
   out of it. Travel times count down minute for minute while that's driving or unknown, and otherwise
   stay the same. If either is no longer so, the daemon has to ask again.

@@ -116,6 +116,11 @@ pub type Driver {
   // The last report is kept, and none begins after it.
   claim every report in @reports.items { report.since <= @last_report.since }
   claim @reports.items.has(@last_report)
+  claim every minute: Int {
+    if minute >= @last_report.since and not @corrected.has(minute) {
+      @timeline.at(minute) == @last_report.activity
+    }
+  }
 
 // Each export that edits a Driver claims that it leaves the limits and the warning alone, and
 // test/hosts.sh fails if one doesn't. A `claim every method` would be proved too, but the released
@@ -174,12 +179,26 @@ export fn Driver.new(limits: [Limit], warning: Int) -> Driver fails BadSetup {
 // A report that begins before the last one is overtaken. It's only accepted if it's of driving or
 // work, isn't a resend and doesn't begin in a corrected minute. It covers the minutes up to the
 // next later start of an accepted report, and changes them only as it would corrected ones.
+//
+// A resend has the activity and `since` of any report that was accepted earlier. One that begins in
+// the same minute as the last report is refused, once that minute has passed, if it's rest or berth
+// after work or driving, or work after driving.
 export fn Driver.report(edit self, now: Int, code: Int, since: Int) fails Refusal {
   spec is_repeat = (old @last_report).is_sent_as(code, since)
   spec is_resend = any earlier in (old @reports).items { earlier.is_sent_as(code, since) }
   spec is_overtaken = since < old @last_report.since
   spec is_duty = code == Int(Activity.driving) or code == Int(Activity.working)
-  spec is_stale = is_overtaken and (not is_duty or is_resend or (old @corrected).has(since))
+  spec takes_duty_away = match Activity.all.get(code) {
+    some(:resting | :berth) => old @last_report.activity is :working | :driving
+    some(:working) => old @last_report.activity is :driving
+    else => false
+  }
+
+  spec is_stale = if is_overtaken {
+    not is_duty or is_resend or (old @corrected).has(since)
+  } else {
+    is_resend and since < now and takes_duty_away
+  }
 
   claim terminates
   claim succeeds
@@ -226,7 +245,7 @@ export fn Driver.report(edit self, now: Int, code: Int, since: Int) fails Refusa
   start = past_minute(since, now)
   report = Report { activity, since: start }
   if report == @last_report { return }
-  if @is_out_of_order(report) { fail :out_of_order }
+  if @is_out_of_order(report, now) { fail :out_of_order }
 
   if @reports.next_start(start) is some(next) {
     @timeline.overrule_between(start, next, activity)
@@ -238,11 +257,23 @@ export fn Driver.report(edit self, now: Int, code: Int, since: Int) fails Refusa
   @reports.add(report)
 }
 
-fn Driver.is_out_of_order(self, report: Report) -> Bool {
-  report.since < @last_report.since
-    and (report.activity is not :driving | :working
+fn Driver.is_out_of_order(self, report: Report, now: Int) -> Bool {
+  if report.since < @last_report.since {
+    return report.activity is not :driving | :working
       or @reports.has(report)
-      or @corrected.span_at(report.since) is not none)
+      or @corrected.span_at(report.since) is not none
+  }
+
+  report.since == @last_report.since
+    and report.since < now
+    and is_lighter(report.activity, @last_report.activity)
+    and @reports.has(report)
+}
+
+table is_lighter(activity: Activity, than: Activity) -> Bool {
+  :resting or :berth | :working or :driving => true
+  :working           | :driving             => true
+  _                  | _                    => false
 }
 
 // Gives this activity to every minute from `start` on, but for corrected ones that it doesn't

@@ -18,6 +18,12 @@ fn Driver.send(edit self, call: Call) -> Bool {
   true
 }
 
+// An accepted report is kept for as long as a resend of it could be taken for a new one.
+spec fn Driver.remembers(self, sent: ReportCall) -> Bool {
+  (any report in @reports.items { report.is_sent_as(sent.code, sent.since) })
+    or (sent.since < @last_report.since and @corrected.has(sent.since))
+}
+
 // A report that's sent twice in a row changes nothing the second time, whatever was corrected in
 // between.
 pub fn repeat_changes_nothing(
@@ -29,9 +35,10 @@ pub fn repeat_changes_nothing(
   claim result
 
   if not driver.send(:report(report)) { return true }
-  spec sent = Report { activity: Activity.all[report.code], since: report.since }
   for correction in between {
-    invariant driver.last_report == sent or driver.is_out_of_order(sent)
+    invariant driver.remembers(report)
+    invariant driver.last_report.is_sent_as(report.code, report.since)
+      or report.since < driver.last_report.since
 
     _ = driver.send(:correct(correction))
   }
@@ -145,7 +152,11 @@ pub fn resend_takes_no_duty_away(
   claim result
 
   if minute >= resent_at or not driver.send(:report(report)) { return true }
-  for call in between { _ = driver.send(call) }
+  for call in between {
+    invariant driver.remembers(report)
+
+    _ = driver.send(call)
+  }
 
   before = driver.activity_at(minute)
   _ = driver.send(:report(ReportCall { ..report, now: resent_at }))
