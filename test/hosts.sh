@@ -25,6 +25,19 @@ awk '
   END { exit safe != exports }
 ' dist/c/prompter.h
 
+# Prints each refusal's name and the header's comment on it, a line for each.
+refusals_in_header() {
+  awk '
+    sub(/^  \/\//, "") { comment = comment $0; next }
+    sub(/^  prompter_Refusal_/, "") && sub(/,$/, "") { print "`" $1 "`:" comment }
+    { comment = "" }
+  ' dist/c/prompter.h
+}
+
+# Sent as a correction, a stale resend would erase driving.
+refusals_in_header | grep -q '^`out_of_order`: .*Only log it' \
+  || { echo "The header doesn't say to only log a report that's out of order"; exit 1; }
+
 compile() {
   cc -O2 -Wall -Wextra -Werror -iquote dist/c "hosts/c/$1.c" dist/c/libprompter.a -pthread -o "dist/$1"
 }

@@ -69,3 +69,7 @@ for first in resting working; do
   refuses " 255 refused  It's before the last report."
   ends_with " 255 $first  Stop soon. 15 min left (stint). Last stop: 1, 10 min away."
 done
+
+replay '0 driving; 200 resting; 250 driving; 255 correct driving 210 250; 260 resting 200'
+refuses " 260 refused  It's before the last report."
+ends_with ' 260 resting  No stop ahead is in reach. 20 min left (stint).'
