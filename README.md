@@ -130,7 +130,7 @@ corrections from a checked record, such as the tachograph, and never from the re
 - Check each call's result. One that's refused, such as a report with a bad activity code, changes
   nothing, so log it and carry on. After a refused report the last activity goes on, even if it's
   rest, so report `unknown` from now, as the sample daemon does with hosts/c/garbled_rest.txt.
-  But only log one that's out of order, or a stale resend could cost a whole night's rest.
+  But only log one that's out of order.
 - Call `advise` after each report, correction or plan, when travel times change, and at the last
   advice's `wake_at`. While the activity is driving or unknown, also call it whenever travel times
   fail to count down, as in a jam. `wake_at` supposes that they do, and would otherwise come too late.
@@ -142,6 +142,17 @@ corrections from a checked record, such as the tachograph, and never from the re
   old minute, even those that are unknown already, since each gap has to be remembered. Advice takes
   20 to 40 µs on two weeks of busy days with 1,000 stops, and about 1 ms on ten years. Under a
   pairing, ten years without one full break take about 9 ms.
+
+**Refusals**
+- `time_out_of_range`: A time is more than max_minutes from 0.
+- `in_the_future`: A report begins, or a correction ends, after now.
+- `out_of_order`: A report is overtaken or resent, and can't be accepted. Only log it. Sending it as a
+  correction could erase driving, and reporting `unknown` could cost a whole night's rest.
+- `ends_before_start`: A correction ends before it starts.
+- `clock_went_back`: The record has a report or a change that begins later than now.
+- `bad_travel_time`: The stop at this index has a travel time that's negative, or above max_minutes.
+- `bad_activity`: The activity code isn't one of Activity's. This is given whatever else is wrong with
+  the call.
 
 ## What's proved
 These hold for every record, set of valid limits and route. NOTES.md has the exact rules.

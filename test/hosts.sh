@@ -38,6 +38,12 @@ refusals_in_header() {
 refusals_in_header | grep -q '^`out_of_order`: .*Only log it' \
   || { echo "The header doesn't say to only log a report that's out of order"; exit 1; }
 
+# The header and README.md say the same of every refusal, word for word.
+awk '/^  / { printf "%s", substr($0, 2); next } { printf "\n%s", $0 }' README.md > dist/readme.out
+refusals_in_header | while read -r refusal; do
+  grep -qxF -- "- $refusal" dist/readme.out || { echo "README.md doesn't agree on $refusal"; exit 1; }
+done
+
 compile() {
   cc -O2 -Wall -Wextra -Werror -iquote dist/c "hosts/c/$1.c" dist/c/libprompter.a -pthread -o "dist/$1"
 }
