@@ -86,7 +86,8 @@ pub type Refusal =
   | time_out_of_range
   // A report begins, or a correction ends, after now.
   | in_the_future
-  // A report begins before the previous one. Send it as a correction.
+  // A report is overtaken or resent, and can't be accepted. Only log it. Sending it as a correction
+  // could erase driving, and reporting `unknown` could cost a whole night's rest.
   | out_of_order
   // A correction ends before it starts.
   | ends_before_start
@@ -172,9 +173,11 @@ export fn Driver.new(limits: [Limit], warning: Int) -> Driver fails BadSetup {
 
 // Records that the driver has been at this activity from minute `since`, and is until the next
 // report. `code` is one of Activity's values. Report `unknown` when the link to the truck is lost.
+// When it returns, report the current activity from now, and correct the gap. After a refused
+// report, report `unknown` from now, but only log one that's out of order.
 //
-// A repeat of the last accepted report changes nothing. Any other report changes a minute that has
-// been corrected only from rest or berth to work, or from anything to driving.
+// A repeat of the last accepted report changes nothing. Any other that's in order changes a minute
+// that has been corrected only from rest or berth to work, or from anything to driving.
 //
 // A report that begins before the last one is overtaken. It's only accepted if it's of driving or
 // work, isn't a resend and doesn't begin in a corrected minute. It covers the minutes up to the
@@ -183,6 +186,9 @@ export fn Driver.new(limits: [Limit], warning: Int) -> Driver fails BadSetup {
 // A resend has the activity and `since` of any report that was accepted earlier. One that begins in
 // the same minute as the last report is refused, once that minute has passed, if it's rest or berth
 // after work or driving, or work after driving.
+//
+// Overtaken rest needs a correction, as does driving that's refused, and a true change may be taken
+// for a resend. Take such corrections from a checked record, and never from the refused report.
 export fn Driver.report(edit self, now: Int, code: Int, since: Int) fails Refusal {
   spec is_repeat = (old @last_report).is_sent_as(code, since)
   spec is_resend = any earlier in (old @reports).items { earlier.is_sent_as(code, since) }
@@ -318,6 +324,7 @@ spec fn Driver.gives_way(self, minute: Int, reported: Activity, since: Int) -> B
 
 // Replaces the activity in the minutes from `start` up to, but not including, `end`. `code` is one
 // of Activity's values. From then on they're all corrected minutes, even those that didn't change.
+// To forget old history, correct all of it to `unknown`, even the minutes that are unknown already.
 export fn Driver.correct(edit self, now: Int, code: Int, start: Int, end: Int) fails Refusal {
   claim succeeds == (0 <= code <= 4 and -max_minutes <= start <= end <= now <= max_minutes)
   claim if fails { self == old self } else { @last_report == old @last_report }

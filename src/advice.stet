@@ -16,7 +16,7 @@ pub data Advice {
   driving_left: Int,
   // The first minute at which the prompt or the suggested stop will change, or none if they never
   // will. It supposes that the driver carries on as they are, in the berth or out of it, and that
-  // travel times count down while they drive and otherwise stay the same.
+  // travel times count down while the activity is driving or unknown, and otherwise stay the same.
   wake_at: Int?,
 }
 
