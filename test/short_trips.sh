@@ -73,3 +73,17 @@ done
 replay '0 driving; 200 resting; 250 driving; 255 correct driving 210 250; 260 resting 200'
 refuses " 260 refused  It's before the last report."
 ends_with ' 260 resting  No stop ahead is in reach. 20 min left (stint).'
+
+# ---- Bad travel times
+
+bad_travel='  90 refused  A travel time is bad.'
+replay '0 stops 1:100 2:250; 0 driving; 90 stops 9:-1 1:60 2:210; 130 wait'
+refuses "$bad_travel"
+ends_with "$bad_travel" \
+  '  90 stops    Carry on. 180 min left (stint). Last stop: 1, 60 min away.' \
+  ' 120 wake     Stop soon. 150 min left (stint). Last stop: 1, 30 min away.' \
+  ' 130 wait     Stop soon. 140 min left (stint). Last stop: 1, 20 min away.'
+
+replay '0 stops 1:100 2:250; 0 driving; 90 stops 8:-1 9:-2'
+refuses "$bad_travel" "$bad_travel"
+ends_with '  90 stops    No stop ahead is in reach. 180 min left (stint).'
