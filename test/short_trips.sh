@@ -87,3 +87,20 @@ ends_with "$bad_travel" \
 replay '0 stops 1:100 2:250; 0 driving; 90 stops 8:-1 9:-2'
 refuses "$bad_travel" "$bad_travel"
 ends_with '  90 stops    No stop ahead is in reach. 180 min left (stint).'
+
+# Wherever its bad stops are, a route gets the advice that its good ones would, and a refusal for each
+# bad one. Equal times show that the order is kept.
+travels='-1 10000000001 60 210'
+for a in $travels; do for b in $travels; do for c in $travels; do
+  good=''
+  set --
+  for stop in 1:$a 2:$b 3:$c; do
+    case $stop in *:60 | *:210) good="$good $stop" ;; *) set -- "$@" "$bad_travel" ;; esac
+  done
+
+  replay "0 stops 7:250; 0 driving; 90 stops $good; 400 wait"
+  mv $out/log $out/good.log
+  replay "0 stops 7:250; 0 driving; 90 stops 1:$a 2:$b 3:$c; 400 wait"
+  refuses "$@"
+  grep -v ' refused ' $out/log | cmp -s - $out/good.log || wrong 'The advice is wrong'
+done; done; done
