@@ -130,7 +130,7 @@ corrections from a checked record, such as the tachograph, and never from the re
 - Check each call's result. One that's refused, such as a report with a bad activity code, changes
   nothing, so log it and carry on. After a refused report the last activity goes on, even if it's
   rest, so report `unknown` from now, as the sample daemon does with hosts/c/garbled_rest.txt.
-  But only log one that's out of order.
+  But only log one that's out of order. If a route is refused, ask again without its bad stops.
 - Call `advise` after each report, correction or plan, when travel times change, and at the last
   advice's `wake_at`. While the activity is driving or unknown, also call it whenever travel times
   fail to count down, as in a jam. `wake_at` supposes that they do, and would otherwise come too late.
@@ -151,6 +151,8 @@ corrections from a checked record, such as the tachograph, and never from the re
 - `ends_before_start`: A correction ends before it starts.
 - `clock_went_back`: The record has a report or a change that begins later than now.
 - `bad_travel_time`: The stop at this index has a travel time that's negative, or above max_minutes.
+  Log it, leave it out and ask again with the stops that remain, even if none do. Never keep the old
+  times.
 - `bad_activity`: The activity code isn't one of Activity's. This is given whatever else is wrong with
   the call.
 

@@ -93,7 +93,8 @@ pub type Refusal =
   | ends_before_start
   // The record has a report or a change that begins later than now.
   | clock_went_back
-  // The stop at this index has a travel time that's negative, or above max_minutes.
+  // The stop at this index has a travel time that's negative, or above max_minutes. Log it, leave
+  // it out and ask again with the stops that remain, even if none do. Never keep the old times.
   | bad_travel_time(Size)
   // The activity code isn't one of Activity's. This is given whatever else is wrong with the call.
   | bad_activity

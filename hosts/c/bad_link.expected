@@ -17,6 +17,5 @@
  110 stops    Carry on. 160 min left (stint). Last stop: 2, 140 min away.
  220 refused  There's no such activity.
  220 -1       Stop soon. 50 min left (stint). Last stop: 2, 30 min away.
- 250 3        Rest until 295. 20 min left (stint). Last stop: 2, 0 min away.
- 295 wake     You may resume. 270 min left (stint). Last stop: 3, 60 min away.
- 300 wait     You may resume. 270 min left (stint). Last stop: 3, 60 min away.
+ 250 3        No stop ahead is in reach. 20 min left (stint). Last stop: 2, 0 min away.
+ 300 wait     No stop ahead is in reach. 270 min left (stint). Last stop: 2, 0 min away.

@@ -5,7 +5,7 @@
 // Each line of the trip is a minute and then an event. A line that begins with # is a comment.
 //   MINUTE ACTIVITY [SINCE]             driving, working, resting, berth or unknown, from SINCE or MINUTE on
 //   MINUTE correct ACTIVITY START END
-//   MINUTE stops ID:TRAVEL ...          replaces the stops ahead
+//   MINUTE stops ID:TRAVEL ...          replaces the stops ahead, leaving out any whose travel time is bad
 //   MINUTE depart AT                    plans to leave at minute AT
 //   MINUTE depart none                  clears the plan
 //   MINUTE wait                         only moves the clock
@@ -146,6 +146,7 @@ static void log_refusal(const Truck *truck, prompter_Refusal refusal) {
   printf("%4" PRId64 " refused  %s\n", truck->now, reasons[refusal.kind]);
 }
 
+// The old times are never kept, since a jam may have put those stops out of reach.
 static void read_stops(Truck *truck) {
   prompter_Stop stops[COUNT(truck->stops)];
   size_t count = 0;
@@ -155,11 +156,15 @@ static void read_stops(Truck *truck) {
     stops[count++] = (prompter_Stop){.id = id, .travel = travel};
   }
 
-  // The old stops are kept until the library has accepted the new ones.
-  prompter_AdviceOrRefusal answer = prompter_Driver_advise(&truck->driver, truck->now, (prompter_StopSlice){stops, count});
-  if (answer.kind != prompter_AdviceOrRefusal_ok) {
+  // The library names one bad stop at a time.
+  for (;;) {
+    prompter_AdviceOrRefusal answer = prompter_Driver_advise(&truck->driver, truck->now, (prompter_StopSlice){stops, count});
+    if (answer.kind == prompter_AdviceOrRefusal_ok || answer.failed.kind != prompter_Refusal_bad_travel_time) break;
     log_refusal(truck, answer.failed);
-    return;
+
+    size_t bad = answer.failed.bad_travel_time;
+    count--;
+    memmove(stops + bad, stops + bad + 1, (count - bad) * sizeof stops[0]);
   }
 
   memcpy(truck->stops, stops, count * sizeof stops[0]);
