@@ -104,3 +104,34 @@ for a in $travels; do for b in $travels; do for c in $travels; do
   refuses "$@"
   grep -v ' refused ' $out/log | cmp -s - $out/good.log || wrong 'The advice is wrong'
 done; done; done
+
+# ---- Plans that are too early
+
+replay '0 driving; 270 resting; 270 stops 1:0 2:100; 270 depart 300; 316 wait'
+refuses_nothing
+ends_with ' 270 depart   Rest until 315. 0 min left (stint). Last stop: 1, 0 min away.' \
+  ' 315 wake     You may resume. 270 min left (stint). Last stop: 2, 100 min away.' \
+  ' 316 wait     You may resume. 270 min left (stint). Last stop: 2, 100 min away.'
+
+replay '0 driving; 250 resting; 250 stops 1:0 2:10 3:100; 250 depart 280; 280 wait; 296 wait'
+refuses_nothing
+ends_with ' 250 depart   Rest until 295. 20 min left (stint). Last stop: 2, 10 min away.' \
+  ' 280 wait     Rest until 295. 20 min left (stint). Last stop: 2, 10 min away.' \
+  ' 295 wake     You may resume. 270 min left (stint). Last stop: 3, 100 min away.' \
+  ' 296 wait     You may resume. 270 min left (stint). Last stop: 3, 100 min away.'
+
+for plan in 700 790; do
+  replay "0 driving; 150 resting; 150 stops 1:0 2:100; 150 depart $plan; 900 wait"
+  refuses_nothing
+  ends_with ' 150 depart   Rest until 810. 120 min left (stint). Last stop: 2, 100 min away.' \
+    ' 681 wake     Rest until 810. 99 min left (shift). Last stop: 1, 0 min away.' \
+    ' 810 wake     You may resume. 270 min left (stint). Last stop: 2, 100 min away.' \
+    ' 900 wait     You may resume. 270 min left (stint). Last stop: 2, 100 min away.'
+done
+
+replay '0 driving; 360 berth; 360 stops 1:0 2:100; 360 depart 760; 781 wait' us
+refuses_nothing
+ends_with ' 360 depart   Rest until 780. 120 min left (stint). Last stop: 2, 100 min away.' \
+  ' 741 wake     Rest until 780. 99 min left (shift). Last stop: 1, 0 min away.' \
+  ' 780 wake     You may resume. 300 min left (day). Last stop: 2, 100 min away.' \
+  ' 781 wait     You may resume. 300 min left (day). Last stop: 2, 100 min away.'
