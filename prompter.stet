@@ -463,6 +463,15 @@ pub proof fn sleeping_misses_nothing(driver: Driver, now: Minute, stops: [Stop],
   }
 }
 
+// A driver who is told to rest until a minute has driving left then, and isn't told to rest longer.
+pub proof fn rest_ends_as_told(driver: Driver, now: Minute, stops: [Stop], until: Minute) {
+  claim if driver.advise(now, stops) returns first
+      and first.prompt == :keep_resting(until)
+      and driver.advise(until, stops) returns second {
+    second.driving_left > 0 and second.prompt is :resume | :no_stop_in_reach
+  }
+}
+
 // Advice supposes that the last activity goes on, so it's only given at a minute at which the
 // record would have taken a report of another.
 pub fn advice_hears_reports(take driver: Driver, now: Int, stops: [Stop], next: Activity) -> Bool {

@@ -64,10 +64,7 @@ pub spec fn is_timely(advice: Advice, trip: Trip) -> Bool {
     :carry_on | :stop_soon => not is_resting and is_warned_in_time(advice, trip)
     :stop_now => false
     :no_stop_in_reach => (advice.stop?.travel else 0) == 0
-    // The daemon chooses a planned departure, so there may be no driving left by then.
-    :keep_resting(until) => {
-      is_resting and advice.wakes_by(until) and (trip.allows(until, 1) or trip.departure == until)
-    }
+    :keep_resting(until) => is_resting and advice.wakes_by(until) and trip.allows(until, 1)
     :resume => is_resting and advice.stop is some(stop) and stop.travel > 0
   }
 }

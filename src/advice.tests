@@ -91,20 +91,22 @@ test "a driver is told to keep resting until the very minute that's given" (
   history: History,
   route: Route,
   warning: Short,
+  lead: Lead,
 ) {
   var timeline = history.timeline()
   now = history.minutes().size
   timeline.set_from(now, each(:resting, :berth))
+  departure: Minute? = if each(true, false) { now + lead } else { none }
 
   :keep_resting(until) =
-    advise(company.limits(), warning, timeline, now, route.stops()).prompt else return
+    advise(company.limits(), warning, timeline, now, route.stops(), departure).prompt else return
   expect until > now
   for minute in now..=until {
-    prompt = advise(company.limits(), warning, timeline, minute, route.stops()).prompt
+    advice = advise(company.limits(), warning, timeline, minute, route.stops(), departure)
     if minute < until {
-      expect prompt == :keep_resting(until)
+      expect advice.prompt == :keep_resting(until)
     } else {
-      expect prompt is :resume | :no_stop_in_reach
+      expect advice.driving_left > 0 and advice.prompt is :resume | :no_stop_in_reach
     }
   }
 }
