@@ -1,19 +1,11 @@
 # Notes
 
 ## Open questions
-1. **What should a driver be told at their planned departure if no stop ahead is in reach?** The
-   ticket says to resume, and rule 5 forbids it. Rule 5 is kept, so they get the advice that they
-   would with no plan: to keep resting, or that no stop is in reach.
-2. **Should a plan that's too early give way to the rest that the driver needs?** It doesn't, as the
-   ticket has it, but for rule 5. A driver who has no driving left until 315, with a plan for 300, is
-   told to rest until 300, and only then until 315. One who at 300 can reach just a stop within the
-   warning time is told to resume, and at 301 to keep resting. Saying 315 from the start would spare
-   them those prompts.
-3. **Must trimming name every old minute?** It must. Overtaken driving is refused in a corrected minute
+1. **Must trimming name every old minute?** It must. Overtaken driving is refused in a corrected minute
    and accepted in any other, so a handle has to remember each gap between corrections. A daemon that
    trims only the shifts, as the nights are unknown already, keeps about 50 bytes a night until it
    names those too.
-4. **Should a resend of rest be refused after `unknown` from the same minute?** It isn't, as the ticket
+2. **Should a resend of rest be refused after `unknown` from the same minute?** It isn't, as the ticket
    lets the latest report hold. So in `100 resting; 100 driving; 100 unknown; 255 resting 100`, all
    155 unknown minutes become rest.
 
@@ -45,6 +37,8 @@
     stop. It changes none of my advice while I'm not resting.
 16. No resend or overtaken report turns my recorded driving into work or rest, or work into rest.
 17. A handle whose old history is corrected to unknown doesn't grow.
+18. When I'm told to rest until a minute, I have driving left then, and if nothing changes I'm not
+    told to rest longer.
 
 ## Other rules
 - The berth is rest under every rule here and in README.md, and adjoining berth and rest minutes are
@@ -54,9 +48,6 @@
 - A driver has at most one planned departure, and starts with none. It may be given during any
   activity and may lie in the past. It stays until the daemon replaces or clears it, so it holds
   again if the clock goes back. One that's out of range is refused, and the old plan stays.
-- Before a planned departure, a resting driver is told to keep resting until it, whatever their
-  limits and stops. At that minute they're told to resume if any stop ahead is in reach, however
-  near. Otherwise, and after that minute, the plan has no effect.
 - Under a pairing, a berth rest is one that holds at least the berth length of unbroken berth minutes.
 - Two rests pair if both come after the limit's last break, each is at least the least length,
   together they reach the total, and at least one is a berth rest. Either may come first, and other
@@ -91,10 +82,9 @@
   or of unknown time, breaks a rest in two.
 - A limit on elapsed time counts short rests too, including the earlier parts of a split, apart from
   the one that a pairing leaves out.
-- Where no plan decides, a resting driver keeps resting until they can reach a stop that's beyond the
-  warning time, so that they aren't stopped again as they set off. If no rest would allow that, they
-  wait for the farthest stop that rest can bring in reach or, with none, until they have any driving
-  left.
+- A resting driver keeps resting until they can reach a stop that's beyond the warning time, so that
+  they aren't stopped again as they set off. If no rest would allow that, they wait for the farthest
+  stop that rest can bring in reach or, with none, until they have any driving left.
 - `resume` means that the driver may go, and is given even partway through a break. It turns back
   into `keep_resting` if a limit on elapsed time runs down while they stay.
 - A working driver is warned the warning time before their last chance to set off for a stop.

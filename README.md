@@ -86,12 +86,11 @@ prompter_Driver_plan_departure(&driver, (prompter_IntOrNone){true, 840});  // Le
 prompter_Driver_plan_departure(&driver, (prompter_IntOrNone){false, 0});   // Clear the plan.
 ```
 
-- Before that minute, a driver who is resting or in the berth is told to keep resting until it. The
-  daemon is still woken if the suggested stop changes.
-- At that minute they're told to resume, but only if a stop ahead is in reach. If none is, they get
-  the advice that they would with no plan, as they do in every later minute.
-- A plan isn't checked against the limits, so "rest until 300" may be followed at 300 by "rest until
-  315". It's only refused if its minute is out of range, and then the old plan stays.
+- A plan only ever delays. Before it, a driver who is resting or in the berth is told to rest until
+  the first minute, from the planned one on, at which they wouldn't be told to keep resting if they
+  had no plan. The daemon is still woken if the suggested stop changes.
+- From the planned minute on, advice is as with no plan.
+- A plan is only refused if its minute is out of range, and then the old plan stays.
 
 The sample reads `MINUTE depart AT` and `MINUTE depart none`, as in hosts/c/departure.txt.
 
@@ -191,16 +190,17 @@ These hold for every record, set of valid limits and route. NOTES.md has the exa
 - A driver who is driving, with time left and a stop in reach, is told to carry on until the suggested
   stop is within the warning time, and then to stop soon. One who is doing other work is told to stop
   soon once their last chance to set off for a stop is within the warning time.
-- Unless a plan decides, a resting driver is told to keep resting until the first minute at which
+- A resting driver is told to keep resting until the first minute, no earlier than any plan, at which
   they have enough driving, which is usually enough for a stop beyond the warning time. Then they're
   told to resume, if a stop ahead is in reach.
+- A driver who is told to rest until a minute has driving left then, and in that minute isn't told to
+  rest longer, with or without a plan.
 - The wake-up time is the first minute at which the prompt or the suggested stop changes, and there's
   none only if neither ever will. So while the daemon sleeps, no warning falls due, the stop isn't
   lost, and no driver on duty runs out of driving.
 
 **Planned departures**
-- Before a planned departure, a resting driver is told to keep resting until it, and nobody is told
-  to resume. At that minute, a resting driver is told to resume exactly if a stop ahead is in reach.
+- Nobody is told to resume before their planned departure. From then on, advice is as with no plan.
 - Giving or clearing a plan never changes the record, the driving that's left, the binding limit or
   the suggested stop, or any advice for a driver who isn't resting.
 - A driver starts with no plan, and no report, correction or refused plan changes the one they have.

@@ -383,9 +383,9 @@ export fn Driver.correct(edit self, now: Int, code: Int, start: Int, end: Int) f
 
 // Plans for the driver to leave at this minute, in place of any earlier plan. None clears the plan.
 //
-// Before that minute, a driver who is resting or in the berth is told to keep resting until it. At
-// that minute they're told to resume, if a stop ahead is in reach. After it, the plan has no
-// effect.
+// A plan only ever delays. Before it, a driver who is resting or in the berth is told to rest until
+// the first minute, from the planned one on, at which they wouldn't be told to keep resting if they
+// had no plan. From the planned minute on, advice is as with no plan.
 export fn Driver.plan_departure(edit self, at: Int?) fails Refusal {
   claim fails == (at is some(minute) and not is_on_clock(minute))
   claim if fails why { why is :time_out_of_range and self == old self }

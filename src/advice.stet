@@ -160,9 +160,7 @@ pub fn advise(
   (prompt, wake_at) = match timeline.current() {
     :driving | :unknown => (situation.while_driving(), situation.wake_while_driving())
     :working => (situation.while_working(), situation.wake_while_working())
-    :resting | :berth => {
-      situation.by_plan() else (situation.while_resting(), situation.wake_while_resting())
-    }
+    :resting | :berth => (situation.while_resting(), situation.wake_while_resting())
   }
 
   Advice { prompt, stop, binding_limit: binding.limit, driving_left, wake_at }
@@ -214,48 +212,23 @@ fn Situation.warning_to_set_off(self) -> Int? {
   too_late - 1 - @warning
 }
 
-// Returns a resting driver's prompt and wake-up time, or none if no plan changes them.
-fn Situation.by_plan(self) -> (Prompt, Int?)? {
-  proved require @forecast.timeline.current().is_rest()
-  claim (result is none) == @is_free_of_plan()
-  claim if result is some((prompt, wake_at)) { @trip().stands_until(wake_at, prompt, @stop) }
-
-  now = @forecast.now
-  departure = try @departure
-  if now < departure {
-    return (:keep_resting(departure), earlier(departure, @next_stop_change()))
-  }
-
-  // A plan can send off a driver who would have waited for a longer drive, but never one who has
-  // nowhere to go. A minute later they're waiting again, or else a farther stop has come in reach.
-  if now == departure and @reaches_stop_ahead() and @driving_left < @worthwhile_drive() {
-    return (:resume, now + 1)
-  }
-
-  none
-}
-
-// No plan makes a difference to a resting driver, now or later.
-spec fn Situation.is_free_of_plan(self) -> Bool {
-  now = @forecast.now
-  departure = @departure else return true
-  departure < now
-    or (departure == now and (@trip().is_rested(now) or not @trip().reaches_beyond(now, 0)))
-}
-
 fn Situation.while_resting(self) -> Prompt {
-  proved require @forecast.timeline.current().is_rest() and @is_free_of_plan()
+  proved require @forecast.timeline.current().is_rest()
   claim @trip().is_due(@forecast.now, result)
 
-  drive = @worthwhile_drive()
-  if @driving_left < drive {
-    return :keep_resting(@forecast.next_change(drive) else panic("rest restores every limit"))
-  }
-
-  if @reaches_stop_ahead() { :resume } else { :no_stop_in_reach }
+  if @end_of_rest() is some(until) { return :keep_resting(until) }
+  if @stop is some(stop) and stop.travel > 0 { :resume } else { :no_stop_in_reach }
 }
 
-fn Situation.reaches_stop_ahead(self) -> Bool { @stop is some(stop) and stop.travel > 0 }
+// Returns the minute that a resting driver has to wait for, or none if they needn't wait.
+fn Situation.end_of_rest(self) -> Time? {
+  proved require @forecast.timeline.current().is_rest()
+
+  drive = @worthwhile_drive()
+  earliest = max(@departure else @forecast.now, @forecast.now)
+  if earliest == @forecast.now and drive <= @driving_left { return none }
+  some(@forecast.first_allowed(earliest, drive) else panic("rest restores every limit"))
+}
 
 // Returns the driving that a resting driver waits for. That's enough to reach a stop beyond the
 // warning time, or they would be told to stop again as they set off. If no rest can bring such a
@@ -297,10 +270,10 @@ fn Situation.wake_while_working(self) -> Int? {
 }
 
 fn Situation.wake_while_resting(self) -> Int? {
-  proved require @forecast.timeline.current().is_rest() and @is_free_of_plan()
+  proved require @forecast.timeline.current().is_rest()
   claim @trip().stands_until(result, @while_resting(), @stop)
 
-  earlier(@forecast.next_change(@worthwhile_drive()), @next_stop_change())
+  earlier(@end_of_rest() else @forecast.next_change(@worthwhile_drive()), @next_stop_change())
 }
 
 // Returns when, for a truck that stands still, the suggested stop goes out of reach or the one

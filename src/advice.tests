@@ -256,7 +256,7 @@ test "they agree with the model through a third rest, under a pairing" {
 test "a plan doesn't send off a driver who can't yet reach a stop ahead" {
   travels: List<Int> = each([0, 21], [21])
   before = advice_at(279, parked, travels, departure: 280)
-  expect before.prompt == :keep_resting(280) and before.wake_at == 280
+  expect before.prompt == :keep_resting(295) and before.wake_at == 295
 
   due = advice_at(280, parked, travels, departure: 280)
   expect due.prompt == :keep_resting(295) and due.wake_at == 295
@@ -268,11 +268,11 @@ test "a plan doesn't send off a rested driver with nowhere to park" {
   expect advice_at(2000, parked, travels, departure: 2000).prompt == :no_stop_in_reach
 }
 
-test "a near stop is enough to resume for, but only in the planned minute" {
-  (departure, next) = each((280, Prompt.keep_resting(295)), (294, Prompt.resume))
-  due = advice_at(departure, parked, [0, 20, 50], departure)
-  expect due.prompt == :resume and due.stop?.id == 1 and due.wake_at == departure + 1
-  expect advice_at(departure + 1, parked, [0, 20, 50], departure).prompt == next
+test "a plan doesn't send a driver on to a near stop, only to be stopped again" {
+  departure = each(280, 294)
+  advice = advice_at(each(250, departure), parked, [0, 20, 50], departure)
+  expect advice.prompt == :keep_resting(295) and advice.stop?.id == 1 and advice.wake_at == 295
+  expect advice_at(295, parked, [0, 20, 50], departure).prompt == :resume
 }
 
 // The minutes from the start of an activity to the departure.

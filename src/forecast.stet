@@ -75,30 +75,40 @@ fn Forecast.allows(self, start: Time, drive: Length) -> Bool {
 
 // Returns the first minute at which a drive that's allowed now no longer is, or one that isn't
 // allowed now becomes so, if the driver carries on with their current activity.
-pub fn Forecast.next_change(self, drive: Length) -> Time? {
+pub fn Forecast.next_change(self, drive: Length) -> Time? { @next_change_after(@now, drive) }
+
+// Returns the first minute, from `start` on, at which a drive is allowed.
+pub fn Forecast.first_allowed(self, start: Minute, drive: Length) -> Time? {
+  proved require start >= @now
+
+  if @allows(start, drive) { start } else { @next_change_after(start, drive) }
+}
+
+fn Forecast.next_change_after(self, start: Minute, drive: Length) -> Time? {
+  proved require start >= @now
   claim if result is some(at) {
-    at > @now
-      and can_drive(@limits, @timeline, at, drive) != can_drive(@limits, @timeline, @now, drive)
+    at > start
+      and can_drive(@limits, @timeline, at, drive) != can_drive(@limits, @timeline, start, drive)
   }
 
   claim every minute: Int {
-    if @now <= minute and is_before(minute, result) {
-      can_drive(@limits, @timeline, minute, drive) == can_drive(@limits, @timeline, @now, drive)
+    if start <= minute and is_before(minute, result) {
+      can_drive(@limits, @timeline, minute, drive) == can_drive(@limits, @timeline, start, drive)
     }
   }
 
   claim if result is none
       and @timeline.current().is_rest()
       and @limits.all(limit => drive <= limit.max) {
-    can_drive(@limits, @timeline, @now, drive)
+    can_drive(@limits, @timeline, start, drive)
   }
 
-  is_allowed = @allows(@now, drive)
+  is_allowed = @allows(start, drive)
 
   // One limit may run out while the driver waits for another, so each change is tried in turn.
-  var at: Time = @now
+  var at: Time = start
   while @allows(at, drive) == is_allowed {
-    invariant every minute in @now..at {
+    invariant every minute in start..at {
       can_drive(@limits, @timeline, minute, drive) == is_allowed
     }
 

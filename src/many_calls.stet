@@ -168,7 +168,7 @@ pub fn resend_takes_no_duty_away(
 }
 
 // Giving, replacing or clearing a plan changes no advice but a resting driver's prompt and wake-up
-// time.
+// time, and those only while the old or the new plan is still to come.
 pub fn plan_only_changes_prompts_at_rest(
   take driver: Driver,
   at: Int?,
@@ -178,10 +178,15 @@ pub fn plan_only_changes_prompts_at_rest(
   claim result
 
   before = driver.advise(now, stops) catch _ { return true }
+  was_waiting = (driver.departure else now) > now
   _ = driver.send(:plan(at))
   after = driver.advise(now, stops) catch _ { return false }
 
-  if not driver.activity_at(now).is_rest() { return after == before }
+  is_waiting = (driver.departure else now) > now
+  if not (driver.activity_at(now).is_rest() and (was_waiting or is_waiting)) {
+    return after == before
+  }
+
   after.driving_left == before.driving_left
     and after.binding_limit == before.binding_limit
     and after.stop == before.stop

@@ -19,7 +19,8 @@ pub type Prompt =
   | stop_now
   // Some driving is left, but not enough to reach any stop ahead.
   | no_stop_in_reach
-  // Rest until this minute. If it's a planned departure, the limits may call for more rest then.
+  // Rest until this minute. If nothing changes, there's driving left then, and no need to rest
+  // longer.
   | keep_resting(Int)
   // The resting driver may drive on, as far as the suggested stop.
   | resume
@@ -88,19 +89,18 @@ pub spec fn Trip.is_due(self, minute: Int, prompt: Prompt) -> Bool {
 }
 
 spec fn Trip.is_due_at_rest(self, minute: Int, prompt: Prompt) -> Bool {
-  if @departure is some(departure) {
-    if minute < departure { return prompt == :keep_resting(departure) }
-    if minute == departure and @reaches_beyond(minute, 0) { return prompt is :resume }
-  }
-
+  // A plan only ever delays.
+  earliest = max(minute, @departure else minute)
   match prompt {
     :keep_resting(until) => {
       until > minute
+        and until >= earliest
         and @is_rested(until)
-        and every sooner in minute..until { not @is_rested(sooner) }
+        and every sooner in earliest..until { not @is_rested(sooner) }
     }
-    :resume => @is_rested(minute) and @reaches_beyond(minute, 0)
-    :no_stop_in_reach => @is_rested(minute) and not @reaches_beyond(minute, 0)
+    :resume => minute == earliest and @is_rested(minute) and @reaches_beyond(minute, 0)
+    :no_stop_in_reach =>
+      minute == earliest and @is_rested(minute) and not @reaches_beyond(minute, 0)
     :carry_on | :stop_soon | :stop_now => false
   }
 }

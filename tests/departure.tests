@@ -133,10 +133,10 @@ test "a plan may be at either end of the clock" {
 test "a driver isn't told to resume at a departure before their break ends, or after their shift" {
   var driver = resting_from_270_to_360()
   driver.plan_departure(300)
-  expect told(driver, 270) == (:keep_resting(300), 0, :stint, near, 300)
+  expect told(driver, 270) == (:keep_resting(315), 0, :stint, near, 315)
   expect told(driver, 300) == (:keep_resting(315), 0, :stint, near, 315)
 
   driver.plan_departure(800)
-  expect told(driver, 799) == (:keep_resting(800), 0, :shift, near, 800)
+  expect told(driver, 799) == (:keep_resting(930), 0, :shift, near, 930)
   expect told(driver, 800) == (:keep_resting(930), 0, :shift, near, 930)
 }

@@ -286,10 +286,7 @@ fn prompt_on_duty(activity: Activity, left: [Int], travels: [Int], warning: Int)
   if last_chance <= warning { :stop_soon } else { :carry_on }
 }
 
-fn prompt_at_rest(now: Int, left: [Int], travels: [Int], warning: Int, departure: Int?) -> Prompt {
-  if departure is some(at) and now < at { return :keep_resting(at) }
-  if departure == now and travels.any(travel => 0 < travel <= left[0]) { return :resume }
-
+fn prompt_at_rest(now: Int, left: [Int], travels: [Int], warning: Int) -> Prompt {
   possible = travels.filter(travel => travel > 0 and left.any(later => travel <= later))
   wanted = possible.filter(travel => travel > warning).min() else possible.max() else 1
   wait = left.find_where(later => later >= wanted) else panic("rest always gives some time")
@@ -308,11 +305,11 @@ pub fn prompts(
   departure: Int?,
 ) -> List<Told> {
   left = List.filled_by(horizon, wait => least_left(limits, minutes + List.filled(wait, activity)))
-  List.filled_by(horizon, wait => {
+  var told = List.filled_by(horizon, wait => {
     ahead = stops_after(stops, activity, wait)
     travels = ahead.map(stop => stop.travel)
     prompt = if activity is :resting | :berth {
-      prompt_at_rest(minutes.size + wait, left[wait..], travels, warning, departure)
+      prompt_at_rest(minutes.size + wait, left[wait..], travels, warning)
     } else {
       prompt_on_duty(activity, left[wait..], travels, warning)
     }
@@ -320,4 +317,13 @@ pub fn prompts(
     last = ahead.filter(stop => stop.travel <= left[wait]).max_by(stop => stop.travel)
     Told { prompt, stop_id: last?.id }
   })
+
+  if activity is :resting | :berth and departure is some(at) and at > minutes.size {
+    lead = at - minutes.size
+    delay = told[lead..].find_where(later => later.prompt is not :keep_resting(_))
+      else panic("every rest ends")
+    for edit early in told[..lead] { early.prompt = :keep_resting(at + delay) }
+  }
+
+  told
 }

@@ -11,8 +11,7 @@
  210 refused  A time is out of range.
  210 depart   Rest until 240. 270 min left (stint). Last stop: 2, 100 min away.
  220 depart   You may resume. 270 min left (stint). Last stop: 2, 100 min away.
- 220 depart   Rest until 790. 270 min left (stint). Last stop: 2, 100 min away.
- 681 wake     Rest until 790. 99 min left (shift). Last stop: 1, 0 min away.
- 790 wake     Rest until 810. 0 min left (shift). Last stop: 1, 0 min away.
+ 220 depart   Rest until 810. 270 min left (stint). Last stop: 2, 100 min away.
+ 681 wake     Rest until 810. 99 min left (shift). Last stop: 1, 0 min away.
  810 wake     You may resume. 270 min left (stint). Last stop: 2, 100 min away.
  900 wait     You may resume. 270 min left (stint). Last stop: 2, 100 min away.

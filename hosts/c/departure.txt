@@ -12,6 +12,6 @@
 210 depart -99999999999999999999
 220 depart none
 
-# The shift will have run out by this departure, so the driver isn't sent off then.
+# The shift will have run out by this departure, so the driver isn't woken then.
 220 depart 790
 900 wait
