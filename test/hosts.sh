@@ -116,5 +116,13 @@ for event in 'depart' 'depart never' 'depart 20x'; do
   grep -q '^dispatch: ' dist/line.err
 done
 
+# A stop that lacks its travel time never takes one from the next stop.
+for a in '' 100; do for b in '' 300; do for c in '' 200; do
+  [ "$a$b$c" != 100300200 ] || continue
+  event="stops 1:$a 2:$b 3:$c"
+  if echo "10 $event" | dist/dispatch 2> dist/line.err; then echo "The daemon read: 10 $event"; exit 1; fi
+  grep -q '^dispatch: ' dist/line.err
+done; done; done
+
 compile test_prompter
 dist/test_prompter
