@@ -152,7 +152,9 @@ static void read_stops(Truck *truck) {
   size_t count = 0;
   for (const char *word; (word = next_word());) {
     if (count == COUNT(stops)) quit("there are too many stops");
-    int64_t id = parse_number(word), travel = parse_number(next_word());
+
+    // A colon doesn't end a travel time, or the next stop's id could be taken for a missing one.
+    int64_t id = parse_number(word), travel = parse_number(strtok(NULL, " \r\n"));
     stops[count++] = (prompter_Stop){.id = id, .travel = travel};
   }
 
