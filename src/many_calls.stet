@@ -92,6 +92,8 @@ pub fn new_driving_counts(
   for call in earlier {
     invariant driver.corrected.has(since) == is_corrected
     invariant not driver.reports.items.has(Report { activity: :driving, since })
+
+    // No report that the driver has kept would end this one before the minute.
     invariant if is_covered { not driver.reports.has_start_between(since, minute) }
 
     if not driver.send(call) { continue }

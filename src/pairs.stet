@@ -231,7 +231,6 @@ pub proof fn total_covers(
     }
   } by {
     total_splits(timeline, :driving, begins, rests[i].start, now)
-    total_splits(timeline, :driving, rests[i].start, rests[i].end, now)
     rest_is_not_driving(timeline, rests[i].start, rests[i].end)
   }
 }
@@ -325,7 +324,6 @@ pub proof fn rest_goes_on(
     at_last == at_first + late - early
   }
 
-  pairs_last(pairing, timeline, before, after)
   left_out_grows(pairing, timeline, before, after)
   older = count_begins(pairing, timeline, before, last_break)
   newer = count_begins(pairing, timeline, after, last_break)

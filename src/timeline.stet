@@ -241,7 +241,6 @@ pub fn Timeline.spells(self, start: Minute, end: Minute) -> List<Spell> {
     next = @changes.partition_point(change => change.at <= from)
     activity = @changes.get(next - 1)?.activity else :unknown
     until = min(@changes.get(next)?.at else end, end)
-    proof ignores_later(@changes, next, until)
     spells.push(Spell { activity, start: from, end: until })
     from = until
   }
@@ -372,7 +371,6 @@ pub fn Timeline.has_berth(self, rest: Rest, length: Int) -> Bool {
     began = max(change.at, rest.start)
     until = min(@changes.get(i + 1)?.at else rest.end, rest.end)
     proof spell_of(@changes, i)
-    proof if i + 1 < @changes.size { spell_of(@changes, i + 1) }
     prove if change.activity is :berth and until - began >= length {
       @is_in_berth(began, began + length)
     }
