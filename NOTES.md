@@ -8,6 +8,9 @@
 2. **Should a resend of rest be refused after `unknown` from the same minute?** It isn't, as the ticket
    lets the latest report hold. So in `100 resting; 100 driving; 100 unknown; 255 resting 100`, all
    155 unknown minutes become rest.
+3. **Does rule 18 reach past the minute that the driver was given?** It doesn't, as the ticket has advice
+   from then on as with no plan. If a shift leaves just enough time at 680, a plan for 680 says to
+   resume then, and a driver who is still resting at 681 is told to rest until the shift comes back.
 
 ## Rules that must always hold
 1. Every minute of my day is exactly one activity, and a report or a correction changes only the

@@ -95,8 +95,8 @@ prompter_Driver_plan_departure(&driver, (prompter_IntOrNone){false, 0});   // Cl
 The sample reads `MINUTE depart AT` and `MINUTE depart none`, as in hosts/c/departure.txt.
 
 **Resent and late reports.** The daemon passes them on, and needs no copy of the corrections.
-- A report with the same activity and `since` as the last accepted one is a repeat. It's checked
-  like any other, and changes nothing.
+- A report with the same activity and `since` as the last report is a repeat. It's checked like any
+  other, and changes nothing.
 - Every minute that an accepted correction names is a corrected minute, even if its activity stayed
   the same. A correction replaces any past minute, corrected or not.
 - A resend has the activity and `since` of any report that was accepted earlier. One that begins in
@@ -227,7 +227,9 @@ These hold for every record, set of valid limits and route. NOTES.md has the exa
   aborts the process.
 
 ## What's only tested
-- The C interface and the sample daemon, by the programs in hosts/c/.
+- The C interface and the sample daemon, including its leaving out bad stops, by the programs in
+  hosts/c/ and by test/short_trips.sh.
+- That the header says the same of each refusal as this page, by test/hosts.sh.
 - That every good setup is accepted, and that `bad_counted` is only given for a bad code.
 - The US limits above, on the days in tests/us_hours.tests and hosts/c/us_trip.txt.
 - That a handle whose old history is corrected to `unknown` doesn't grow, by prompter.tests.

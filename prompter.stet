@@ -177,8 +177,8 @@ export fn Driver.new(limits: [Limit], warning: Int) -> Driver fails BadSetup {
 // When it returns, report the current activity from now, and correct the gap. After a refused
 // report, report `unknown` from now, but only log one that's out of order.
 //
-// A repeat of the last accepted report changes nothing. Any other that's in order changes a minute
-// that has been corrected only from rest or berth to work, or from anything to driving.
+// A repeat of the last report changes nothing. Any other that's in order changes a minute that has
+// been corrected only from rest or berth to work, or from anything to driving.
 //
 // A report that begins before the last one is overtaken. It's only accepted if it's of driving or
 // work, isn't a resend and doesn't begin in a corrected minute. It covers the minutes up to the
