@@ -1,53 +1,45 @@
 # Notes
 
-## Open questions
-1. **Must trimming name every old minute?** It must. Overtaken driving is refused in a corrected minute
-   and accepted in any other, so a handle has to remember each gap between corrections. A daemon that
-   trims only the shifts, as the nights are unknown already, keeps about 50 bytes a night until it
-   names those too.
-2. **Should a resend of rest be refused after `unknown` from the same minute?** It isn't, as the ticket
-   lets the latest report hold. So in `100 resting; 100 driving; 100 unknown; 255 resting 100`, all
-   155 unknown minutes become rest.
-3. **Does rule 18 reach past the minute that the driver was given?** It doesn't, as the ticket has advice
-   from then on as with no plan. If a shift leaves just enough time at 680, a plan for 680 says to
-   resume then, and a driver who is still resting at 681 is told to rest until the shift comes back.
-
 ## Rules that must always hold
 1. Every minute of my day is exactly one activity, and a report or a correction changes only the
    minutes that it names.
-2. Time that nobody can account for never counts as my rest.
-3. My split break counts only when its parts are long enough and come in the company's order.
-4. A stop that I'm sent to is the last one that I can reach within every limit. If there's none,
-   I'm told so.
-5. I'm never told to resume unless I can reach a stop ahead within every limit.
-6. A daemon that sleeps until the wake-up time never gives me a prompt late, as long as my truck
+2. My newly reported driving always counts, up to the next later report, and is never refused as out
+   of order unless it begins in a corrected minute. No resend or overtaken report then turns my
+   driving into work or rest, or my work into rest, and no report at all turns a corrected minute into
+   rest or takes driving out of it. A report that's sent twice in a row changes nothing the second
+   time, whatever was corrected in between.
+   - Limit: a resend of rest holds after `unknown` from the same minute. In `100 resting; 100 driving;
+     100 unknown; 255 resting 100`, all 155 unknown minutes become rest, so two resends together can
+     turn driving into rest.
+3. Time that nobody can account for is never my rest, or part of a break or a pair. My rests make a
+   split break only when they're long enough and in the company's order, and a pair only when they
+   meet all three lengths. Under a pairing, my driving counts until a full break, or both rests of a
+   pair, have come after it.
+4. A stop that I'm sent to is the last one that I can reach within every limit. If there's none, I'm
+   told so, and I'm never told to resume without one ahead.
+5. A daemon that sleeps until the wake-up time never gives me a prompt late, as long as my truck
    keeps to its activity and its travel times.
-7. The library refuses bad data from my truck or my company, and that call neither changes my record
+6. When I'm told to rest until a minute, I have driving left then, and if nothing changes I'm not
+   told to rest longer.
+   - Limit: this is only about the minute that I was given. If my shift leaves just enough time at
+     680, a plan for 680 has me resume then, but at 681 I'm told to rest until the shift comes back.
+7. While I rest, I'm not told to resume before my planned departure. A plan never changes my record,
+   the driving that I have left, my binding limit or my suggested stop, or any of my advice while I'm
+   not resting.
+8. Under limits that have no pairing and don't let work count, I get the advice that I would if my
+   berth time were rest.
+9. The library refuses bad data from my truck or my company, and that call neither changes my record
    nor crashes the daemon.
-8. A report that my truck sends twice in a row changes nothing the second time, whatever was
-   corrected in between.
-9. No report turns a corrected minute into rest, or takes away driving that a correction put in.
-10. My newly reported driving is never refused as out of order, unless it begins in a corrected
-    minute. It always counts, up to the next later report.
-11. Under a pairing, my driving counts until a full break, or both rests of a pair, have come after
-    it.
-12. My rests pair only when they meet all three lengths, and unknown time is never part of a pair or
-    a break.
-13. Under limits that have no pairing and don't let work count, I get the advice that I would if my
-    berth time were rest.
-14. While I rest, I'm not told to resume before my planned departure.
-15. A plan never changes my record, the driving that I have left, my binding limit or my suggested
-    stop. It changes none of my advice while I'm not resting.
-16. No resend or overtaken report turns my recorded driving into work or rest, or work into rest.
-17. A handle whose old history is corrected to unknown doesn't grow.
-18. When I'm told to rest until a minute, I have driving left then, and if nothing changes I'm not
-    told to rest longer.
+10. A handle whose old history is corrected to unknown doesn't grow.
+    - Limit: trimming has to name every old minute, even those that are unknown already. Overtaken
+      driving is refused only in a corrected minute, so each gap has to be remembered. A daemon that
+      trims only the shifts keeps about 50 bytes a night.
 
 ## Other rules
 - The berth is rest under every rule here and in README.md, and adjoining berth and rest minutes are
   one unbroken rest. The record tells them apart, so a report of one doesn't repeat a report of the
   other, and going from one to the other is a change, also when the clock goes back. Advice for a
-  minute before that change is refused, and rule 13 is only about advice that's given.
+  minute before that change is refused, and rule 8 is only about advice that's given.
 - A driver has at most one planned departure, and starts with none. It may be given during any
   activity and may lie in the past. It stays until the daemon replaces or clears it, so it holds
   again if the clock goes back. One that's out of range is refused, and the old plan stays.
