@@ -117,6 +117,23 @@ test "a driver whose reports are blocked by a jump of the clock isn't told to re
   expect driver.advise(295, route) fails :clock_went_back
 }
 
+test "a correction that's made while the clock is ahead holds back advice until its end" {
+  var driver = on_the_road()
+  driver.report(100, code(:resting), 100)
+  driver.correct(210, code(:resting), 100, 210)
+
+  // The clock is put right, and the driver drives for ten minutes.
+  driver.report(150, code(:driving), 150)
+  driver.report(160, code(:resting), 160)
+  expect driver.was(:resting, 100, 150) and driver.was(:driving, 150, 210)
+  expect driver.activity_at(210) == :resting
+
+  stops = [Stop { id: 1, travel: 0 }, Stop { id: 2, travel: 100 }]
+  expect driver.advise(209, stops) fails :clock_went_back
+  advice = driver.advise(210, stops)
+  expect advice.prompt == :resume and advice.driving_left == 210 and advice.binding_limit == 0
+}
+
 test "of two reports for one minute, the second holds" {
   var driver = on_the_road()
   driver.report(50, code(:resting), 50)
@@ -373,6 +390,13 @@ test "overtaken work goes around driving and unknown time, and changes corrected
   driver.report(261, code(:working), 110)
   expect driver.was(:working, 110, 120) and driver.was(:driving, 120, 130)
   expect driver.was(:unknown, 130, 140) and driver.was(:working, 140, 260)
+}
+
+test "an overtaken report leaves a change in the clock's last minute alone" {
+  var driver = parked_twice()
+  driver.report(max_minutes, code(:working), max_minutes)
+  driver.report(max_minutes, code(:driving), each(110, 300))
+  expect driver.activity_at(max_minutes) == :working
 }
 
 // Two reports begin at minute 100, and then the first is sent again.

@@ -135,3 +135,66 @@ ends_with ' 360 depart   Rest until 780. 120 min left (stint). Last stop: 2, 100
   ' 741 wake     Rest until 780. 99 min left (shift). Last stop: 1, 0 min away.' \
   ' 780 wake     You may resume. 300 min left (day). Last stop: 2, 100 min away.' \
   ' 781 wait     You may resume. 300 min left (day). Last stop: 2, 100 min away.'
+
+# ---- Rules that meet
+
+replay "$parked; 260 depart 280; 261 driving 110; 306 wait"
+refuses_nothing
+ends_with ' 260 depart   Rest until 280. 270 min left (stint). Last stop: 3, 260 min away.' \
+  ' 261 driving  Rest until 305. 20 min left (stint). Last stop: 2, 15 min away.' \
+  ' 305 wake     You may resume. 270 min left (stint). Last stop: 3, 260 min away.' \
+  ' 306 wait     You may resume. 270 min left (stint). Last stop: 3, 260 min away.'
+
+# Overtaken work leaves a berth rest just long enough, or a minute short.
+night='0 driving; 360 berth; 840 resting; 840 stops 1:0 2:100'
+replay "$night; 841 working 780" us
+refuses_nothing
+ends_with ' 841 working  You may resume. 300 min left (day). Last stop: 2, 100 min away.'
+
+replay "$night; 841 working 779" us
+refuses_nothing
+ends_with ' 841 working  Rest until 1440. 0 min left (shift). Last stop: 1, 0 min away.'
+
+# ---- The limits that README.md and NOTES.md warn of
+
+# A resend of rest holds after unknown from the same minute.
+replay '0 driving; 100 resting; 100 driving; 100 unknown; 255 stops 1:10 2:260; 255 resting 100'
+refuses_nothing
+ends_with ' 255 resting  You may resume. 270 min left (stint). Last stop: 2, 260 min away.'
+
+# The end of a rest is only good for the minute that was given.
+replay '0 driving; 150 resting; 150 stops 1:0 2:100; 150 depart 680; 700 wait'
+refuses_nothing
+ends_with ' 150 depart   Rest until 680. 120 min left (stint). Last stop: 2, 100 min away.' \
+  ' 680 wake     You may resume. 100 min left (shift). Last stop: 2, 100 min away.' \
+  ' 681 wake     Rest until 810. 99 min left (shift). Last stop: 1, 0 min away.' \
+  ' 700 wait     Rest until 810. 80 min left (shift). Last stop: 1, 0 min away.'
+
+# The end of a rest depends on stops that are far beyond the driving that's left.
+two_stints='0 driving; 200 resting; 245 driving; 515 resting'
+replay "$two_stints; 515 stops 1:0 2:10"
+refuses_nothing
+ends_with ' 515 stops    Rest until 560. 0 min left (stint). Last stop: 1, 0 min away.'
+
+replay "$two_stints; 515 stops 1:0 2:10 3:200"
+refuses_nothing
+ends_with ' 515 stops    Rest until 1175. 0 min left (stint). Last stop: 1, 0 min away.'
+
+# Late driving overrides corrected rest, until that's corrected again.
+wrong_start='0 driving; 5 stops 1:0 2:100; 5 driving -20000'
+replay "$wrong_start"
+refuses_nothing
+ends_with '   5 driving  Stop now. 0 min left (stint). Last stop: 1, 0 min away.'
+
+replay "$wrong_start; 5 correct resting -10080 0"
+refuses_nothing
+ends_with '   5 correct  Carry on. 265 min left (stint). Last stop: 2, 100 min away.'
+
+# A full break is in no pair, so one more minute in the berth can leave less time.
+replay '0 driving; 360 berth; 959 driving; 1259 resting; 1439 working; 1639 stops 1:100' us
+refuses_nothing
+ends_with '1639 stops    Carry on. 340 min left (shift). Last stop: 1, 100 min away.'
+
+replay '0 driving; 360 berth; 960 driving; 1260 resting; 1440 working; 1640 stops 1:100' us
+refuses_nothing
+ends_with '1640 stops    Carry on. 160 min left (shift). Last stop: 1, 100 min away.'
