@@ -13,12 +13,12 @@ import ./src/advice { Advice, is_sound, is_timely }
 import ./src/asking_again { advice_repeats, stops_after }
 import ./src/forecast { Limits }
 import ./src/limits { Flaw, Pairing, Split, ValidLimit }
-import ./src/minute_set { MinuteSet }
 import ./src/prompts { Trip }
-import ./src/reports { Report, ReportSet }
+import ./src/record { Record }
+import ./src/reports { Report }
 import ./src/stops { Stop }
 import ./src/tally { is_before }
-import ./src/timeline { Activity, Counted, Length, Minute, Spell, Timeline, max_minutes, overrules }
+import ./src/timeline { Activity, Counted, Length, Minute, max_minutes }
 
 // A cap on the minutes that are counted since the driver's last break. All lengths are in minutes.
 pub data Limit {
@@ -99,30 +99,14 @@ pub type Refusal =
   // The activity code isn't one of Activity's. This is given whatever else is wrong with the call.
   | bad_activity
 
-// At first, all time is as if it had been reported unknown.
-const no_report = Report { activity: :unknown, since: -max_minutes }
-
 // One driver's record, and the limits that they drive under.
 pub type Driver {
   limits: Limits,
   warning: Length,
-  timeline: Timeline = Timeline.new(),
-  last_report: Report = no_report,
-  // The accepted reports, apart from those that a correction has made needless.
-  reports: ReportSet = ReportSet.new(no_report),
-  // The minutes that corrections have named.
-  corrected: MinuteSet = MinuteSet.new(),
+  record: Record = Record.new(),
   // The minute at which the driver plans to leave, which may have passed.
   departure: Minute? = none,
 }
-  // The last report is kept, and none begins after it.
-  claim every report in @reports.items { report.since <= @last_report.since }
-  claim @reports.items.has(@last_report)
-  claim every minute: Int {
-    if minute >= @last_report.since and not @corrected.has(minute) {
-      @timeline.at(minute) == @last_report.activity
-    }
-  }
 
 // Each export that edits a Driver claims that it leaves the limits and the warning alone, and
 // test/hosts.sh fails if one doesn't. A `claim every method` would be proved too, but the released
@@ -141,19 +125,8 @@ export fn Driver.new(limits: [Limit], warning: Int) -> Driver fails BadSetup {
   }
 
   claim if succeeds {
-    result.warning == warning and every minute: Int { result.timeline.at(minute) is :unknown }
+    result.warning == warning and result.record.is_blank() and result.departure is none
   }
-
-  // No first report is too old.
-  claim if succeeds {
-    result.last_report == Report { activity: :unknown, since: -max_minutes }
-  }
-
-  claim if succeeds {
-    result.corrected.spans.is_empty() and result.reports.items == [no_report]
-  }
-
-  claim if succeeds { result.departure is none }
 
   claim if fails :no_limits { limits.is_empty() }
   claim if fails :warning_out_of_range { not (0 <= warning <= max_minutes) }
@@ -191,51 +164,14 @@ export fn Driver.new(limits: [Limit], warning: Int) -> Driver fails BadSetup {
 // Overtaken rest needs a correction, as does driving that's refused, and a true change may be taken
 // for a resend. Take such corrections from a checked record, and never from the refused report.
 export fn Driver.report(edit self, now: Int, code: Int, since: Int) fails Refusal {
-  spec is_repeat = (old @last_report).is_sent_as(code, since)
-  spec is_resend = any earlier in (old @reports).items { earlier.is_sent_as(code, since) }
-  spec is_overtaken = since < old @last_report.since
-  spec is_duty = code == Int(Activity.driving) or code == Int(Activity.working)
-  spec takes_duty_away = match Activity.all.get(code) {
-    some(:resting | :berth) => old @last_report.activity is :working | :driving
-    some(:working) => old @last_report.activity is :driving
-    else => false
-  }
-
-  spec is_stale = if is_overtaken {
-    not is_duty or is_resend or (old @corrected).has(since)
-  } else {
-    is_resend and since < now and takes_duty_away
-  }
+  spec is_well_formed = 0 <= code <= 4 and -max_minutes <= since <= now <= max_minutes
+  spec sent = Report { activity: Activity.all[code], since }
 
   claim terminates
-  claim succeeds
-    == (0 <= code <= 4 and -max_minutes <= since <= now <= max_minutes and not is_stale)
-  claim if fails or is_repeat { self == old self }
-  claim if succeeds and not is_overtaken {
-    Int(@last_report.activity) == code and @last_report.since == since
-  } else {
-    @last_report == old @last_report
-  }
-
+  claim succeeds == (is_well_formed and not (old @record).is_out_of_order(sent, now))
+  claim if fails { self == old self } else { @record.follows_report(old @record, sent) }
   claim @limits == old @limits and @warning == old @warning
-  claim @departure == old @departure and @corrected == old @corrected
-  claim if succeeds and not is_repeat {
-    every minute: Int {
-      @timeline.at(minute)
-        == if (old self).gives_way(minute, Activity.all[code], since) {
-          Activity.all[code]
-        } else {
-          (old @timeline).at(minute)
-        }
-    }
-  }
-
-  claim if succeeds and not is_repeat {
-    every other: Report {
-      @reports.items.has(other)
-        == (other.is_sent_as(code, since) or (old @reports).items.has(other))
-    }
-  }
+  claim @departure == old @departure
 
   claim (fails :bad_activity) == not (0 <= code <= 4)
   claim if fails why {
@@ -243,84 +179,13 @@ export fn Driver.report(edit self, now: Int, code: Int, since: Int) fails Refusa
       :bad_activity => true
       :time_out_of_range => not (is_on_clock(now) and is_on_clock(since))
       :in_the_future => since > now
-      :out_of_order => is_stale
+      :out_of_order => is_well_formed and (old @record).is_out_of_order(sent, now)
       else => false
     }
   }
 
-  activity = to_activity(code)
-  start = past_minute(since, now)
-  report = Report { activity, since: start }
-  if report == @last_report { return }
-  if @is_out_of_order(report, now) { fail :out_of_order }
-
-  if @reports.next_start(start) is some(next) {
-    @timeline.overrule_between(start, next, activity)
-  } else {
-    set_around_corrections(edit @timeline, @corrected, start, activity)
-    @last_report = report
-  }
-
-  @reports.add(report)
-}
-
-fn Driver.is_out_of_order(self, report: Report, now: Int) -> Bool {
-  if report.since < @last_report.since {
-    return report.activity is not :driving | :working
-      or @reports.has(report)
-      or @corrected.span_at(report.since) is not none
-  }
-
-  report.since == @last_report.since
-    and report.since < now
-    and is_lighter(report.activity, @last_report.activity)
-    and @reports.has(report)
-}
-
-table is_lighter(activity: Activity, than: Activity) -> Bool {
-  :resting or :berth | :working or :driving => true
-  :working           | :driving             => true
-  _                  | _                    => false
-}
-
-// Gives this activity to every minute from `start` on, but for corrected ones that it doesn't
-// overrule.
-fn set_around_corrections(
-  edit timeline: Timeline,
-  corrected: MinuteSet,
-  start: Minute,
-  activity: Activity,
-) {
-  claim every minute: Int {
-    was = (old timeline).at(minute)
-    is_kept = minute < start or (corrected.has(minute) and not overrules(activity, was))
-    timeline.at(minute) == if is_kept { was } else { activity }
-  }
-
-  spells = corrected.spans_from(start).flat_map(span => timeline.spells(span.start, span.end))
-
-  // The activity replaces every minute, and then the corrected spells that stand are put back.
-  timeline.set_from(start, activity)
-  for i, spell in spells {
-    invariant every minute: Int {
-      was = (old timeline).at(minute)
-      is_back = not overrules(activity, was)
-        and any done in spells[..i] { done.start <= minute < done.end }
-      timeline.at(minute) == if minute < start or is_back { was } else { activity }
-    }
-
-    if not overrules(activity, spell.activity) {
-      timeline.set_between(spell.start, spell.end, spell.activity)
-    }
-  }
-}
-
-// Whether this minute takes the activity of a report that's accepted, and isn't a repeat.
-spec fn Driver.gives_way(self, minute: Int, reported: Activity, since: Int) -> Bool {
-  if minute < since or @reports.has_start_between(since, minute) { return false }
-  (since >= @last_report.since and not @corrected.has(minute))
-    or reported is :driving
-    or (reported is :working and @timeline.at(minute).is_rest())
+  report = Report { activity: to_activity(code), since: past_minute(since, now) }
+  @record.report(report, now) catch _ { fail :out_of_order }
 }
 
 // Replaces the activity in the minutes from `start` up to, but not including, `end`. `code` is one
@@ -328,32 +193,14 @@ spec fn Driver.gives_way(self, minute: Int, reported: Activity, since: Int) -> B
 // To forget old history, correct all of it to `unknown`, even the minutes that are unknown already.
 export fn Driver.correct(edit self, now: Int, code: Int, start: Int, end: Int) fails Refusal {
   claim succeeds == (0 <= code <= 4 and -max_minutes <= start <= end <= now <= max_minutes)
-  claim if fails { self == old self } else { @last_report == old @last_report }
+  claim if fails {
+    self == old self
+  } else {
+    @record.follows_correction(old @record, Activity.all[code], start, end)
+  }
+
   claim @limits == old @limits and @warning == old @warning
   claim @departure == old @departure
-  claim every minute: Int {
-    Int(@timeline.at(minute))
-      == if succeeds and start <= minute < end { code } else { Int((old @timeline).at(minute)) }
-  }
-
-  claim every minute: Int {
-    @corrected.has(minute) == ((succeeds and start <= minute < end) or (old @corrected).has(minute))
-  }
-
-  // The reports that are dropped could make no difference to a later one.
-  claim every report in @reports.items { (old @reports).items.has(report) }
-  claim every report in (old @reports).items {
-    @reports.items.has(report)
-      or (report.since < @last_report.since and @corrected.has(report.since))
-  }
-
-  claim every since: Int {
-    every minute: Int {
-      @corrected.has(since)
-        or @reports.has_start_between(since, minute)
-          == (old @reports).has_start_between(since, minute)
-    }
-  }
 
   claim (fails :bad_activity) == not (0 <= code <= 4)
   claim if fails why {
@@ -370,15 +217,7 @@ export fn Driver.correct(edit self, now: Int, code: Int, start: Int, end: Int) f
   from = to_minute(start)
   until = past_minute(end, now)
   if until < from { fail :ends_before_start }
-
-  @timeline.set_between(from, until, activity)
-  @corrected.add(from, until)
-
-  // An overtaken report can't begin in a corrected span, and one that runs into it ends at the
-  // first report there. The others are dropped, so that a trimmed handle doesn't grow.
-  if @corrected.span_at(from) is some(span) {
-    @reports.keep_first_between(span.start, min(span.end, @last_report.since))
-  }
+  @record.correct(activity, from, until)
 }
 
 // Plans for the driver to leave at this minute, in place of any earlier plan. None clears the plan.
@@ -398,9 +237,9 @@ export fn Driver.plan_departure(edit self, at: Int?) fails Refusal {
 
 // Returns what the record says that the driver did in this minute.
 export fn Driver.activity_at(self, minute: Int) -> Activity {
-  claim result == @timeline.at(minute)
+  claim result == @record.timeline.at(minute)
 
-  @timeline.activity_at(minute)
+  @record.timeline.activity_at(minute)
 }
 
 // Returns what to tell the driver, given the stops ahead and the latest travel times to them. Call
@@ -411,10 +250,10 @@ export fn Driver.advise(self, now: Int, stops: [Stop]) -> Advice fails Refusal {
 
   claim terminates
   claim succeeds
-    == ((@timeline.last_change() else -max_minutes) <= now <= max_minutes
-      and @last_report.since <= now
+    == ((@record.timeline.last_change() else -max_minutes) <= now <= max_minutes
+      and @record.last_report.since <= now
       and stops.all(stop => 0 <= stop.travel <= max_minutes))
-  claim if succeeds { is_sound(result, @limits, @timeline, now, stops) }
+  claim if succeeds { is_sound(result, @limits, @record.timeline, now, stops) }
   claim if succeeds { trip.is_due(now, result.prompt) }
   claim if succeeds {
     trip.stands_until(result.wake_at, result.prompt, result.stop)
@@ -428,24 +267,23 @@ export fn Driver.advise(self, now: Int, stops: [Stop]) -> Advice fails Refusal {
   claim if fails why {
     match why {
       :time_out_of_range => not is_on_clock(now)
-      :clock_went_back => now < @last_report.since or not @timeline.is_current(now)
+      :clock_went_back => now < @record.last_report.since or not @record.timeline.is_current(now)
       :bad_travel_time(i) => stops.get(i) is some(stop) and not (0 <= stop.travel <= max_minutes)
       else => false
     }
   }
 
   minute = to_minute(now)
-  if minute < @last_report.since { fail :clock_went_back }
-  if @timeline.last_change() is some(latest) and minute < latest { fail :clock_went_back }
+  if @record.is_ahead_of(minute) { fail :clock_went_back }
   if stops.find_where(stop => not stop.is_valid()) is some(index) { fail :bad_travel_time(index) }
 
-  advice.advise(@limits, @warning, @timeline, minute, stops, @departure)
+  advice.advise(@limits, @warning, @record.timeline, minute, stops, @departure)
 }
 
 // A daemon that sleeps until the wake-up time misses nothing: had it asked at any minute before
 // then, it would have been given the same prompt and the same stop.
 pub proof fn sleeping_misses_nothing(driver: Driver, now: Minute, stops: [Stop], later: Minute) {
-  spec driven = if driver.timeline.at(now) is :driving | :unknown { later - now } else { 0 }
+  spec driven = if driver.record.timeline.at(now) is :driving | :unknown { later - now } else { 0 }
   spec ahead = stops_after(stops, driven)
 
   require now <= later
@@ -486,7 +324,7 @@ spec fn Driver.trip(self, now: Int, stops: [Stop]) -> Trip {
   Trip {
     limits: @limits,
     warning: @warning,
-    timeline: @timeline,
+    timeline: @record.timeline,
     now,
     stops,
     departure: @departure,

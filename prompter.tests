@@ -1,4 +1,5 @@
-import /tests/model { Early, Record }
+import ./src/timeline { Timeline }
+import /tests/model { Early }
 
 const stint = Limit {
   counted: Int(Counted.driving),
@@ -315,7 +316,7 @@ fn Driver.work_and_trim(edit self, dawn: Int, start: Int) {
   var today = Timeline.new()
   today.set_between(dawn, dawn + 400, :driving)
   today.set_between(dawn + 100, dawn + 145, :resting)
-  expect @timeline == today
+  expect @record.timeline == today
 }
 
 test "a handle that's trimmed each day doesn't grow" {
@@ -327,7 +328,7 @@ test "a handle that's trimmed each day doesn't grow" {
     driver.work_and_trim(dawn, if is_trimmed_from_the_start { -max_minutes } else { last_trim_end })
 
     // The reports are the one that a handle starts with, the oldest real one and the last three.
-    expect driver.corrected.spans.size == 2 and driver.reports.items.size <= 5
+    expect driver.record.corrected.spans.size == 2 and driver.record.reports.items.size <= 5
   }
 }
 
@@ -341,7 +342,7 @@ test "a night that trimming leaves out can still take overtaken driving, until i
   expect driver.was(:driving, 400, 1440) and driver.activity_at(1440) is :unknown
 
   driver.correct(now, code(:unknown), -max_minutes, now)
-  expect driver.corrected.spans.size == 1 and driver.reports.items.size == 2
+  expect driver.record.corrected.spans.size == 1 and driver.record.reports.items.size == 2
 }
 
 test "a trimmed handle doesn't grow when its truck reports nothing new" {
@@ -350,7 +351,7 @@ test "a trimmed handle doesn't grow when its truck reports nothing new" {
     dawn = day * 1440
     driver.correct(dawn + 200, code(:resting), dawn + 100, dawn + 145)
     driver.correct(dawn + 200, code(:unknown), dawn - 1440, dawn)
-    expect driver.corrected.spans.size == 2
+    expect driver.record.corrected.spans.size == 2
   }
 }
 
@@ -437,7 +438,7 @@ type Step =
 
 fn report_to_both(
   edit driver: Driver,
-  edit record: Record,
+  edit record: model.Record,
   now: Int,
   activity: Activity,
   since: Early,
@@ -450,7 +451,7 @@ fn report_to_both(
 }
 
 fn compare_with_model(steps: [Step]) {
-  var driver = Driver.new([stint], 30), record = Record {}
+  var driver = Driver.new([stint], 30), record = model.Record {}
   for step in steps {
     match step {
       :report(activity, offset) => {

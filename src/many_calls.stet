@@ -20,8 +20,8 @@ fn Driver.send(edit self, call: Call) -> Bool {
 
 // An accepted report is kept for as long as a resend of it could be taken for a new one.
 spec fn Driver.remembers(self, sent: ReportCall) -> Bool {
-  (any report in @reports.items { report.is_sent_as(sent.code, sent.since) })
-    or (sent.since < @last_report.since and @corrected.has(sent.since))
+  (any report in @record.reports.items { report.is_sent_as(sent.code, sent.since) })
+    or (sent.since < @record.last_report.since and @record.corrected.has(sent.since))
 }
 
 // A report that's sent twice in a row changes nothing the second time, whatever was corrected in
@@ -37,8 +37,8 @@ pub fn repeat_changes_nothing(
   if not driver.send(:report(report)) { return true }
   for correction in between {
     invariant driver.remembers(report)
-    invariant driver.last_report.is_sent_as(report.code, report.since)
-      or report.since < driver.last_report.since
+    invariant driver.record.last_report.is_sent_as(report.code, report.since)
+      or report.since < driver.record.last_report.since
 
     _ = driver.send(:correct(correction))
   }
@@ -61,7 +61,7 @@ pub fn reports_respect_a_correction(
   if not driver.send(:correct(correction)) { return true }
 
   for call in later {
-    invariant driver.corrected.has(minute)
+    invariant driver.record.corrected.has(minute)
 
     before = driver.activity_at(minute)
     _ = driver.send(call)
@@ -90,11 +90,11 @@ pub fn new_driving_counts(
   var driver = Driver.new(limits, warning) catch _ { return true }
   var is_corrected = false, is_covered = since <= minute
   for call in earlier {
-    invariant driver.corrected.has(since) == is_corrected
-    invariant not driver.reports.items.has(Report { activity: :driving, since })
+    invariant driver.record.corrected.has(since) == is_corrected
+    invariant not driver.record.reports.items.has(Report { activity: :driving, since })
 
     // No report that the driver has kept would end this one before the minute.
-    invariant if is_covered { not driver.reports.has_start_between(since, minute) }
+    invariant if is_covered { not driver.record.reports.has_start_between(since, minute) }
 
     if not driver.send(call) { continue }
     match call {
@@ -105,8 +105,11 @@ pub fn new_driving_counts(
     }
   }
 
-  prove if is_covered { driver.gives_way(minute, :driving, since) }
-  prove not driver.last_report.is_sent_as(code, since)
+  prove if is_covered {
+    driver.record.gives_way(minute, Report { activity: :driving, since })
+  }
+
+  prove not driver.record.last_report.is_sent_as(code, since)
   if not driver.send(:report(ReportCall { now, code, since })) {
     return is_corrected or now < since
   }
@@ -127,9 +130,9 @@ pub fn overtaken_report_only_adds_duty(
 
   if overtaken.since >= newer.since or not driver.send(:report(newer)) { return true }
   for call in between {
-    invariant newer.since <= driver.last_report.since
-    invariant driver.corrected.has(overtaken.since)
-      or driver.reports.has_start_between(overtaken.since, newer.since)
+    invariant newer.since <= driver.record.last_report.since
+    invariant driver.record.corrected.has(overtaken.since)
+      or driver.record.reports.has_start_between(overtaken.since, newer.since)
 
     _ = driver.send(call)
   }

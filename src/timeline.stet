@@ -50,14 +50,6 @@ claim every activity: Activity {
     and activity.serves_as_rest(work_counts: true) == (activity is not :driving | :unknown)
 }
 
-// Whether a reported activity replaces the one in a minute that's been corrected, or that a later
-// report has overtaken.
-pub table overrules(reported: Activity, recorded: Activity) -> Bool {
-  :driving | _                  => true
-  :working | :resting or :berth => true
-  _        | _                  => false
-}
-
 // An unbroken run of minutes that serve as rest, from `start` up to `end`.
 pub data Rest { start: Minute, end: Time }
 
@@ -184,40 +176,6 @@ pub fn Timeline.set_between(edit self, start: Minute, end: Minute, activity: Act
 
     @set_from(change.at, change.activity)
   }
-}
-
-// Gives this activity to those of the minutes from `start` up to `end` that it overrules.
-pub fn Timeline.overrule_between(edit self, start: Minute, end: Minute, activity: Activity) {
-  require start <= end
-  claim every minute: Int {
-    @at(minute) == (old self).overruled_at(minute, start, end, activity)
-  }
-
-  // All that follows `start` is written again just once, however many spells change.
-  spells = @spells(start, end) + @spells(end, max_minutes)
-  current = @current()
-  for i, spell in spells {
-    invariant every minute: Int {
-      if minute < (spells.get(i - 1)?.end else start) {
-        @at(minute) == (old self).overruled_at(minute, start, end, activity)
-      }
-    }
-
-    is_overruled = spell.start < end and overrules(activity, spell.activity)
-    @set_from(spell.start, if is_overruled { activity } else { spell.activity })
-  }
-
-  @set_from(max_minutes, current)
-}
-
-spec fn Timeline.overruled_at(
-  self,
-  minute: Int,
-  start: Int,
-  end: Int,
-  reported: Activity,
-) -> Activity {
-  if start <= minute < end and overrules(reported, @at(minute)) { reported } else { @at(minute) }
 }
 
 // Returns the spells that make up the minutes from `start` up to `end`, oldest first.
