@@ -1,4 +1,15 @@
 // A driver's record, and the rules by which reports and corrections change it.
+//
+// A correction comes from a checked source, so it replaces any past minute. A report comes over the
+// truck's link, which may send it late, twice or out of turn:
+// - A repeat is the last report over again, and changes nothing.
+// - A report that's in order becomes the last. It sets every minute from its start on, but for the
+//   corrected ones that it doesn't overrule.
+// - An overtaken report begins before the last. It only sets the minutes that it overrules, up to
+//   the next later report.
+// - A resend is any report that was accepted earlier. It's out of order, and so is refused, if it's
+//   overtaken or would take back driving or work. So is an overtaken report that isn't of driving
+//   or work, or that begins in a corrected minute.
 
 import ./minute_set { MinuteSet }
 import ./reports { Report, ReportSet }
@@ -125,36 +136,48 @@ pub fn Record.report(edit self, report: Report, now: Int) fails OutOfOrder {
   claim fails == (old self).is_out_of_order(report, now)
   claim if fails { self == old self } else { @follows_report(old self, report) }
 
-  if report == @last_report { return }
-  if @refuses(report, now) { fail OutOfOrder {} }
-
-  if @reports.next_start(report.since) is some(next) {
-    overrule_between(edit @timeline, report.since, next, report.activity)
-  } else {
-    set_around_corrections(edit @timeline, @corrected, report.since, report.activity)
-    @last_report = report
+  match @place(report, now) {
+    :repeat => return
+    :out_of_order => fail OutOfOrder {}
+    :overtaken(end) => overrule_between(edit @timeline, report.since, end, report.activity)
+    :in_order => {
+      set_around_corrections(edit @timeline, @corrected, report.since, report.activity)
+      @last_report = report
+    }
   }
 
   @reports.add(report)
 }
 
-fn Record.refuses(self, report: Report, now: Int) -> Bool {
+// Where a report stands among those that have been accepted. One that's overtaken has an end.
+type Place = repeat | in_order | overtaken(Minute) | out_of_order
+
+fn Record.place(self, report: Report, now: Int) -> Place {
+  if report == @last_report { return :repeat }
+  if report.since > @last_report.since { return :in_order }
+
   if report.since < @last_report.since {
-    return report.activity is not :driving | :working
-      or @reports.has(report)
-      or @corrected.span_at(report.since) is not none
+    if report.activity is not :driving | :working
+        or @reports.has(report)
+        or @corrected.span_at(report.since) is not none {
+      return :out_of_order
+    }
+
+    return :overtaken(@reports.next_start(report.since) else panic("the last report is later"))
   }
 
-  report.since == @last_report.since
-    and report.since < now
-    and is_lighter(report.activity, @last_report.activity)
-    and @reports.has(report)
+  // Of two reports for one minute the later holds, unless it's resent after that minute and would
+  // take back driving or work. Unknown time counts as driving, so it takes nothing back.
+  takes_back = report.activity is not :unknown and overrules(@last_report.activity, report.activity)
+  if takes_back and report.since < now and @reports.has(report) { :out_of_order } else { :in_order }
 }
 
-table is_lighter(activity: Activity, than: Activity) -> Bool {
-  :resting or :berth | :working or :driving => true
-  :working           | :driving             => true
-  _                  | _                    => false
+// Whether one activity holds against another that's given for the same minute. The record errs
+// toward duty, since too much of that only stops a driver early.
+table overrules(activity: Activity, other: Activity) -> Bool {
+  :driving | _                  => true
+  :working | :resting or :berth => true
+  _        | _                  => false
 }
 
 pub fn Record.correct(edit self, activity: Activity, start: Minute, end: Minute) {
@@ -177,14 +200,6 @@ pub fn Record.is_ahead_of(self, now: Minute) -> Bool {
 }
 
 // ---- Writing a report's minutes
-
-// Whether a reported activity replaces the one in a minute that's been corrected, or that a later
-// report has overtaken.
-table overrules(reported: Activity, recorded: Activity) -> Bool {
-  :driving | _                  => true
-  :working | :resting or :berth => true
-  _        | _                  => false
-}
 
 // Gives this activity to every minute from `start` on, but for corrected ones that it doesn't
 // overrule.
@@ -239,6 +254,8 @@ fn overrule_between(edit timeline: Timeline, start: Minute, end: Minute, activit
     timeline.set_from(spell.start, if is_overruled { activity } else { spell.activity })
   }
 
+  // A spell can't end after max_minutes, so none holds that minute, in which the current activity
+  // may have begun. This puts it back, and otherwise changes nothing.
   timeline.set_from(max_minutes, current)
 }
 
