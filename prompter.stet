@@ -17,8 +17,7 @@ import ./src/prompts { Trip }
 import ./src/record { Record }
 import ./src/reports { Report }
 import ./src/stops { Stop }
-import ./src/tally { is_before }
-import ./src/timeline { Activity, Counted, Length, Minute, max_minutes }
+import ./src/timeline { Activity, Counted, Length, Minute, is_before, max_minutes }
 
 // A cap on the minutes that are counted since the driver's last break. All lengths are in minutes.
 pub data Limit {

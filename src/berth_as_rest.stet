@@ -4,8 +4,8 @@ import ./advice { Advice, advise, is_sound }
 import ./forecast { Limits, can_drive }
 import ./prompts { Prompt, Trip }
 import ./stops { Stop }
-import ./tally { is_before, is_within, limit_ignores_berth }
-import ./timeline { Length, Minute, Time, Timeline, max_minutes }
+import ./tally { is_within, limit_ignores_berth }
+import ./timeline { Length, Minute, Time, Timeline, is_before, max_minutes }
 
 // Under limits with no pairing, a driver gets the advice that they would if their berth time were
 // rest.

@@ -1,8 +1,8 @@
 // Measures a driver's record against all of the limits at once.
 
 import ./limits { ValidLimit }
-import ./tally { Tally, drive_goes_on, is_before, is_within }
-import ./timeline { Length, Minute, Time, Timeline, max_minutes }
+import ./tally { Tally, drive_goes_on, is_within }
+import ./timeline { Length, Minute, Time, Timeline, is_before, max_minutes }
 
 pub type Limits = List<ValidLimit> where not it.is_empty()
 

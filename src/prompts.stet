@@ -5,8 +5,7 @@
 
 import ./forecast { Limits, can_drive }
 import ./stops { Stop }
-import ./tally { is_before }
-import ./timeline { Minute, Time, Timeline }
+import ./timeline { Minute, Time, Timeline, is_before }
 
 // What to tell the driver. A driver whose activity is unknown is prompted as one who is driving.
 pub type Prompt =

@@ -10,8 +10,8 @@ import ./pairs {
   total_covers, total_goes_on, total_is_not_negative,
 }
 import ./timeline {
-  Length, Minute, Rest, Time, Timeline, counts, max_minutes, rests_ignore_berth, total_of_current,
-  total_splits,
+  Length, Minute, Rest, Time, Timeline, counts, is_before, max_minutes, rests_ignore_berth,
+  total_of_current, total_splits,
 }
 
 // A driver with no break on record is counted from here, which is so long before any real minute
@@ -75,11 +75,6 @@ pub spec fn is_within(limit: ValidLimit, timeline: Timeline, start: Int, drive: 
   opaque
 
   every driven in 1..=drive { count_after(limit, timeline, start, driven) <= limit.max }
-}
-
-// An `end` of none never comes.
-pub spec fn is_before(minute: Int, end: Int?) -> Bool {
-  if end is some(at) { minute < at }
 }
 
 // Whatever the limit says about breaks, nobody drives past its cap without a minute of known rest,

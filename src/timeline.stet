@@ -12,6 +12,11 @@ pub type Length = Int where 0 <= it <= max_minutes
 // A minute that's up to a Length before or after one on the clock.
 pub type Time = Int where -2 * max_minutes <= it <= 2 * max_minutes
 
+// An `end` of none never comes.
+pub spec fn is_before(minute: Int, end: Int?) -> Bool {
+  if end is some(at) { minute < at }
+}
+
 // What a driver is doing. `working` is any duty other than driving. `berth` is rest in the sleeper
 // berth, and `resting` is rest outside it.
 pub type Activity = unknown | driving | working | resting | berth
