@@ -220,7 +220,7 @@ These hold for every record, set of valid limits and route. NOTES.md has the exa
 - What they say of later minutes supposes that the driver keeps to their activity, in the berth or
   out of it. Travel times count down minute for minute while that's driving or unknown, and otherwise
   stay the same. If either is no longer so, the daemon has to ask again.
-- They show that the code follows the rules as src/breaks.stet, src/pairs.stet, src/tally.stet and
+- They show that the code follows the rules as src/breaks.stet, src/pairs.stet, src/counting.stet and
   src/prompts.stet state them, and not that those are the rules that a company or the law intends.
 - They only limit driving. Other work may go past a duty cap with no new prompt (see NOTES.md).
 - They're about the Stet source. C has to pass valid pointers and sizes, and a lack of memory still

@@ -1,9 +1,9 @@
 // Decides what to tell a driver.
 
+import ./counting { is_within }
 import ./forecast { Forecast, Limits, can_drive, driving_uses_time_up }
 import ./prompts { Prompt, Trip }
 import ./stops { Stop, is_first_of_tie, last_within, nearest_from }
-import ./tally { is_within }
 import ./timeline { Activity, Length, Minute, Time, Timeline, is_before }
 
 pub data Advice {

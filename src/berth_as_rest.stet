@@ -1,10 +1,10 @@
 // Shows that, without a pairing, it makes no difference which minutes of a rest were in the berth.
 
 import ./advice { Advice, advise, is_sound }
+import ./counting_lemmas { limit_ignores_berth }
 import ./forecast { Limits, can_drive }
 import ./prompts { Prompt, Trip }
 import ./stops { Stop }
-import ./tally { is_within, limit_ignores_berth }
 import ./timeline { Length, Minute, Time, Timeline, is_before, max_minutes }
 
 // Under limits with no pairing, a driver gets the advice that they would if their berth time were

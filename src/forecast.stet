@@ -1,7 +1,9 @@
 // Measures a driver's record against all of the limits at once.
 
+import ./counting { is_within }
+import ./counting_lemmas { drive_goes_on }
 import ./limits { ValidLimit }
-import ./tally { Tally, drive_goes_on, is_within }
+import ./tally { Tally }
 import ./timeline { Length, Minute, Time, Timeline, is_before, max_minutes }
 
 pub type Limits = List<ValidLimit> where not it.is_empty()
