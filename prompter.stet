@@ -2,22 +2,22 @@
 //
 // Times are whole minutes on the daemon's clock, within max_minutes of 0. Numbers and enums
 // come in as plain integers and are checked here, since a value that broke a parameter's type would
-// abort the daemon.
+// abort the daemon. src/record.stet has the rules for reports and corrections, and
+// src/promises.stet leads from each rule in NOTES.md to its proof.
 
 // A panic would abort the daemon.
 must not panic
 
-part src/many_calls
+part src/promises
 
 import ./src/advice { Advice, is_sound, is_timely }
-import ./src/asking_again { advice_repeats, stops_after }
 import ./src/forecast { Limits }
 import ./src/limits { Flaw, Pairing, Split, ValidLimit }
 import ./src/prompts { Trip }
 import ./src/record { Record }
 import ./src/reports { Report }
 import ./src/stops { Stop }
-import ./src/timeline { Activity, Counted, Length, Minute, is_before, max_minutes }
+import ./src/timeline { Activity, Counted, Length, Minute, max_minutes }
 
 // A cap on the minutes that are counted since the driver's last break. All lengths are in minutes.
 pub data Limit {
@@ -277,46 +277,6 @@ export fn Driver.advise(self, now: Int, stops: [Stop]) -> Advice fails Refusal {
   if stops.find_where(stop => not stop.is_valid()) is some(index) { fail :bad_travel_time(index) }
 
   advice.advise(@limits, @warning, @record.timeline, minute, stops, @departure)
-}
-
-// A daemon that sleeps until the wake-up time misses nothing: had it asked at any minute before
-// then, it would have been given the same prompt and the same stop.
-pub proof fn sleeping_misses_nothing(driver: Driver, now: Minute, stops: [Stop], later: Minute) {
-  spec driven = if driver.record.timeline.at(now) is :driving | :unknown { later - now } else { 0 }
-  spec ahead = stops_after(stops, driven)
-
-  require now <= later
-
-  claim if driver.advise(now, stops) returns first
-      and is_before(later, first.wake_at)
-      and driver.advise(later, ahead) returns second {
-    second.prompt == first.prompt and second.stop?.id == first.stop?.id
-  }
-
-  if driver.advise(now, stops) returns first
-      and is_before(later, first.wake_at)
-      and driver.advise(later, ahead) returns second {
-    advice_repeats(driver.trip(now, stops), later, driven, first, second)
-  }
-}
-
-// A driver who is told to rest until a minute has driving left then, and isn't told to rest longer.
-pub proof fn rest_ends_as_told(driver: Driver, now: Minute, stops: [Stop], until: Minute) {
-  claim if driver.advise(now, stops) returns first
-      and first.prompt == :keep_resting(until)
-      and driver.advise(until, stops) returns second {
-    second.driving_left > 0 and second.prompt is :resume | :no_stop_in_reach
-  }
-}
-
-// Advice supposes that the last activity goes on, so it's only given at a minute at which the
-// record would have taken a report of another.
-pub fn advice_hears_reports(take driver: Driver, now: Int, stops: [Stop], next: Activity) -> Bool {
-  claim result
-
-  _ = driver.advise(now, stops) catch _ { return true }
-  driver.report(now, Int(next), now) catch _ { return false }
-  true
 }
 
 spec fn Driver.trip(self, now: Int, stops: [Stop]) -> Trip {

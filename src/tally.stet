@@ -1,87 +1,14 @@
 // Measures a driver's record against one limit, by the rules in counting.stet.
 
 import ./breaks { find_breaks }
-import ./counting {
-  count_after, is_within, last_break_end, long_ago, rests_since_break, unused_rests,
-}
+import ./counting { count_after, is_within, last_break_end, long_ago, unused_rests }
 import ./counting_lemmas {
-  break_ends_in_rest, break_is_full, changes_once, count_moves_one_way, drive_counts, falls_from,
-  last_minute_decides, moves_one_way, rests_lie_between, rises_until, settled_count,
+  changes_once, count_moves_one_way, drive_counts, falls_from, moves_one_way, rises_until,
+  settled_count,
 }
 import ./limits { ValidLimit }
-import ./pairs { is_pair, paired_count, total_covers }
+import ./pairs { paired_count }
 import ./timeline { Length, Minute, Rest, Time, Timeline, counts, is_before, max_minutes }
-
-// Whatever the limit says about breaks, nobody drives past its cap without a minute of known rest,
-// or of known work if the limit lets that count. The stretch from `from` may be unknown time, or
-// reach back before the first report.
-pub proof fn no_time_without_rest(
-  limit: ValidLimit,
-  timeline: Timeline,
-  from: Time,
-  now: Minute,
-  drive: Length,
-) {
-  require from <= now, (timeline.last_change() else now) <= now
-  require every minute in from..now { not timeline.at(minute).serves_as_rest(limit.work_counts) }
-  require if limit.window is some(window) { now + drive - from <= window }
-  require drive >= 1, is_within(limit, timeline, now, drive)
-  claim timeline.total(:driving, from, now) + drive <= limit.max
-  claim timeline.total(limit.counted, from, now) + drive <= limit.max
-
-  last_minute_decides(limit, timeline, now, drive)
-  last_break = last_break_end(limit, timeline, now)
-  break_ends_in_rest(limit, timeline, now)
-  if limit.pairing is some(pairing) {
-    rests = rests_since_break(limit, timeline, now)
-    rests_lie_between(limit, timeline, now)
-    prove every rest in rests { rest.end <= max(from, rest.start) } by {
-      prove if rest.start < rest.end { timeline.at(rest.end - 1).is_rest() }
-    }
-
-    total_covers(pairing, timeline, rests, limit.counted, last_break, from, now)
-  }
-}
-
-// Under a pairing, the driving from this minute on counts until a full break, or both rests of a
-// pair, have come after it. Either has to be of minutes that are all known to be rest.
-pub proof fn driving_counts_until_break_or_pair(
-  limit: ValidLimit,
-  timeline: Timeline,
-  from: Time,
-  now: Minute,
-  drive: Length,
-) {
-  require from < now, timeline.is_current(now), timeline.at(from) is :driving | :unknown
-  require limit.full_break is some(full) and every rest: Rest {
-    if from < rest.start and rest.end <= now and timeline.is_known_rest(rest) {
-      rest.length() < full
-    }
-  }
-
-  require limit.pairing is some(pairing) and every a: Rest {
-    every b: Rest {
-      if from < a.start
-          and a.end < b.start
-          and b.end <= now
-          and timeline.is_known_rest(a)
-          and timeline.is_known_rest(b) {
-        not is_pair(pairing, timeline, a, b)
-      }
-    }
-  }
-
-  require drive >= 1, is_within(limit, timeline, now, drive)
-  claim timeline.total(:driving, from, now) + drive <= limit.max
-
-  last_break = last_break_end(limit, timeline, now)
-  break_is_full(limit, timeline, now)
-  if limit.pairing is some(pairing) {
-    rests = rests_since_break(limit, timeline, now)
-    rests_lie_between(limit, timeline, now)
-    total_covers(pairing, timeline, rests, limit.counted, last_break, from, now)
-  }
-}
 
 pub type Tally {
   pub readonly limit: read ValidLimit,

@@ -1,51 +1,16 @@
-// Shows that, without a pairing, it makes no difference which minutes of a rest were in the berth.
+// Lemmas that compare the advice for a record with that for one whose berth time is all rest.
 
-import ./advice { Advice, advise, is_sound }
+import ./advice { Advice, is_sound }
 import ./counting_lemmas { limit_ignores_berth }
 import ./forecast { Limits, can_drive }
 import ./prompts { Prompt, Trip }
 import ./stops { Stop }
-import ./timeline { Length, Minute, Time, Timeline, is_before, max_minutes }
-
-// Under limits with no pairing, a driver gets the advice that they would if their berth time were
-// rest.
-pub proof fn berth_is_advised_as_rest(
-  limits: Limits,
-  warning: Length,
-  timeline: Timeline,
-  plain: Timeline,
-  now: Minute,
-  stops: [Stop],
-  departure: Minute?,
-) {
-  require every limit in limits { limit.pairing is none }
-  require plain.takes_berth_as_rest(timeline)
-  require timeline.is_current(now), plain.is_current(now), stops.all(stop => stop.is_valid())
-
-  claim if advise(limits, warning, timeline, now, stops, departure) returns given
-      and advise(limits, warning, plain, now, stops, departure) returns as_rest {
-    given.prompt == as_rest.prompt
-      and given.stop == as_rest.stop
-      and given.driving_left == as_rest.driving_left
-      and given.binding_limit == as_rest.binding_limit
-      and wake_together(given, as_rest)
-  }
-
-  if advise(limits, warning, timeline, now, stops, departure) returns given
-      and advise(limits, warning, plain, now, stops, departure) returns as_rest {
-    trip = Trip { limits, warning, timeline, now, stops, departure }
-    same_reach(limits, timeline, plain, now, stops, given, as_rest)
-    same_prompts(trip, plain, now, given.prompt, given.stop)
-    same_wake(trip, plain, given, as_rest)
-  }
-}
+import ./timeline { Minute, Time, Timeline, is_before, max_minutes }
 
 // The wake-up times are the same, for as long as the clock can run.
-spec fn wake_together(a: Advice, b: Advice) -> Bool {
+pub spec fn wake_together(a: Advice, b: Advice) -> Bool {
   every minute: Time { is_before(minute, a.wake_at) == is_before(minute, b.wake_at) }
 }
-
-// ---- Lemmas
 
 spec fn allow_the_same(limits: Limits, a: Timeline, b: Timeline) -> Bool {
   every start: Int {
@@ -55,7 +20,7 @@ spec fn allow_the_same(limits: Limits, a: Timeline, b: Timeline) -> Bool {
   }
 }
 
-proof fn same_reach(
+pub proof fn same_reach(
   limits: Limits,
   timeline: Timeline,
   plain: Timeline,
@@ -83,7 +48,7 @@ spec fn are_alike(trip: Trip, other: Timeline) -> Bool {
     and every stop in trip.stops { 0 <= stop.travel <= max_minutes }
 }
 
-proof fn same_prompts(trip: Trip, plain: Timeline, minute: Time, prompt: Prompt, stop: Stop?) {
+pub proof fn same_prompts(trip: Trip, plain: Timeline, minute: Time, prompt: Prompt, stop: Stop?) {
   spec other = Trip { ..trip, timeline: plain }
 
   require are_alike(trip, plain)
@@ -92,7 +57,7 @@ proof fn same_prompts(trip: Trip, plain: Timeline, minute: Time, prompt: Prompt,
   claim trip.is_last_stop(minute, stop) == other.is_last_stop(minute, stop)
 }
 
-proof fn same_wake(trip: Trip, plain: Timeline, a: Advice, b: Advice) {
+pub proof fn same_wake(trip: Trip, plain: Timeline, a: Advice, b: Advice) {
   spec other = Trip { ..trip, timeline: plain }
 
   require are_alike(trip, plain)
