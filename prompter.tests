@@ -1,24 +1,7 @@
-import ./src/timeline { Timeline }
+import /tests/daemon { ask, code, far, near, on_the_road, stint, told, was }
 import /tests/model { Early }
 
-const stint = Limit {
-  counted: Int(Counted.driving),
-  max: 270,
-  full_break: 45,
-  splits: [Split { parts: [15, 30] }],
-}
-
 const route: List<Stop> = [Stop { id: 7, travel: 60 }, Stop { id: 8, travel: 200 }]
-
-fn code(activity: Activity) -> Int { Int(activity) }
-
-// The driver rested until minute 0, and has driven since.
-fn on_the_road() -> Driver {
-  var driver = Driver.new([stint], 30)
-  driver.report(0, code(:resting), -600)
-  driver.report(0, code(:driving), 0)
-  driver
-}
 
 test "a setup that can't be used is refused" {
   expect Driver.new([], 30) fails :no_limits
@@ -114,7 +97,7 @@ test "a driver whose reports are blocked by a jump of the clock isn't told to re
   // The clock is put right, and the driver sets off after five minutes' rest.
   driver.report(255, code(:driving), 255)
   expect driver.report(290, code(:resting), 290) fails :out_of_order
-  expect driver.was(:driving, 255, 9000)
+  expect was(driver, :driving, 255, 9000)
   expect driver.advise(295, route) fails :clock_went_back
 }
 
@@ -126,13 +109,11 @@ test "a correction that's made while the clock is ahead holds back advice until 
   // The clock is put right, and the driver drives for ten minutes.
   driver.report(150, code(:driving), 150)
   driver.report(160, code(:resting), 160)
-  expect driver.was(:resting, 100, 150) and driver.was(:driving, 150, 210)
+  expect was(driver, :resting, 100, 150) and was(driver, :driving, 150, 210)
   expect driver.activity_at(210) == :resting
 
-  stops = [Stop { id: 1, travel: 0 }, Stop { id: 2, travel: 100 }]
-  expect driver.advise(209, stops) fails :clock_went_back
-  advice = driver.advise(210, stops)
-  expect advice.prompt == :resume and advice.driving_left == 210 and advice.binding_limit == 0
+  expect ask(driver, 209) fails :clock_went_back
+  expect told(driver, 210) == (:resume, 210, :stint, far, none)
 }
 
 test "of two reports for one minute, the second holds" {
@@ -150,14 +131,14 @@ test "a truck in a jam loses its stop before the wake-up time, which only asking
 
 test "bad times are refused, and change nothing" {
   var driver = on_the_road()
-  far = each(Int.min_value(), -max_minutes - 1, max_minutes + 1, Int.max_value())
-  expect driver.report(100, code(:resting), far) fails :time_out_of_range
-  expect driver.report(far, code(:resting), 100) fails :time_out_of_range
+  beyond = each(Int.min_value(), -max_minutes - 1, max_minutes + 1, Int.max_value())
+  expect driver.report(100, code(:resting), beyond) fails :time_out_of_range
+  expect driver.report(beyond, code(:resting), 100) fails :time_out_of_range
   expect driver.report(100, code(:resting), 101) fails :in_the_future
-  expect driver.correct(100, code(:resting), far, 100) fails :time_out_of_range
+  expect driver.correct(100, code(:resting), beyond, 100) fails :time_out_of_range
   expect driver.correct(100, code(:resting), 50, 101) fails :in_the_future
   expect driver.correct(100, code(:resting), 50, 49) fails :ends_before_start
-  expect driver.advise(far, route) fails :time_out_of_range
+  expect driver.advise(beyond, route) fails :time_out_of_range
   expect driver.advise(-1, route) fails :clock_went_back
   expect driver == on_the_road()
 }
@@ -197,12 +178,6 @@ test "the largest times and lengths work" {
 
 // ---- Reports that overlap a correction
 
-// Returns the prompt and the driving that's left at minute 260.
-fn told(driver: Driver) -> (prompts.Prompt, Int) {
-  advice = driver.advise(260, [Stop { id: 1, travel: 0 }, Stop { id: 2, travel: 100 }])
-  (advice.prompt, advice.driving_left)
-}
-
 // The truck reported rest at 200, and the office has corrected the minutes from `start` up to 250.
 fn corrected_rest(activity: Activity, start: Int) -> Driver {
   var driver = on_the_road()
@@ -211,21 +186,17 @@ fn corrected_rest(activity: Activity, start: Int) -> Driver {
   driver
 }
 
-fn Driver.was(self, activity: Activity, start: Int, end: Int) -> Bool {
-  every minute in start..end { @activity_at(minute) == activity }
-}
-
 test "rest that's reported again doesn't erase corrected driving" {
   var driver = corrected_rest(:driving, 210)
   driver.report(260, code(:resting), 200)
-  expect told(driver) == (:keep_resting(295), 30)
+  expect told(driver, 260) == (:keep_resting(295), 30, :stint, near, 295)
 }
 
 test "driving that's reported again doesn't erase a corrected break" {
   var driver = on_the_road()
   driver.correct(150, code(:resting), 100, 145)
   driver.report(260, code(:driving), 0)
-  expect told(driver) == (:carry_on, 155)
+  expect told(driver, 260) == (:carry_on, 155, :stint, far, 330)
 }
 
 test "rest that's reported late goes around a correction, even one that changed nothing" {
@@ -233,37 +204,37 @@ test "rest that's reported late goes around a correction, even one that changed 
   var driver = on_the_road()
   driver.correct(255, code(activity), 210, 250)
   driver.report(260, code(:resting), 200)
-  expect driver.was(:resting, 200, 210) and driver.was(activity, 210, 250)
-  expect driver.was(:resting, 250, 261)
-  expect told(driver) == (:keep_resting(295), left)
+  expect was(driver, :resting, 200, 210) and was(driver, activity, 210, 250)
+  expect was(driver, :resting, 250, 261)
+  expect told(driver, 260) == (:keep_resting(295), left, :stint, near, 295)
 }
 
 test "time that's corrected to unknown only becomes rest by another correction" {
   var driver = corrected_rest(:unknown, 210)
   driver.report(260, code(:resting), 205)
-  expect driver.was(:unknown, 210, 250)
-  expect told(driver) == (:keep_resting(295), 30)
+  expect was(driver, :unknown, 210, 250)
+  expect told(driver, 260) == (:keep_resting(295), 30, :stint, near, 295)
 
   driver.correct(260, code(:resting), 210, 250)
-  expect told(driver) == (:resume, 270)
+  expect told(driver, 260) == (:resume, 270, :stint, far, none)
 }
 
 test "driving that's reported late replaces corrected rest, and no report takes it back" {
   var driver = corrected_rest(:resting, 200)
   driver.report(260, code(:driving), 230)
-  expect driver.was(:resting, 200, 230) and driver.was(:driving, 230, 261)
-  expect told(driver) == (:stop_soon, 40)
+  expect was(driver, :resting, 200, 230) and was(driver, :driving, 230, 261)
+  expect told(driver, 260) == (:stop_soon, 40, :stint, near, 261)
 
   driver.report(260, code(:resting), 230)
-  expect driver.was(:driving, 230, 250) and driver.was(:resting, 250, 261)
-  expect told(driver) == (:keep_resting(280), 50)
+  expect was(driver, :driving, 230, 250) and was(driver, :resting, 250, 261)
+  expect told(driver, 260) == (:keep_resting(280), 50, :stint, near, 280)
 }
 
 test "a lost link that's reported late doesn't erase corrected rest" {
   var driver = corrected_rest(:resting, 200)
   driver.report(260, code(:unknown), 220)
-  expect driver.was(:resting, 200, 250) and driver.was(:unknown, 250, 261)
-  expect told(driver) == (:carry_on, 260)
+  expect was(driver, :resting, 200, 250) and was(driver, :unknown, 250, 261)
+  expect told(driver, 260) == (:carry_on, 260, :stint, far, 330)
 }
 
 test "a report of the berth doesn't repeat a report of rest, or the other way round" {
@@ -271,18 +242,18 @@ test "a report of the berth doesn't repeat a report of rest, or the other way ro
   var driver = on_the_road()
   driver.report(200, code(first), 200)
   driver.report(260, code(second), 200)
-  expect driver.was(second, 200, 261)
+  expect was(driver, second, 200, 261)
 }
 
 test "only work and driving replace corrected berth, and the berth replaces nothing corrected" {
   other = each(Activity.all)
   var driver = corrected_rest(:berth, 210)
   driver.report(260, code(other), 205)
-  expect driver.was(if other is :working | :driving { other } else { :berth }, 210, 250)
+  expect was(driver, if other is :working | :driving { other } else { :berth }, 210, 250)
 
   driver = corrected_rest(other, 210)
   driver.report(260, code(:berth), 205)
-  expect driver.was(other, 210, 250) and driver.was(:berth, 250, 261)
+  expect was(driver, other, 210, 250) and was(driver, :berth, 250, 261)
 }
 
 test "a repeat is refused for the same reasons as any report" {
@@ -339,7 +310,7 @@ test "a night that trimming leaves out can still take overtaken driving, until i
   now = 1000 * 1440
   expect driver.report(now, code(:driving), 399) fails :out_of_order
   driver.report(now, code(:driving), 400)
-  expect driver.was(:driving, 400, 1440) and driver.activity_at(1440) is :unknown
+  expect was(driver, :driving, 400, 1440) and driver.activity_at(1440) is :unknown
 
   driver.correct(now, code(:unknown), -max_minutes, now)
   expect driver.record.corrected.spans.size == 1 and driver.record.reports.items.size == 2
@@ -370,8 +341,8 @@ test "overtaken driving or work counts up to the next report" {
   var driver = parked_twice()
   driver.report(920, code(:working), 920)
   driver.report(921, code(activity), 110)
-  expect driver.was(:resting, 100, 110) and driver.was(activity, 110, 260)
-  expect driver.was(:resting, 260, 920) and driver.was(:working, 920, 922)
+  expect was(driver, :resting, 100, 110) and was(driver, activity, 110, 260)
+  expect was(driver, :resting, 260, 920) and was(driver, :working, 920, 922)
 }
 
 test "driving that began before a link was lost counts, and the link stays lost" {
@@ -379,8 +350,8 @@ test "driving that began before a link was lost counts, and the link stays lost"
   driver.report(250, code(:resting), 250)
   driver.report(296, code(:unknown), 296)
   driver.report(297, code(:driving), 280)
-  expect driver.was(:resting, 250, 280) and driver.was(:driving, 280, 296)
-  expect driver.was(:unknown, 296, 298)
+  expect was(driver, :resting, 250, 280) and was(driver, :driving, 280, 296)
+  expect was(driver, :unknown, 296, 298)
 }
 
 test "overtaken work goes around driving and unknown time, and changes corrected rest" {
@@ -389,8 +360,8 @@ test "overtaken work goes around driving and unknown time, and changes corrected
   driver.correct(260, code(:unknown), 130, 140)
   driver.correct(260, code(:berth), 140, 150)
   driver.report(261, code(:working), 110)
-  expect driver.was(:working, 110, 120) and driver.was(:driving, 120, 130)
-  expect driver.was(:unknown, 130, 140) and driver.was(:working, 140, 260)
+  expect was(driver, :working, 110, 120) and was(driver, :driving, 120, 130)
+  expect was(driver, :unknown, 130, 140) and was(driver, :working, 140, 260)
 }
 
 test "an overtaken report leaves a change in the clock's last minute alone" {
@@ -420,7 +391,7 @@ test "a resend holds within its minute, and a new report holds after it" {
   late.report(100, code(:driving), 100)
   late.report(101, code(:resting), 100)
   for driver in [resent(:resting, :driving, 100), late] {
-    expect driver.was(:resting, 100, 256) and driver.advise(255, route).driving_left == 270
+    expect was(driver, :resting, 100, 256) and driver.advise(255, route).driving_left == 270
   }
 }
 

@@ -1,64 +1,17 @@
 // A planned departure, through the calls that a daemon makes, under the sample daemon's limits.
 
-import /prompter { Driver, Limit }
-import /src/advice { Advice }
-import /src/limits { Pairing, Split }
-import /src/prompts { Prompt }
-import /src/stops { Stop }
-import /src/timeline { Activity, Counted, max_minutes }
-
-const usual: List<Limit> = [
-  Limit {
-    counted: Int(Counted.driving),
-    max: 270,
-    full_break: 45,
-    splits: [Split { parts: [15, 30] }],
-  },
-  Limit { counted: Int(Counted.driving), max: 540, full_break: 660 },
-  Limit { counted: Int(Counted.elapsed), max: 780, full_break: 660 },
-  Limit { counted: Int(Counted.duty), max: 3600, window: 10_080 },
-]
-
-const pairing = Pairing { berth: 420, least: 120, total: 600 }
-
-const us: List<Limit> = [
-  Limit { counted: Int(Counted.driving), max: 480, full_break: 30, work_counts: true },
-  Limit { counted: Int(Counted.driving), max: 660, full_break: 600, pairing },
-  Limit { counted: Int(Counted.elapsed), max: 840, full_break: 600, pairing },
-  Limit { counted: Int(Counted.duty), max: 4200, full_break: 2040, window: 11_520 },
-]
-
-// Both sets of limits are in this order.
-type LimitName = stint | day | shift | week
-
-const near = Stop { id: 1, travel: 0 }
-const far = Stop { id: 2, travel: 100 }
-
-// The driver rested for a week until minute 0, and has driven since.
-fn on_the_road(limits: [Limit] = usual) -> Driver {
-  var driver = Driver.new(limits, 30)
-  driver.report(0, Int(Activity.resting), -10_080)
-  driver.take_up(:driving, 0)
-  driver
-}
+import /prompter { Driver }
+import /src/timeline { Activity, max_minutes }
+import ./daemon { ask, far, near, on_the_road, told, us, usual }
 
 fn resting_from_270_to_360() -> Driver {
-  var driver = on_the_road()
+  var driver = on_the_road(usual)
   driver.take_up(:resting, 270)
   driver.plan_departure(360)
   driver
 }
 
 fn Driver.take_up(edit self, activity: Activity, now: Int) { @report(now, Int(activity), now) }
-
-fn ask(driver: Driver, now: Int) -> Advice { driver.advise(now, [near, far]) }
-
-// Returns the prompt, the driving that's left, the binding limit, the stop and the wake-up time.
-fn told(driver: Driver, now: Int) -> (Prompt, Int, LimitName, Stop?, Int?) {
-  advice = ask(driver, now)
-  binding = LimitName.all[advice.binding_limit]
-  (advice.prompt, advice.driving_left, binding, advice.stop, advice.wake_at)
-}
 
 test "a driver in the berth gets one prompt until their departure" {
   var driver = on_the_road(us)
@@ -71,9 +24,9 @@ test "a driver in the berth gets one prompt until their departure" {
 }
 
 test "a plan that's given on the road takes effect once the driver rests" {
-  var driver = on_the_road()
+  var driver = on_the_road(usual)
   driver.plan_departure(195)
-  expect ask(driver, 100) == ask(on_the_road(), 100)
+  expect ask(driver, 100) == ask(on_the_road(usual), 100)
 
   driver.take_up(:resting, 150)
   expect told(driver, each(190, 194)) == (:keep_resting(195), 120, :stint, far, 195)
@@ -97,9 +50,9 @@ test "a plan can be replaced, moved into the past or cleared" {
 }
 
 test "clearing is accepted when there's no plan" {
-  var driver = on_the_road()
+  var driver = on_the_road(usual)
   driver.plan_departure(none)
-  expect driver == on_the_road()
+  expect driver == on_the_road(usual)
 }
 
 test "reports and corrections leave a plan in place" {
