@@ -69,6 +69,9 @@ pub fn was(driver: Driver, activity: Activity, start: Int, end: Int) -> Bool {
 pub const near = Stop { id: 1, travel: 0 }
 pub const far = Stop { id: 2, travel: 100 }
 
+// Neither of these is at the truck, and the second is out of reach late in a stint.
+pub const route: List<Stop> = [Stop { id: 7, travel: 60 }, Stop { id: 8, travel: 200 }]
+
 pub fn ask(driver: Driver, now: Int) -> Advice { driver.advise(now, [near, far]) }
 
 // Returns the prompt, the driving that's left, the binding limit, the stop and the wake-up time.
