@@ -1,6 +1,7 @@
 import ./limits { Limit, Pairing, Split }
 import ./timeline { Activity }
 import /tests/model { Company, History, Nearby, Route, Short, Told, stops_after }
+import /tests/timelines { followed_by, timeline_of }
 
 const stint_and_shift: Limits = [
   Limit { counted: :driving, max: 270, full_break: 45, splits: [Split { parts: [15, 30] }] },
@@ -14,10 +15,8 @@ fn advice_at(
   travels: [Int],
   departure: Minute? = none,
 ) -> Advice {
-  var timeline = Timeline.new(), stops = List<Stop>()
-  timeline.set_from(-1000, :resting)
-  for (at, activity) in changes { timeline.set_from(at, activity) }
-  for id, travel in travels { stops.push(Stop { id, travel }) }
+  timeline = timeline_of([(-1000, :resting)] + changes)
+  stops = List.filled_by(travels.size, id => Stop { id, travel: travels[id] })
   advise(stint_and_shift, 30, timeline, now, stops, departure)
 }
 
@@ -93,9 +92,7 @@ test "a driver is told to keep resting until the very minute that's given" (
   warning: Short,
   lead: Lead,
 ) {
-  var timeline = history.timeline()
-  now = history.minutes().size
-  timeline.set_from(now, each(:resting, :berth))
+  (timeline, now) = followed_by(history, each(:resting, :berth))
   departure: Minute? = if each(true, false) { now + lead } else { none }
 
   :keep_resting(until) =
@@ -119,11 +116,7 @@ test "the daemon is woken for the warning, and again if the driver passes the st
 
 test "a driver whose work counts is told to stop until the break gives time back" {
   limits: Limits = [Limit { counted: :driving, max: 480, full_break: 30, work_counts: true }]
-  var timeline = Timeline.new()
-  timeline.set_from(-30, :working)
-  timeline.set_from(0, :driving)
-  timeline.set_from(480, :working)
-
+  timeline = timeline_of([(-30, :working), (0, :driving), (480, :working)])
   stops = [Stop { id: 1, travel: 0 }]
   advice = advise(limits, 30, timeline, each(480, 509), stops)
   expect advice.prompt == :stop_now and advice.wake_at == 510
@@ -143,9 +136,7 @@ test "the wake-up time is the first minute at which asking again gives a new pro
 ) {
   limits = company.limits()
   activity = each(Activity.all)
-  var timeline = history.timeline()
-  began = history.minutes().size
-  timeline.set_from(began, activity)
+  (timeline, began) = followed_by(history, activity)
 
   advice = List.filled_by(2 * model.horizon, wait => {
     advise(limits, warning, timeline, began + wait, stops_after(route.stops(), activity, wait))
@@ -168,9 +159,7 @@ fn compare_with_model(
   route: Route,
   departure: Minute? = none,
 ) {
-  var timeline = history.timeline()
-  began = history.minutes().size
-  timeline.set_from(began, activity)
+  (timeline, began) = followed_by(history, activity)
 
   expected = model.prompts(limits, warning, history.minutes(), activity, route.stops(), departure)
   for wait, told in expected {
@@ -214,7 +203,7 @@ test "they agree with the model while one limit gives time back and another runs
   }
 }
 
-test "under limits with neither option, berth time gets the advice that rest does" (
+test "with no pairing and no work that counts, berth time gets the advice that rest does" (
   company: Company,
   history: History,
   route: Route,

@@ -1,17 +1,13 @@
 import ./limits { Limit }
 import /tests/model { Cap, Company, History }
+import /tests/timelines { timeline_of }
 
 const stint = Limit { counted: :driving, max: 270, full_break: 45 }
 const shift = Limit { counted: :elapsed, max: 780, full_break: 660 }
 
 // The driver comes on duty at minute 0, drives the 270 minutes up to `end`, and then rests.
 fn stint_ending_at(end: Minute) -> Timeline {
-  var timeline = Timeline.new()
-  timeline.set_from(-1000, :resting)
-  timeline.set_from(0, :working)
-  timeline.set_from(end - 270, :driving)
-  timeline.set_from(end, :resting)
-  timeline
+  timeline_of([(-1000, :resting), (0, :working), (end - 270, :driving), (end, :resting)])
 }
 
 test "the limit that binds first changes as the driver rests" {

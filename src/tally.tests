@@ -1,12 +1,11 @@
 import ./limits { Limit, Split }
 import ./timeline { Activity }
 import /tests/model { History, SmallLimit }
+import /tests/timelines { timeline_of }
 
 // Returns the driving that's left at `now`, for a driver who rested until minute 0.
 fn left(limit: ValidLimit, changes: [(Int, Activity)], now: Int) -> Int {
-  var timeline = Timeline.new()
-  timeline.set_from(-20_000, :resting)
-  for (at, activity) in changes { timeline.set_from(at, activity) }
+  timeline = timeline_of([(-20_000, :resting)] + changes)
   Tally.new(limit, timeline).driving_left(now)
 }
 

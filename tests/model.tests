@@ -56,7 +56,7 @@ pub fn Company.limits(self) -> List<ValidLimit> {
   limits
 }
 
-// Returns the same limits, with neither option.
+// Returns the same limits, but none has a pairing or lets work count.
 pub fn Company.plain_limits(self) -> List<ValidLimit> {
   var limits = List<ValidLimit>()
   for limit in @limits() {
