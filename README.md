@@ -228,7 +228,7 @@ These hold for every record, set of valid limits and route. NOTES.md has the exa
 
 ## What's only tested
 - The C interface and the sample daemon, including its leaving out bad stops, by the programs in
-  hosts/c/ and by test/short_trips.sh.
+  hosts/c/ and by test/hosts.sh.
 - That the header says the same of each refusal as this page, by test/hosts.sh.
 - That every good setup is accepted, and that `bad_counted` is only given for a bad code.
 - The US limits above, on the days in tests/us_hours.tests and hosts/c/us_trip.txt.

@@ -108,8 +108,8 @@ pub type Driver {
 }
 
 // Each export that edits a Driver claims that it leaves the limits and the warning alone, and
-// test/hosts.sh fails if one doesn't. A `claim every method` would be proved too, but the released
-// header would list it as not proved.
+// test/hosts/header.sh fails if one doesn't. A `claim every method` would be proved too, but the
+// released header would list it as not proved.
 
 // Starts a record in which all time is unknown. The limits are copied. `warning` is how many
 // minutes ahead the driver is told to stop.

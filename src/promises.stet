@@ -363,7 +363,7 @@ pub proof fn berth_is_advised_as_rest(
 // ---- Rule 9: Bad data
 //
 // Each export claims when it fails, and that it then changes nothing. prompter.stet begins with
-// `must not panic`, and test/hosts.sh checks that no argument can abort an export.
+// `must not panic`, and test/hosts/header.sh checks that no argument can abort an export.
 
 // ---- Rule 10: A trimmed handle doesn't grow
 //
