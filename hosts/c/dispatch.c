@@ -14,6 +14,9 @@
 // event, the daemon says so and carries on. After a refused report, the activity is unknown, unless
 // the report was only out of order.
 // A line that it can't read, or that has an extra word or more than 64 stops, ends the replay.
+//
+// A real daemon needs the section "Calling the library", and the setup in main. The rest only stands
+// in for the company's limits, the truck's link, routing and the clock.
 
 #include "prompter.h"
 
@@ -49,13 +52,15 @@ static const prompter_Limit us_limits[] = {
 
 static const int64_t warning = 30;
 
-// ---- The truck
+// ---- Calling the library
+
+enum { max_stops = 64 };
 
 typedef struct {
   prompter_Driver driver;
   const char *const *limit_names;
   int64_t now;
-  prompter_Stop stops[64];
+  prompter_Stop stops[max_stops];
   size_t stop_count;
   prompter_IntOrNone wake_at;
 } Truck;
@@ -65,21 +70,22 @@ static void quit(const char *why) {
   exit(1);
 }
 
-// Stands in for the clock and for routing: a truck that may be moving gets nearer to each stop.
-// A late report or a correction doesn't move the truck, so a trip has to give new stops after one.
-static void move_clock(Truck *truck, int64_t minute) {
-  prompter_Activity activity = prompter_Driver_activity_at(&truck->driver, truck->now);
-  if (activity == prompter_Activity_driving || activity == prompter_Activity_unknown) {
-    size_t kept = 0;
-    for (size_t i = 0; i < truck->stop_count; i++) {
-      truck->stops[i].travel -= minute - truck->now;
-      if (truck->stops[i].travel >= 0) truck->stops[kept++] = truck->stops[i];
-    }
-    truck->stop_count = kept;
-  }
-  truck->now = minute;
+static void log_refusal(const Truck *truck, prompter_Refusal refusal) {
+  static const char *const reasons[] = {
+      [prompter_Refusal_time_out_of_range] = "A time is out of range.",
+      [prompter_Refusal_in_the_future] = "It's in the future.",
+      // This text names the usual cause. It's also printed for a resend that begins in the same
+      // minute as the last report, and some reports that begin before the last one are accepted.
+      [prompter_Refusal_out_of_order] = "It's before the last report.",
+      [prompter_Refusal_ends_before_start] = "It ends before it starts.",
+      [prompter_Refusal_clock_went_back] = "The clock went back.",
+      [prompter_Refusal_bad_travel_time] = "A travel time is bad.",
+      [prompter_Refusal_bad_activity] = "There's no such activity.",
+  };
+  printf("%4" PRId64 " refused  %s\n", truck->now, reasons[refusal.kind]);
 }
 
+// Call this after each event, and at the wake-up time.
 static void prompt_driver(Truck *truck, const char *cause) {
   prompter_StopSlice stops = {truck->stops, truck->stop_count};
   prompter_AdviceOrRefusal answer = prompter_Driver_advise(&truck->driver, truck->now, stops);
@@ -105,7 +111,50 @@ static void prompt_driver(Truck *truck, const char *cause) {
   printf("\n");
 }
 
-// ---- Events
+static void report(Truck *truck, int64_t activity, int64_t since) {
+  prompter_NothingOrRefusal outcome = prompter_Driver_report(&truck->driver, truck->now, activity, since);
+  if (outcome.kind == prompter_NothingOrRefusal_ok) return;
+  log_refusal(truck, outcome.failed);
+
+  // The last accepted report still holds, and an overtaken or resent one mustn't cost the driver their rest.
+  if (outcome.failed.kind == prompter_Refusal_out_of_order) return;
+
+  // The truck may have been saying that it set off, so the last activity mustn't go on.
+  outcome = prompter_Driver_report(&truck->driver, truck->now, prompter_Activity_unknown, truck->now);
+  if (outcome.kind != prompter_NothingOrRefusal_ok) quit("the library refused the daemon's clock");
+}
+
+// A refused correction leaves the old advice, so a real daemon has it put right and sent again.
+static void correct(Truck *truck, int64_t activity, int64_t start, int64_t end) {
+  prompter_NothingOrRefusal outcome = prompter_Driver_correct(&truck->driver, truck->now, activity, start, end);
+  if (outcome.kind != prompter_NothingOrRefusal_ok) log_refusal(truck, outcome.failed);
+}
+
+// Takes up to max_stops new stops, and leaves out each that the library refuses. The old times are
+// never kept, since a jam may have put those stops out of reach.
+static void replace_stops(Truck *truck, const prompter_Stop *stops, size_t count) {
+  memcpy(truck->stops, stops, count * sizeof stops[0]);
+  truck->stop_count = count;
+
+  // The library names one bad stop at a time.
+  for (;;) {
+    prompter_StopSlice route = {truck->stops, truck->stop_count};
+    prompter_AdviceOrRefusal answer = prompter_Driver_advise(&truck->driver, truck->now, route);
+    if (answer.kind == prompter_AdviceOrRefusal_ok || answer.failed.kind != prompter_Refusal_bad_travel_time) return;
+    log_refusal(truck, answer.failed);
+
+    size_t bad = answer.failed.bad_travel_time;
+    truck->stop_count--;
+    memmove(truck->stops + bad, truck->stops + bad + 1, (truck->stop_count - bad) * sizeof stops[0]);
+  }
+}
+
+static void plan_departure(Truck *truck, prompter_IntOrNone at) {
+  prompter_NothingOrRefusal outcome = prompter_Driver_plan_departure(&truck->driver, at);
+  if (outcome.kind != prompter_NothingOrRefusal_ok) log_refusal(truck, outcome.failed);
+}
+
+// ---- Reading an event
 
 static const char *next_word(void) { return strtok(NULL, " :\r\n"); }
 
@@ -133,44 +182,32 @@ static int64_t parse_activity(const char *word) {
   return parse_number(word);
 }
 
-static void log_refusal(const Truck *truck, prompter_Refusal refusal) {
-  static const char *const reasons[] = {
-      [prompter_Refusal_time_out_of_range] = "A time is out of range.",
-      [prompter_Refusal_in_the_future] = "It's in the future.",
-      [prompter_Refusal_out_of_order] = "It's before the last report.",
-      [prompter_Refusal_ends_before_start] = "It ends before it starts.",
-      [prompter_Refusal_clock_went_back] = "The clock went back.",
-      [prompter_Refusal_bad_travel_time] = "A travel time is bad.",
-      [prompter_Refusal_bad_activity] = "There's no such activity.",
-  };
-  printf("%4" PRId64 " refused  %s\n", truck->now, reasons[refusal.kind]);
+static void read_report(Truck *truck, const char *event) {
+  int64_t activity = parse_activity(event);
+  const char *word = next_word();
+  int64_t since = word ? parse_number(word) : truck->now;
+  expect_end_of_line();
+  report(truck, activity, since);
 }
 
-// The old times are never kept, since a jam may have put those stops out of reach.
+static void read_correction(Truck *truck) {
+  int64_t activity = parse_activity(next_word());
+  int64_t start = parse_number(next_word()), end = parse_number(next_word());
+  expect_end_of_line();
+  correct(truck, activity, start, end);
+}
+
 static void read_stops(Truck *truck) {
-  prompter_Stop stops[COUNT(truck->stops)];
+  prompter_Stop stops[max_stops];
   size_t count = 0;
   for (const char *word; (word = next_word());) {
-    if (count == COUNT(stops)) quit("there are too many stops");
+    if (count == max_stops) quit("there are too many stops");
 
     // A colon doesn't end a travel time, or the next stop's id could be taken for a missing one.
     int64_t id = parse_number(word), travel = parse_number(strtok(NULL, " \r\n"));
     stops[count++] = (prompter_Stop){.id = id, .travel = travel};
   }
-
-  // The library names one bad stop at a time.
-  for (;;) {
-    prompter_AdviceOrRefusal answer = prompter_Driver_advise(&truck->driver, truck->now, (prompter_StopSlice){stops, count});
-    if (answer.kind == prompter_AdviceOrRefusal_ok || answer.failed.kind != prompter_Refusal_bad_travel_time) break;
-    log_refusal(truck, answer.failed);
-
-    size_t bad = answer.failed.bad_travel_time;
-    count--;
-    memmove(stops + bad, stops + bad + 1, (count - bad) * sizeof stops[0]);
-  }
-
-  memcpy(truck->stops, stops, count * sizeof stops[0]);
-  truck->stop_count = count;
+  replace_stops(truck, stops, count);
 }
 
 static void read_departure(Truck *truck) {
@@ -179,44 +216,32 @@ static void read_departure(Truck *truck) {
   prompter_IntOrNone at = {.is_some = false};
   if (strcmp(word, "none")) at = (prompter_IntOrNone){true, parse_number(word)};
   expect_end_of_line();
-
-  prompter_NothingOrRefusal outcome = prompter_Driver_plan_departure(&truck->driver, at);
-  if (outcome.kind != prompter_NothingOrRefusal_ok) log_refusal(truck, outcome.failed);
-}
-
-static void report(Truck *truck, int64_t activity, int64_t since) {
-  prompter_NothingOrRefusal outcome = prompter_Driver_report(&truck->driver, truck->now, activity, since);
-  if (outcome.kind == prompter_NothingOrRefusal_ok) return;
-  log_refusal(truck, outcome.failed);
-
-  // A newer report has been accepted, and a stale resend mustn't cost the driver their rest.
-  if (outcome.failed.kind == prompter_Refusal_out_of_order) return;
-
-  // The truck may have been saying that it set off, so the last activity mustn't go on.
-  outcome = prompter_Driver_report(&truck->driver, truck->now, prompter_Activity_unknown, truck->now);
-  if (outcome.kind != prompter_NothingOrRefusal_ok) quit("the library refused the daemon's clock");
+  plan_departure(truck, at);
 }
 
 static void apply_event(Truck *truck, const char *event) {
-  if (!strcmp(event, "stops")) {
-    read_stops(truck);
-  } else if (!strcmp(event, "depart")) {
-    read_departure(truck);
-  } else if (!strcmp(event, "correct")) {
-    int64_t activity = parse_activity(next_word());
-    int64_t start = parse_number(next_word()), end = parse_number(next_word());
-    expect_end_of_line();
-    prompter_NothingOrRefusal outcome = prompter_Driver_correct(&truck->driver, truck->now, activity, start, end);
-    if (outcome.kind != prompter_NothingOrRefusal_ok) log_refusal(truck, outcome.failed);
-  } else if (!strcmp(event, "wait")) {
-    expect_end_of_line();
-  } else {
-    int64_t activity = parse_activity(event);
-    const char *word = next_word();
-    int64_t since = word ? parse_number(word) : truck->now;
-    expect_end_of_line();
-    report(truck, activity, since);
+  if (!strcmp(event, "correct")) read_correction(truck);
+  else if (!strcmp(event, "stops")) read_stops(truck);
+  else if (!strcmp(event, "depart")) read_departure(truck);
+  else if (!strcmp(event, "wait")) expect_end_of_line();
+  else read_report(truck, event);
+}
+
+// ---- Replaying a trip
+
+// Stands in for the clock and for routing: a truck that may be moving gets nearer to each stop.
+// A late report or a correction doesn't move the truck, so a trip has to give new stops after one.
+static void move_clock(Truck *truck, int64_t minute) {
+  prompter_Activity activity = prompter_Driver_activity_at(&truck->driver, truck->now);
+  if (activity == prompter_Activity_driving || activity == prompter_Activity_unknown) {
+    size_t kept = 0;
+    for (size_t i = 0; i < truck->stop_count; i++) {
+      truck->stops[i].travel -= minute - truck->now;
+      if (truck->stops[i].travel >= 0) truck->stops[kept++] = truck->stops[i];
+    }
+    truck->stop_count = kept;
   }
+  truck->now = minute;
 }
 
 int main(int argc, char **argv) {
