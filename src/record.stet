@@ -132,7 +132,8 @@ pub fn Record.new() -> Record {
   Record {}
 }
 
-pub fn Record.report(edit self, report: Report, now: Int) fails OutOfOrder {
+// Most of the time for a repeat or a refusal would go on the call, so this is inline.
+pub inline fn Record.report(edit self, report: Report, now: Int) fails OutOfOrder {
   claim fails == (old self).is_out_of_order(report, now)
   claim if fails { self == old self } else { @follows_report(old self, report) }
 
