@@ -1,23 +1,32 @@
 # Driver Rest Prompter
-A library for a C dispatch daemon. It tracks a truck driver's overlapping driving and rest limits,
-says which will bind first and which upcoming stop is the last within reach, and prompts the driver
-to stop, keep resting or resume. The daemon keeps the vehicle links, routing and clock.
+This library warns a truck driver while there's still somewhere to park. A dispatch daemon, written in
+C, gives it the company's limits on driving and duty, what the driver has been doing, and the travel
+times to the stops ahead. The library answers with the driving that's left, the last stop within
+reach, a prompt to stop, keep resting or resume, and the time at which to ask again. The daemon keeps
+the vehicle links, the routing and the clock.
+
+The library is written in Stet, and most of its rules are [proved](#whats-proved).
 
 ## Try it
-Build the library, and replay a day's trip through the small daemon in hosts/c/:
+From the top of this project, build the library and replay a day's trip through the sample daemon:
 
     stet release prompter.stet --lib c -o dist/c
     cc -O2 -iquote dist/c hosts/c/dispatch.c dist/c/libprompter.a -pthread -o dist/dispatch
     dist/dispatch < hosts/c/trip.txt
 
-Among its lines are:
+The first command proves and tests the library too, which can take a minute or two. The last prints a
+line for each event and each wake-up, beginning with its minute. In these three, the driver is warned,
+parks at stop 2, and is told when the break is over:
 
      265 wake     Stop soon. 50 min left (stint). Last stop: 2, 30 min away.
      295 resting  Rest until 325. 20 min left (stint). Last stop: 2, 0 min away.
      325 wake     You may resume. 270 min left (stint). Last stop: 5, 250 min away.
 
-## Call it
-All times are whole minutes on the daemon's clock. dist/c/prompter.h documents each type and call.
+The top of hosts/c/dispatch.c says how to write a trip of your own.
+
+## Call it from C
+This program makes a handle for one driver, reports what they've done, and asks for advice. All times
+are whole minutes on the daemon's clock, and dist/c/prompter.h documents each type and call.
 
 ```c
 #include "prompter.h"
@@ -46,7 +55,6 @@ int main(void) {
 
   prompter_Advice advice = answer.ok;
   if (advice.stop.is_some && advice.wake_at.is_some) {
-    // Prints "Last stop 2. Ask again at 835."
     printf("Last stop %lld. Ask again at %lld.\n", (long long)advice.stop.value.id, (long long)advice.wake_at.value);
   }
 
@@ -54,13 +62,60 @@ int main(void) {
 }
 ```
 
-**Limits.** Each caps the minutes of driving, of duty (driving and other work) or of elapsed time.
-The count starts again after a `full_break` or any of its `splits`, and a `window` makes it a rolling
-limit, such as 70 hours in any 8 days.
+Save it as dist/example.c, and run it:
 
-**US limits.** Report time in the sleeper berth as `berth`, which is rest. A limit's `pairing` lets
-two rests give time back, and `work_counts` lets other work count toward its breaks. NOTES.md has the
-exact rules. `dist/dispatch us < hosts/c/us_trip.txt` replays a trip under these limits:
+    cc -O2 -iquote dist/c dist/example.c dist/c/libprompter.a -pthread -o dist/example
+    dist/example
+
+The driver has 70 minutes left, so stop 3 is too far, and the warning for stop 2 is due in 35 minutes:
+
+    Last stop 2. Ask again at 835.
+
+## What a daemon has to do
+The section "Calling the library" in hosts/c/dispatch.c is there to be copied.
+
+**Every day**
+- Use one handle for each driver. Several threads may ask it for advice at once, but not during a
+  report, a correction or a change of plan.
+- Call `report` at each change of activity, which is driving, other work, rest, rest in the sleeper
+  berth, or unknown. An activity lasts until the next report. Pass on late and resent reports too.
+- Call `correct` to replace any range of past minutes from a checked record, such as the tachograph.
+  If the current activity is wrong too, report the right one.
+- Call `advise` after each report, correction or plan, when travel times change, and at the last
+  advice's `wake_at`. While the activity is driving or unknown, also call it whenever travel times
+  fail to count down, as in a jam. `wake_at` supposes that they do, and would otherwise come too late.
+- Pass every stop ahead to beyond `driving_left`, with any safety margin in its travel time. The
+  farthest stop that you pass is taken for the last place to park. For a resting driver, pass the whole
+  route and nothing past the trip's end, or they may be given the wrong end for their rest.
+
+**When something goes wrong**
+- Check each call's result, and log any [refusal](#refusals). A call that's refused changes nothing.
+- When a truck's link is lost, report `unknown`. When it returns, report the current activity from
+  now, and correct the gap.
+- After a refused report the last activity goes on, even if it's rest, so report `unknown` from now.
+  But only log a report that's refused as out of order.
+- A refused correction leaves the old advice, so put it right and send it again.
+- If a route is refused, ask again without its bad stops.
+- After a report or a correction that was made while the clock was ahead, build the handle again.
+  Otherwise advice may be refused, and new reports misplaced or refused, until the clock catches up.
+
+**Building and trimming a handle**
+- Fill in a new driver's history, oldest first, from the start of their last full break under each
+  limit and through the longest window. Until then that time is unknown, and counts as driving, so
+  they may have no time left. A limit that has splits and no full break needs all of their history.
+- A handle's limits are fixed, so build it again to change them. Replay the reports and corrections
+  in the order in which they came, since sending years of corrections ahead of the reports is slow.
+- To forget old history, correct everything from `-prompter_max_minutes` on to `unknown`, keeping as
+  much as a new driver needs.
+
+## The company's limits
+Each limit caps the minutes of driving, of duty (driving and other work) or of elapsed time. Its count
+starts again after a `full_break` or any of its `splits`, and a `window` makes it a rolling limit, such
+as 70 hours in any 8 days. NOTES.md has the exact rules.
+
+The US limits need two more fields. A `pairing` lets two rests give time back if one of them is in the
+sleeper berth, and `work_counts` lets other work count toward a break. To replay a trip under these
+limits, run `dist/dispatch us < hosts/c/us_trip.txt`.
 
 ```c
 prompter_Pairing sleeper = {.berth = 420, .least = 120, .total = 600};
@@ -75,74 +130,48 @@ prompter_Limit us[] = {
 };
 ```
 
+A full break is in no pair, so one more minute in the berth can leave a driver less time later on.
+
 **These rules aren't the whole law.** They have none of its exceptions, such as for short hauls or
 bad weather, so check them against the rules that your fleet is under.
 
-**A planned departure** lets a driver rest without being told to resume. Give it during any activity.
-It replaces any earlier plan, and reports and corrections leave it in place.
+## Planned departures
+A plan lets a driver rest without being told to resume. It may be given during any activity, and
+replaces any earlier plan.
 
 ```c
 prompter_Driver_plan_departure(&driver, (prompter_IntOrNone){true, 840});  // Leave at minute 840.
 prompter_Driver_plan_departure(&driver, (prompter_IntOrNone){false, 0});   // Clear the plan.
 ```
 
-- A plan only ever delays. Before it, a driver who is resting or in the berth is told to rest until
-  the first minute, from the planned one on, at which they wouldn't be told to keep resting if they
-  had no plan. The daemon is still woken if the suggested stop changes.
-- From the planned minute on, advice is as with no plan.
-- A plan is only refused if its minute is out of range, and then the old plan stays.
+A plan only ever delays. Before it, a resting driver is told to rest until the first minute, from the
+planned one on, at which they could stop resting if they had no plan. The daemon is still woken if the
+suggested stop changes. A plan is only refused if its minute is out of range.
 
-The sample reads `MINUTE depart AT` and `MINUTE depart none`, as in hosts/c/departure.txt.
+A plan applies to any rest before it, so give tomorrow's only after today's last break.
 
-**Resent and late reports.** The daemon passes them on, and needs no copy of the corrections.
-- A report with the same activity and `since` as the last report is a repeat. It's checked like any
-  other, and changes nothing.
-- Every minute that an accepted correction names is a corrected minute, even if its activity stayed
-  the same. A correction replaces any past minute, corrected or not.
-- A resend has the activity and `since` of any report that was accepted earlier. One that begins in
+## Late and resent reports
+The library sorts these out, so the daemon needs no copy of the corrections. Every minute that an
+accepted correction names is a *corrected minute*, even if its activity stayed the same.
+- A *repeat* has the same activity and `since` as the last report. It's checked like any other, and
+  changes nothing.
+- A *resend* has the activity and `since` of any report that was accepted earlier. One that begins in
   the same minute as the last report is refused as out of order, once that minute has passed, if it's
   rest or berth after work or driving, or work after driving.
 - Any other report that's in order sets the current activity and the minutes from its `since` on, but
   it changes a corrected minute only from rest or berth to work, or from anything to driving. That's
   still a corrected minute afterwards, and the report is accepted either way.
-- A report that begins before the last one is overtaken. One of driving or work is accepted, unless
-  it's a resend or begins in a corrected minute. It covers the minutes up to the next later start of
-  an accepted report, and changes them only from rest or berth to work, or from anything to driving.
-  The current activity, and which report is the last, stay the same.
-- Every other overtaken report is refused as out of order.
+- A report that begins before the last one is *overtaken*. It's refused as out of order unless it's of
+  driving or work, isn't a resend and doesn't begin in a corrected minute. Then it covers the minutes
+  up to the next later start of an accepted report, corrected or not, and changes them only from rest
+  or berth to work, or from anything to driving. It doesn't become the last report.
 
-These rules have limits. Overtaken rest needs a correction, as does driving that's refused. A true
-change may be taken for a resend: if a driver rests, drives and rests again in one minute, and the
-last report comes after that minute, they're still taken to be driving until a new report. Take such
-corrections from a checked record, such as the tachograph, and never from the refused report.
+So a late report of driving overrides corrected rest, until that's corrected again. Overtaken rest
+needs a correction, as does driving that's refused. A true change may also be taken for a resend: if a
+driver rests, drives and rests again in one minute, and the last report comes after that minute, they're
+taken to be driving until a new report. Never make such a correction from the refused report itself.
 
-**The daemon's part:**
-- Fill in a new driver's history, oldest first, from the start of their last full break under each
-  limit and through the longest window. Unknown time counts as driving, so until then they may have
-  no time left. A limit that has splits and no full break needs all of their history.
-- Replay reports and corrections in the order in which they came. A report takes time for each
-  corrected spell after its `since`, so sending years of corrections ahead of the reports is slow.
-- `report` each change of activity, and `unknown` when a link is lost. An activity lasts until the
-  next report. `correct` replaces any range of past minutes, so if the current activity is wrong
-  too, report the right one.
-- When a lost link returns, report the current activity from now, and correct the gap.
-- Check each call's result. One that's refused, such as a report with a bad activity code, changes
-  nothing, so log it and carry on. After a refused report the last activity goes on, even if it's
-  rest, so report `unknown` from now, as the sample daemon does with hosts/c/garbled_rest.txt.
-  But only log one that's out of order. If a route is refused, ask again without its bad stops.
-- Call `advise` after each report, correction or plan, when travel times change, and at the last
-  advice's `wake_at`. While the activity is driving or unknown, also call it whenever travel times
-  fail to count down, as in a jam. `wake_at` supposes that they do, and would otherwise come too late.
-- Pass every stop ahead to beyond `driving_left`, with any safety margin in its travel time. The
-  farthest stop that you pass is taken for the last place to park.
-- Use one handle for each driver. Several threads may ask it for advice at once, but not during a
-  report, a correction or a change of plan.
-- To forget old history, correct it to `unknown`, keeping as much as a new driver needs. Name every
-  old minute, even those that are unknown already, since each gap has to be remembered. Advice takes
-  20 to 40 µs on two weeks of busy days with 1,000 stops, and about 1 ms on ten years. Under a
-  pairing, ten years without one full break take about 9 ms.
-
-**Refusals**
+## Refusals
 - `time_out_of_range`: A time is more than max_minutes from 0.
 - `in_the_future`: A report begins, or a correction ends, after now.
 - `out_of_order`: A report is overtaken or resent, and can't be accepted. Only log it. Sending it as a
@@ -155,13 +184,28 @@ corrections from a checked record, such as the tachograph, and never from the re
 - `bad_activity`: The activity code isn't one of Activity's. This is given whatever else is wrong with
   the call.
 
+## Speed
+Advice takes longer as the record grows, so trim old history. hosts/c/test_prompter.c prints these
+times, for about 48 changes a day and 1,000 stops. They vary with the machine.
+
+| The driver's record | One call of `advise` |
+|-|-|
+| Two weeks | 25 to 40 µs |
+| Ten years | about 1.4 ms |
+| Ten years of paired rests, without one full break | 17 to 25 ms |
+
+That isn't the worst case. Under a pairing, ten years with no full break and no pair took 0.3 to 0.4 s,
+and a record with more changes takes longer still.
+
 ## What's proved
-These hold for every record, set of valid limits and route. NOTES.md has the exact rules.
+These hold for every record, set of valid limits and route. src/promises.stet leads from each numbered
+rule in NOTES.md to its proof. To check it all, run `stet prove --thorough`, and then
+`stet test --thorough --scripts`.
 
 **The record**
 - Each minute has one activity. A report or a correction changes just the minutes that it names, and
   one that's refused changes nothing.
-- A report changes exactly the minutes that the rule above for resent and late reports says.
+- A report changes exactly the minutes that the rules above for late and resent reports say.
 - Once a minute has been corrected, no report turns it into rest or berth, or takes driving out of it.
 - Sending the last accepted report again changes nothing, whatever was corrected in between.
 - Newly reported driving is never refused as out of order, unless it begins in a corrected minute.
@@ -216,25 +260,25 @@ These hold for every record, set of valid limits and route. NOTES.md has the exa
 **Where the proofs stop**
 - They're about the record, which may not be what the driver did. Driving in a refused report doesn't
   count. In a minute that hasn't been corrected, a new report that's in order can turn driving into
-  rest. So can two resends with the same `since` as the last report, if the first is of `unknown`.
+  rest. NOTES.md gives the limits of its rules on resends and on the end of a rest.
 - What they say of later minutes supposes that the driver keeps to their activity, in the berth or
   out of it. Travel times count down minute for minute while that's driving or unknown, and otherwise
   stay the same. If either is no longer so, the daemon has to ask again.
 - They show that the code follows the rules as src/breaks.stet, src/pairs.stet, src/counting.stet and
   src/prompts.stet state them, and not that those are the rules that a company or the law intends.
-- They only limit driving. Other work may go past a duty cap with no new prompt (see NOTES.md).
+- They only limit driving. Other work may go past a duty cap with no new prompt.
 - They're about the Stet source. C has to pass valid pointers and sizes, and a lack of memory still
   aborts the process.
 
 ## What's only tested
-- The C interface and the sample daemon, including its leaving out bad stops, by the programs in
-  hosts/c/ and by test/hosts.sh.
-- That the header says the same of each refusal as this page, by test/hosts.sh.
-- That every good setup is accepted, and that `bad_counted` is only given for a bad code.
-- The US limits above, on the days in tests/us_hours.tests and hosts/c/us_trip.txt.
-- That a handle whose old history is corrected to `unknown` doesn't grow, by prompter.tests.
-- That each export which edits a driver has the claim about limits and warning, and that no export
-  aborts over a bad number or enum, by test/hosts.sh.
+- The C interface and the sample daemon, including its leaving out bad stops, are tested by
+  test/hosts.sh. It also runs this page's C program, and checks the lines that are shown of the trip.
+- That script checks that the header says the same of each refusal as this page, that each export
+  which edits a driver claims to keep their limits and warning, and that no export aborts over a bad
+  number or enum.
+- Tests check that good setups are accepted, and that `bad_counted` is only given for a bad code.
+- The US limits above are tried on the days in tests/us_hours.tests and hosts/c/us_trip.txt.
+- prompter.tests checks that a handle whose old history is corrected to `unknown` doesn't grow.
 
 The record, the driving that's left, the prompt, the stop and the wake-up time are also compared with
 a minute-by-minute model, in tests/model.tests, which shares none of the library's calculations.

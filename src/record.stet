@@ -8,8 +8,8 @@
 // - An overtaken report begins before the last. It only sets the minutes that it overrules, up to
 //   the next later report.
 // - A resend is any report that was accepted earlier. It's out of order, and so is refused, if it's
-//   overtaken or would take back driving or work. So is an overtaken report that isn't of driving
-//   or work, or that begins in a corrected minute.
+//   overtaken or would take back past driving or work. So is an overtaken report that isn't of
+//   driving or work, or that begins in a corrected minute.
 
 import ./minute_set { MinuteSet }
 import ./reports { Report, ReportSet }

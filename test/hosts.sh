@@ -8,7 +8,7 @@ for program in dispatch test_prompter; do
   cc -O2 -Wall -Wextra -Werror -iquote dist/c hosts/c/$program.c dist/c/libprompter.a -pthread -o dist/$program
 done
 
-for topic in header trips reports stops parsing; do
+for topic in header readme trips reports stops parsing; do
   sh -eu test/hosts/$topic.sh || { echo "test/hosts/$topic.sh failed"; exit 1; }
 done
 

@@ -177,7 +177,8 @@ static void test_a_long_record(void) {
   prompter_drop_Driver(&driver);
 }
 
-// Every rest since the last full break may yet be in a pair, so this is a pairing's longest search.
+// Every rest since the last full break may yet be in a pair, so they're all kept. This isn't the
+// worst case, as the search ends at the latest pair. With no pair at all, it takes far longer.
 static void test_ten_years_of_pairs_without_a_full_break(void) {
   prompter_Pairing pairing = {.berth = 420, .least = 120, .total = 600};
   prompter_Limit limits[] = {
