@@ -36,70 +36,54 @@
       trims only the shifts keeps about 50 bytes a night.
 
 ## Other rules
-- The berth is rest under every rule here and in README.md, and adjoining berth and rest minutes are
-  one unbroken rest. The record tells them apart, so a report of one doesn't repeat a report of the
-  other, and going from one to the other is a change, also when the clock goes back. Advice for a
-  minute before that change is refused, and rule 8 is only about advice that's given.
-- A driver has at most one planned departure, and starts with none. It may be given during any
-  activity and may lie in the past. It stays until the daemon replaces or clears it, so it holds
-  again if the clock goes back. One that's out of range is refused, and the old plan stays.
-- Under a pairing, a berth rest is one that holds at least the berth length of unbroken berth minutes.
-- Two rests pair if both come after the limit's last break, each is at least the least length,
-  together they reach the total, and at least one is a berth rest. Either may come first, and other
-  rests may lie between. A full break is in no pair. A rest under way is judged by its minutes so far.
-- A rest may be in several pairs. The limit counts from the end of the latest rest that pairs with a
-  later one or, with no pair, from its last break.
-- A limit on elapsed time that has a pairing leaves out one whole rest since its count began: the
-  longest that is a berth rest, or pairs with the rest that it counts from.
-- If a limit lets work count, any unbroken run of work, rest and berth is one rest, for that limit's
-  full break and splits alone.
-- The end of a rest and the wake-up time suppose that a driver in the berth stays there, and that one
-  outside it stays outside.
-- A setup is refused if a pairing has a length out of range or a least above its berth length, if a
-  limit with a pairing has no full break, has splits or a window, or lets work count, or if a limit
-  on duty or elapsed time lets work count.
-- Unknown time counts against every limit, as driving does. All time before the first report is
-  unknown, so a new driver has no time until the daemon fills in their history or they have rested.
-- Every limit is a limit on driving. A working driver who has no driving left is told to stop, even
-  while their work counts toward a break, until that gives some back. If they work on past a duty
-  cap, there's no new prompt or wake-up, and the binding limit stays the first listed that's used
-  up. So it doesn't say whether other work may go on.
-- A split break gives back all of its limit, at the end of its last part.
+**Limits and breaks**
+- One minute that isn't rest or berth breaks a rest in two. If a limit lets work count, any unbroken
+  run of work, rest and berth is one rest, for that limit's full break and splits alone.
+- A split break gives back all of its limit, at the end of its last part. One unbroken rest is at most
+  one part, however long it is.
 - A break is complete at the first rest that can complete it, and uses up every rest before it.
   Under 15 + 30, rests of 15, 30 and 30 make one break, at the first 30. So a correction that adds
   an earlier rest can leave a driver less time, and one that makes the 15 unknown can give them more.
-- A rested driver for whom no stop ahead is in reach is told that, unless their planned departure is
-  still to come, and isn't told to resume.
-- A driver may use a limit up exactly: a stop 70 minutes away is in reach with 70 minutes left.
-- A stop that's 0 minutes away is always in reach, even for a driver who is over a limit.
-- Of stops that are equally far, or limits that bind in the same minute, the first listed is given.
-- One unbroken rest is at most one part of a split, however long it is. One minute of anything else,
-  or of unknown time, breaks a rest in two.
-- A limit on elapsed time counts short rests too, including the earlier parts of a split, apart from
-  the one that a pairing leaves out.
+- Two rests pair if both come after the limit's last break, each is at least the least length,
+  together they reach the total, and at least one is a berth rest, which holds the berth length of
+  unbroken berth minutes. Either may come first, and other rests may lie between. A rest under way is
+  judged by its minutes so far.
+- A rest may be in several pairs. The limit counts from the end of the latest rest that pairs with a
+  later one or, with no pair, from its last break.
+- A limit on elapsed time counts short rests too, including the earlier parts of a split. If it has a
+  pairing, it leaves out one whole rest since its count began: the longest that is a berth rest, or
+  pairs with the rest that it counts from.
+- A setup is refused if a pairing has a length out of range or a least above its berth length, if a
+  limit with a pairing has no full break, has splits or a window, or lets work count, or if a limit
+  on duty or elapsed time lets work count.
+
+**Advice**
+- A driver may use a limit up exactly: a stop 70 minutes away is in reach with 70 minutes left. One
+  that's 0 minutes away is always in reach, even for a driver who is over a limit.
+- A driver whose activity is unknown is prompted as if driving.
+- A working driver who has no driving left is told to stop, even while their work counts toward a
+  break, until that gives some back. The binding limit is the first listed that's used up, so it
+  doesn't say whether other work may go on.
 - A resting driver keeps resting until they can reach a stop that's beyond the warning time, so that
   they aren't stopped again as they set off. If no rest would allow that, they wait for the farthest
-  stop that rest can bring in reach or, with none, until they have any driving left.
+  stop that rest can bring in reach or, with none, until they have any driving left. If no stop ahead
+  is in reach then, and no planned departure is still to come, they're told that there's none.
 - `resume` means that the driver may go, and is given even partway through a break. It turns back
   into `keep_resting` if a limit on elapsed time runs down while they stay.
-- A working driver is warned the warning time before their last chance to set off for a stop.
-- A driver whose activity is unknown is prompted as if driving.
-- The wake-up time is only for a change of prompt or suggested stop. The driving that's left and the
-  binding limit may change before it.
-- In a minute that no correction has named, a new report that's in order holds, even over reported
-  driving.
+- The driving that's left and the binding limit may change before the wake-up time.
+- A plan may lie in the past. It stays until it's replaced or cleared, so it holds again if the clock
+  goes back.
+
+**The record**
+- The record tells berth from rest, so a report of one doesn't repeat a report of the other. Going
+  from one to the other is a change, and advice for a minute before it is refused, in spite of rule 8.
 - A refused report isn't remembered, so sending it again isn't a repeat, and it may be accepted then.
-- The library doesn't end a rest at a garbled report. The daemon has to report `unknown`, as the
-  sample does, and that breaks the rest in two until it's corrected.
-- The sample only logs a report that's refused as out of order, so the last activity goes on.
-- The sample refuses any argument but `us`, so that a mistyped one can't select the wrong limits.
 - A correction never changes what the driver is doing from its end on, even if it ends now. If all
   of a rest so far is corrected to driving, the driver is resting again from now, until a report.
-- A report or a correction that lies in the future is refused. Advice is refused for a minute before
-  the last report or change began.
-- A report that began while the daemon's clock had jumped ahead blocks advice, and overtakes every
-  new report, until the clock catches up or the handle is built again.
-- Only a report ends an overtaken one, which runs on through any correction before that.
-- A handle's limits are fixed. To change them, make a new one and replay the history.
 - Times, lengths and travel times are refused beyond 10,000,000,000 minutes. A wake-up time or the
   end of a rest may lie beyond that.
+
+**The sample**
+- It refuses any argument but `us`, so that a mistyped one can't select the wrong limits.
+- It logs "It's before the last report." for every report that's out of order, even a resend from the
+  same minute as the last.
